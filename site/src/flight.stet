@@ -1,0 +1,88 @@
+// How a mount moves. It follows its route if it has one, and otherwise circles the hill.
+import ./field
+import ./kinds { Kind }
+import ./route { Route }
+import ./ticks
+import ./vector { Vector }
+import ./wake { Place }
+
+pub const cruising_height = 100.0
+
+// A landing mount starts down when it has this far to go.
+const glide_length = 300.0
+
+const climb_per_tick = 1.2
+const degrees_per_tick = 4.0
+
+// A circling mount heads straight for its ring from this far off, and eases onto it from nearer.
+const ring_approach = 70.0
+
+table ring_radius(kind: Kind) -> F64 {
+  :goose  => 250.0
+  :horse  => 295.0
+  :dragon => 335.0
+}
+
+pub data Flight { place: Place, heading: Vector, route: Route = Route {} }
+
+pub fn arriving_from(bearing: F64) -> Flight {
+  position = field.edge_at(bearing)
+  Flight {
+    place: Place { position, height: cruising_height },
+    heading: (field.meadow - position).with_length(1.0),
+  }
+}
+
+pub fn Flight.is_landing(self) -> Bool { @route.lands }
+
+// The last straight run over the meadow, which is where a crosswind matters.
+pub fn Flight.is_touching_down(self) -> Bool { @route.lands and @route.points.size <= 1 }
+
+pub fn Flight.has_landed(self) -> Bool { @route.lands and @route.points.is_empty() }
+
+// Flies on for one tick.
+pub fn Flight.advance(edit self, kind: Kind) {
+  claim @route.lands == old @route.lands
+
+  stride = kind.speed / F64(ticks.per_second)
+  @place.height = @height_after(stride)
+  if @route.lands or not @route.points.is_empty() {
+    @follow_route(stride)
+  } else {
+    @circle(kind, stride)
+  }
+}
+
+fn Flight.height_after(self, stride: F64) -> F64 {
+  to_go = @route.length_from(@place.position)
+  if not @route.lands or to_go > glide_length {
+    return min(@place.height + climb_per_tick, cruising_height)
+  }
+
+  if to_go <= stride { 0.0 } else { @place.height * (1.0 - stride / to_go) }
+}
+
+fn Flight.follow_route(edit self, stride: F64) {
+  var left = stride
+  while @route.points.first() is some(next) {
+    way = next - @place.position
+    if way.length() > 0.001 { @heading = way.with_length(1.0) }
+    if way.length() > left {
+      @place.position += @heading * left
+      return
+    }
+
+    left -= way.length()
+    @place.position = next
+    _ = @route.points.remove(0)
+  }
+}
+
+fn Flight.circle(edit self, kind: Kind, stride: F64) {
+  offset = @place.position - field.meadow
+  outward = offset.with_length(1.0)
+  pull = ((ring_radius(kind) - offset.length()) / ring_approach).clamp(-1.0, 1.0)
+  wanted = outward * pull + outward.to_right() * (1.0 - pull.abs())
+  @heading = @heading.turned_toward(wanted, degrees_per_tick)
+  @place.position += @heading * stride
+}

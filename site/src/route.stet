@@ -1,0 +1,65 @@
+// Turns a line that someone drew into a route that a mount can fly.
+import ./field
+import ./vector { Vector }
+
+const spacing = 12.0
+const smoothing_passes = 3
+
+// This is further than any mount can fly before it tires.
+const most_points = 400
+
+// The points that are still to be flown through. A route that lands ends with a straight run from
+// the meadow's edge to its middle, so where it crosses that edge decides the crosswind.
+pub data Route { points: List<Vector> = [], lands: Bool = false }
+
+// A line being drawn. Its points are evenly spaced, and its tip is under the pointer.
+pub type Sketch { points: List<Vector>, pub readonly tip: Vector }
+
+pub fn Sketch.new(start: Vector) -> Sketch { Sketch { points: [start], tip: start } }
+
+pub fn Sketch.is_blank(self) -> Bool { @points.size < 2 }
+
+pub fn Sketch.extend_to(edit self, pointer: Vector) {
+  @tip = field.kept_inside(pointer)
+  loop {
+    last = @points[@points.size - 1]
+    if last.distance_to(@tip) < spacing { return }
+    if @points.size == most_points {
+      @tip = last
+      return
+    }
+
+    @points.push(last + (@tip - last).with_length(spacing))
+  }
+}
+
+pub fn Sketch.route(self) -> Route {
+  line = smoothed(@points + [@tip])
+
+  // A mount that's already over the meadow has to leave it before it can make an approach.
+  last_outside = line.find_last_where(point => not field.is_over_meadow(point))
+  if field.is_over_meadow(@tip) and last_outside is some(last) {
+    return Route { points: line[1..last + 1] + [field.meadow], lands: true }
+  }
+
+  Route { points: line[1..] }
+}
+
+// Takes the tremble out of a line, and leaves its ends where they are.
+fn smoothed(take line: List<Vector>) -> List<Vector> {
+  for _ in 0..smoothing_passes {
+    for i in 1..line.size - 1 { line[i] = (line[i - 1] + line[i] * 2.0 + line[i + 1]) / 4.0 }
+  }
+
+  line
+}
+
+pub fn Route.length_from(self, start: Vector) -> F64 {
+  var length = 0.0, last = start
+  for point in @points {
+    length += last.distance_to(point)
+    last = point
+  }
+
+  length
+}

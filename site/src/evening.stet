@@ -1,0 +1,143 @@
+// An evening at the inn: the guests, the sky that they share, and the stable. A guest's id is its
+// position in `guests`.
+import ./guest { Booking, Guest }
+import ./route { Route }
+import ./kinds { Air }
+import ./stable
+import ./wake { Mark, Sky, air_at }
+import ./wind { Weather }
+
+pub const ticks_between_marks = 5
+
+pub type Evening {
+  pub readonly guests: List<Guest>,
+  pub readonly sky: Sky,
+  pub readonly stall_count: Size,
+
+  // Stalls are given out in order, so this is also the next free one.
+  pub readonly stalls_taken: Size = 0,
+}
+  claim stable.is_in_order(@guests, @stalls_taken, @stall_count)
+  // Everyone is housed or diverted by the time that their wings give out.
+  claim every guest in @guests { guest.is_settled() or @sky.tick < guest.deadline() }
+  // Nobody has touched down in air that was over their limits.
+  claim every guest in @guests {
+    if guest.is_housed() {
+      guest.air.crosswind <= guest.booking.kind.crosswind_limit
+        and guest.air.wake <= guest.booking.kind.wake_limit
+    }
+  }
+
+pub fn Evening.new(bookings: [Booking], weather: Weather, stall_count: Size) -> Evening {
+  Evening { guests: bookings.map(booking => Guest(booking)), sky: Sky(weather), stall_count }
+}
+
+pub fn Evening.is_over(self) -> Bool { @guests.all(guest => guest.is_settled()) }
+
+// Gives a flying guest a new route. Drawing one stirs no air.
+pub fn Evening.assign(edit self, id: Int, take route: Route) {
+  claim identical(@sky, old @sky)
+
+  if @guests[id].is_flying() { @guests[id].flight.route = route }
+}
+
+pub fn Evening.send_on(edit self, id: Int) {
+  claim identical(@sky, old @sky)
+
+  if @guests[id].is_flying() { @guests[id].end_flight(:diverted(:sent_on), @sky.tick) }
+}
+
+// Moves on by one tick. Everyone flies before anyone feels the air, so their order doesn't matter.
+pub fn Evening.step(edit self) {
+  claim @sky.tick == old @sky.tick + 1
+  claim follows_from(@guests, old @guests)
+
+  // The only new marks are where mounts that were still aloft have just flown.
+  claim identical(@sky.marks[..old @sky.marks.size], (old @sky.marks)[..])
+  claim every i in old @sky.marks.size..@sky.marks.size {
+    is_true_mark(@sky.marks[i], @guests) and not (old @guests)[@sky.marks[i].guest].is_settled()
+  }
+
+  // Everyone aloft has felt the air where they are, and nobody flies on with an approach in air
+  // that's over their limits.
+  claim every id, guest in @guests {
+    if guest.status != :expected and not (old @guests)[id].is_settled() {
+      guest.air == air_around(@sky, id, guest) and guest.is_within_limits()
+    }
+  }
+
+  @sky.advance()
+  fly_all(edit @guests, @sky.tick)
+  if @sky.tick % ticks_between_marks == 0 { leave_marks(edit @sky, @guests) }
+  feel_the_air(edit @guests, @sky)
+  stable.settle_all(edit @guests, edit @stalls_taken, @stall_count, @sky.tick)
+}
+
+fn fly_all(edit guests: List<Guest>, tick: Int) {
+  claim follows_from(guests, old guests)
+  claim every id, was in old guests { guests[id].is_settled() == was.is_settled() }
+  claim every guest in guests {
+    if guest.status is :expected { tick < guest.booking.due }
+  }
+
+  claim guests.count(guest => guest.is_housed()) == (old guests).count(guest => guest.is_housed())
+
+  for edit guest in guests { guest.fly(tick) }
+}
+
+fn leave_marks(edit sky: Sky, guests: [Guest]) {
+  claim sky.tick == old sky.tick
+  claim identical(sky.marks[..old sky.marks.size], (old sky.marks)[..])
+  claim every i in old sky.marks.size..sky.marks.size {
+    is_true_mark(sky.marks[i], guests) and guests[sky.marks[i].guest].is_flying()
+  }
+
+  for id, guest in guests {
+    invariant every i in old sky.marks.size..sky.marks.size {
+      is_true_mark(sky.marks[i], guests) and guests[sky.marks[i].guest].is_flying()
+    }
+
+    if guest.is_flying() { sky.mark(id, guest.booking.kind, guest.flight.place) }
+  }
+}
+
+fn feel_the_air(edit guests: List<Guest>, sky: Sky) {
+  claim follows_from(guests, old guests)
+  claim every id, was in old guests {
+    guests[id].status == was.status and identical(guests[id].flight.place, was.flight.place)
+  }
+
+  claim every id, guest in guests {
+    if guest.is_flying() {
+      guest.air == air_around(sky, id, guest) and guest.is_within_limits()
+    }
+  }
+
+  claim guests.count(guest => guest.is_housed()) == (old guests).count(guest => guest.is_housed())
+
+  swirls = sky.swirls()
+  for id, edit guest in guests {
+    if not guest.is_flying() { continue }
+    air = air_at(swirls, sky.wind(), id, guest.flight.place, guest.flight.heading)
+    guest.meet(air, sky.tick)
+  }
+}
+
+// These are the same guests, and nothing more has happened to those who were settled.
+spec fn follows_from(guests: [Guest], earlier: [Guest]) -> Bool {
+  guests.size == earlier.size and every id, was in earlier {
+    identical(guests[id].booking, was.booking)
+      and (not was.is_settled() or identical(guests[id], was))
+  }
+}
+
+spec fn is_true_mark(mark: Mark, guests: [Guest]) -> Bool {
+  0 <= mark.guest < guests.size
+    and guests[mark.guest].status != :expected
+    and mark.kind == guests[mark.guest].booking.kind
+    and identical(mark.place, guests[mark.guest].flight.place)
+}
+
+spec fn air_around(sky: Sky, id: Int, guest: Guest) -> Air {
+  air_at(sky.swirls(), sky.wind(), id, guest.flight.place, guest.flight.heading)
+}

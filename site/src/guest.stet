@@ -1,0 +1,108 @@
+// One guest's evening, from its arrival to a stall or to the next inn.
+import ./flight { Flight, arriving_from }
+import ./kinds { Air, Hazard, Kind }
+import ./route { Route }
+import ./wake { Place }
+
+// A guest appears at the tick that it's due, at the edge of the map, on a bearing from the meadow.
+pub data Booking { name: Text, kind: Kind, due: Size, bearing: F64 }
+
+pub type Diversion = tired | sent_on | no_room
+pub type Status = expected | flying | housed(stall: Int) | diverted(why: Diversion)
+
+pub data Abort { hazard: Hazard, air: Air, place: Place, tick: Int }
+
+pub data Guest {
+  booking: Booking,
+  flight: Flight,
+  status: Status = :expected,
+
+  // The air where it is now, or where its flight ended.
+  air: Air = Air {},
+
+  // The roughest air that it has put up with on any approach.
+  roughest: Air = Air {},
+  aborts: List<Abort> = [],
+
+  // The tick when it was housed or diverted.
+  settled_at: Int = 0,
+}
+
+pub fn Guest.new(take booking: Booking) -> Guest {
+  Guest { flight: arriving_from(booking.bearing), booking }
+}
+
+pub fn Guest.is_flying(self) -> Bool { @status is :flying }
+pub fn Guest.is_housed(self) -> Bool { @status is :housed(_) }
+pub fn Guest.is_settled(self) -> Bool { @status is :housed(_) | :diverted(_) }
+pub fn Guest.is_landing(self) -> Bool { @is_flying() and @flight.is_landing() }
+
+pub spec fn Guest.is_within_limits(self) -> Bool {
+  (not @flight.is_landing() or @air.wake <= @booking.kind.wake_limit)
+    and (not @flight.is_touching_down() or @air.crosswind <= @booking.kind.crosswind_limit)
+}
+
+// The tick when its wings give out.
+pub fn Guest.deadline(self) -> Int { @booking.due + @booking.kind.stamina_ticks() }
+
+pub fn Guest.fly(edit self, tick: Int) {
+  match @status {
+    :expected if tick >= @booking.due => @status = :flying
+    :flying => @flight.advance(@booking.kind)
+    else => {}
+  }
+}
+
+// Has the guest feel the air where it is. A wake can spoil any part of an approach, but a
+// crosswind only the touchdown.
+pub fn Guest.meet(edit self, air: Air, tick: Int) {
+  spec kind = (old @booking).kind
+  spec is_too_rough = old @flight.is_landing() and air.wake > kind.wake_limit
+  spec is_too_windy = old @flight.is_touching_down() and air.crosswind > kind.crosswind_limit
+  claim if is_too_rough or is_too_windy {
+    not @flight.is_landing() and @aborts.size == old @aborts.size + 1
+  } else {
+    identical(@flight, old @flight) and identical(@aborts, old @aborts)
+  }
+
+  @air = air
+  if not @flight.is_landing() { return }
+  felt = if @flight.is_touching_down() { air } else { Air { ..air, crosswind: 0 } }
+  if @booking.kind.hazard_in(felt) is some(hazard) {
+    @aborts.push(Abort { hazard, air, place: @flight.place, tick })
+    @flight.route = Route {}
+  } else if air.wake > @roughest.wake {
+    @roughest = air
+  }
+}
+
+// Ends the flight if the guest has landed, has tired, or has no stall left to hope for.
+pub fn Guest.settle(edit self, free_stall: Int?, tick: Int) {
+  stall = free_stall else {
+    @end_flight(:diverted(:no_room), tick)
+    return
+  }
+
+  if @flight.has_landed() {
+    @end_flight(:housed(stall), tick)
+  } else if tick >= @deadline() {
+    @end_flight(:diverted(:tired), tick)
+  }
+}
+
+// All that settling may change is the status of a flying guest, and that only for a good reason.
+pub spec fn Guest.is_outcome_of(self, was: Guest, tick: Int) -> Bool {
+  if not was.is_flying() { return identical(self, was) }
+  identical(self, Guest { ..was, status: @status, settled_at: @settled_at }) and match @status {
+    :flying => tick < @deadline() and not @flight.has_landed()
+    :housed(_) => @flight.has_landed()
+    :diverted(:tired) => tick >= @deadline()
+    :diverted(:no_room) => true
+    :expected | :diverted(:sent_on) => false
+  }
+}
+
+pub fn Guest.end_flight(edit self, status: Status, tick: Int) {
+  @status = status
+  @settled_at = tick
+}

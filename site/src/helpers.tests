@@ -1,0 +1,30 @@
+import ./evening { Evening }
+import ./field
+import ./guest { Booking }
+import ./kinds { Kind }
+import ./route { Route, Sketch }
+import ./ticks
+import ./vector { Vector }
+import ./wind { Weather }
+
+pub const calm = Weather { from: 0.0, knots: 0.0 }
+
+pub fn booking(kind: Kind, second: Size, bearing: F64, name: Str = "Guest") -> Booking {
+  Booking { name, kind, due: second * ticks.per_second, bearing }
+}
+
+pub fn run_to(edit evening: Evening, second: Int) {
+  while evening.sky.tick < second * ticks.per_second { evening.step() }
+}
+
+pub fn route_through(evening: Evening, id: Int, corners: [Vector]) -> Route {
+  var sketch = Sketch(evening.guests[id].flight.place.position)
+  for corner in corners { sketch.extend_to(corner) }
+  sketch.route()
+}
+
+// Waits for a guest to appear, and sends it straight to the meadow.
+pub fn bring_in(edit evening: Evening, id: Int) {
+  while evening.guests[id].status is :expected { evening.step() }
+  evening.assign(id, route_through(evening, id, [field.meadow]))
+}

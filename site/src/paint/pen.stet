@@ -1,0 +1,103 @@
+// Short ways to say the things that all the pictures are made of.
+import browser
+import math { tau }
+import ../field
+import ../vector { Vector }
+
+pub type Pen = CanvasRenderingContext2D
+
+pub const serif =
+  "'Iowan Old Style', 'Palatino Linotype', Palatino, Georgia, 'Liberation Serif', serif"
+
+// Clears the canvas, gives it so many pixels across, and scales the pen to the map's units.
+pub fn prepare(canvas: HTMLCanvasElement, pixels: F64) -> Pen? {
+  pen = try canvas.get_context("2d")
+  width = pixels.round().to_int_clamped(100, 2400)
+  scale = F64(width) / field.width
+  if canvas.width != width {
+    canvas.width = width
+    canvas.height = (field.height * scale).round()
+  }
+
+  pen.set_transform(scale, 0.0, 0.0, scale, 0.0, 0.0)
+  pen.clear_rect(0, 0, field.width, field.height)
+  pen.line_cap = :round
+  pen.line_join = :round
+  pen
+}
+
+pub fn disc(pen: Pen, center: Vector, radius: F64, color: Str) {
+  pen.fill_style = color
+  pen.begin_path()
+  pen.arc(center.x, center.y, radius, 0, tau)
+  pen.fill()
+}
+
+// Part of a circle, clockwise from one bearing to another.
+pub fn arc(pen: Pen, center: Vector, radius: F64, from: F64, to: F64, color: Str, width: F64) {
+  pen.stroke_style = color
+  pen.line_width = width
+  pen.begin_path()
+  pen.arc(center.x, center.y, radius, (from - 90.0).to_radians(), (to - 90.0).to_radians())
+  pen.stroke()
+}
+
+pub fn ring(pen: Pen, center: Vector, radius: F64, color: Str, width: F64) {
+  arc(pen, center, radius, 0.0, 360.0, color, width)
+}
+
+// A light that fades outward. `rgb` is three numbers, such as "255 200 120".
+pub fn glow(pen: Pen, center: Vector, radius: F64, rgb: Str, opacity: F64) {
+  light = pen.create_radial_gradient(center.x, center.y, 0, center.x, center.y, radius)
+  light.add_color_stop(0, "rgb({rgb} / {opacity})")
+  light.add_color_stop(1, "rgb({rgb} / 0)")
+  pen.fill_style = light
+  pen.fill_rect(center.x - radius, center.y - radius, radius * 2.0, radius * 2.0)
+}
+
+fn trace_through(pen: Pen, points: [Vector]) {
+  pen.begin_path()
+  for point in points { pen.line_to(point.x, point.y) }
+}
+
+pub fn line(pen: Pen, points: [Vector], color: Str, width: F64) {
+  trace_through(pen, points)
+  pen.stroke_style = color
+  pen.line_width = width
+  pen.stroke()
+}
+
+pub fn polygon(pen: Pen, points: [Vector], color: Str) {
+  trace_through(pen, points)
+  pen.fill_style = color
+  pen.fill()
+}
+
+// An outline is written as an SVG path.
+pub fn fill(pen: Pen, outline: Str, color: Str) {
+  pen.fill_style = color
+  pen.fill(Path2D(outline), :nonzero)
+}
+
+pub fn stroke(pen: Pen, outline: Str, color: Str, width: F64) {
+  pen.stroke_style = color
+  pen.line_width = width
+  pen.stroke(Path2D(outline))
+}
+
+// Draws with the origin moved to `at`, turned by an angle in radians, and scaled.
+pub fn placed(pen: Pen, at: Vector, angle: F64, scale: F64, draw: fn()) {
+  pen.save()
+  pen.translate(at.x, at.y)
+  pen.rotate(angle)
+  pen.scale(scale, scale)
+  draw()
+  pen.restore()
+}
+
+pub fn faded(pen: Pen, opacity: F64, draw: fn()) {
+  before = pen.global_alpha
+  pen.global_alpha = before * opacity.clamp(0.0, 1.0)
+  draw()
+  pen.global_alpha = before
+}

@@ -36,6 +36,36 @@ body { margin: 0; background: var(--night) }
 
 aside { display: flex; flex-direction: column; gap: 0.75rem; height: calc(100dvh - 2rem); overflow-y: auto }
 
+.welcome h1 { font-size: 2.5rem; line-height: 1.02; color: var(--lamp); margin: 0.75rem 0 }
+.welcome p { color: var(--dim); margin: 0 }
+
+.nights { display: grid; gap: 0.4rem; margin: 0; padding: 0; list-style: none }
+.night {
+  display: grid;
+  grid-template-columns: 1.6rem 1fr auto;
+  align-items: center;
+  gap: 0.5rem;
+  width: 100%;
+  padding: 0.55rem 0.75rem;
+  border: 1px solid var(--edge);
+  border-radius: var(--radius);
+  background: var(--raised);
+  text-align: start;
+}
+.night:hover { border-color: var(--lamp) }
+.night .numeral { font: 1.5rem var(--font-heading); color: var(--lamp) }
+.night strong { font: 600 1.1rem var(--font-heading) }
+.night small { display: block; color: var(--dim); font-size: 0.8rem }
+
+.desk { display: grid; gap: 0.5rem }
+.desk h1 { margin: 0; color: var(--lamp) }
+.desk dl { display: flex; justify-content: space-between; margin: 0 }
+.desk dt { color: var(--dim); font-size: 0.75rem }
+.desk dd { margin: 0; font-variant-numeric: tabular-nums }
+.controls { display: flex; gap: 0.4rem }
+.controls > button { flex: 1 }
+.controls > [aria-pressed="true"] { background: var(--lamp); color: var(--night) }
+
 @media (max-aspect-ratio: 1 / 1), (max-width: 620px) {
   .inn { grid-template-columns: minmax(0, 1fr); align-content: start; gap: 0; padding: 0 }
   .stage canvas { border-radius: 0 }

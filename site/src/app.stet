@@ -1,18 +1,16 @@
-import browser
-import ./paint/ground
-import ./paint/pen
-
-fn paint_ground(canvas: HTMLCanvasElement) {
-  if pen.prepare(canvas, 1920.0) is some(ready) { ground.paint(ready) }
-}
+import ./desk { Desk }
+import ./game
+import ./menu { Menu }
+import ./stage { Stage }
 
 view Page() {
   <main class="inn dark">
-    <div class="stage">
-      <canvas role="img" aria-label="The hilltop" on.mount={paint_ground(element)}></canvas>
-    </div>
+    <Stage/>
     <aside>
-      <h1>"Landing the Winged Horses"</h1>
+      match game.screen {
+        :menu => <Menu/>
+        :playing => <Desk/>
+      }
     </aside>
   </main>
 }

@@ -1,8 +1,27 @@
-import test_tabs { open_tab, role }
+import test_tabs { BrowserTab, css, open_tab, wait }
 
 with test_tabs
 
-test "the page opens on the hilltop" {
+fn play(title: Str) -> BrowserTab {
   tab = open_tab("/")
-  expect tab.is_visible("Landing the Winged Horses") and tab.is_visible(role(:img, "The hilltop"))
+  tab.set_frame_rate(4)
+  tab.click("Play {title}")
+  tab
+}
+
+fn wind(tab: BrowserTab) -> Text { tab.texts(css("#wind"))[0] }
+
+// The gale gusts to 19 knots after 5.75 seconds, and drops to 11 after 17.25.
+test "the wind changes as time passes, which Pause stops and Hurry triples" {
+  tab = play("The Turning Gale")
+  expect wind(tab) == "15 kn from the south"
+  wait(6s)
+  expect wind(tab) == "19 kn from the south-west"
+  tab.click("Pause")
+  wait(5s)
+  expect wind(tab) == "19 kn from the south-west"
+  tab.click("Resume")
+  tab.click("Hurry")
+  wait(4s)
+  expect wind(tab) == "11 kn from the south-west"
 }

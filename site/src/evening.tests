@@ -1,6 +1,5 @@
 import ./field
 import ./helpers { booking, bring_in, calm, route_through, run_to }
-import ./kinds { Kind }
 import ./vector { Vector }
 
 // Brings everyone straight in as they appear, and plays for 40 seconds.

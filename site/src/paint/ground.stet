@@ -3,7 +3,7 @@ import browser
 import random
 import ../field { meadow, meadow_radius }
 import ../vector { Vector, toward }
-import ./pen { Pen, disc, fill, glow, line, placed, polygon, ring, stroke }
+import ./brushes { Pen, disc, fill, glow, line, placed, polygon, ring, stroke }
 
 const lamplight = "255 196 110"
 const inn = Vector { x: 352.0, y: 292.0 }

@@ -6,6 +6,9 @@ import ../vector { Vector }
 
 pub type Pen = CanvasRenderingContext2D
 
+pub const danger = "#ff7088"
+pub const safe = "#8dffb0"
+
 pub const serif =
   "'Iowan Old Style', 'Palatino Linotype', Palatino, Georgia, 'Liberation Serif', serif"
 
@@ -100,4 +103,20 @@ pub fn faded(pen: Pen, opacity: F64, draw: fn()) {
   pen.global_alpha = before * opacity.clamp(0.0, 1.0)
   draw()
   pen.global_alpha = before
+}
+
+// Writes words with a dark edge, as near to `at` as they fit on the map. Returns where they went.
+pub fn label(pen: Pen, words: Str, at: Vector, color: Str, zoom: F64) -> Vector {
+  pen.font = "600 {14.0 * zoom}px system-ui, sans-serif"
+  pen.text_align = :center
+  pen.text_baseline = :middle
+  half = min(pen.measure_text(words).width / 2.0 + 8.0, field.width / 2.0)
+  x = at.x.clamp(half, field.width - half)
+  y = at.y.clamp(14.0 * zoom, field.height - 18.0 * zoom)
+  pen.stroke_style = "rgb(10 14 32 / 0.8)"
+  pen.line_width = 4.0 * zoom
+  pen.stroke_text(words, x, y)
+  pen.fill_style = color
+  pen.fill_text(words, x, y)
+  Vector { x, y }
 }

@@ -1,0 +1,25 @@
+// The first screen's panel, where an evening is chosen.
+import ./game
+import ./nights { Night, season }
+
+pub view Menu() {
+  <header class="welcome">
+    <h1>"Landing the Winged Horses"</h1>
+    <p>
+      "One hilltop inn, one meadow, and a sky full of tiring mounts. "
+      "Drag a path for each, and mind the rough air that big wings leave behind."
+    </p>
+  </header>
+  <ol class="nights">
+    for number, night in season {
+      <li><NightButton night={night} number="{number + 1}"/></li>
+    }
+  </ol>
+}
+
+view NightButton(night: Night, number: Str) {
+  <button class="plain night" aria-label="Play {night.title}" on.click={game.begin(night)}>
+    <span class="numeral">{number}</span>
+    <span><strong>{night.title}</strong><small>{night.blurb}</small></span>
+  </button>
+}

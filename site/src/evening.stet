@@ -97,7 +97,9 @@ fn leave_marks(edit sky: Sky, guests: [Guest]) {
       is_true_mark(sky.marks[i], guests) and guests[sky.marks[i].guest].is_flying()
     }
 
-    if guest.is_flying() { sky.mark(id, guest.booking.kind, guest.flight.place) }
+    if guest.is_flying() {
+      sky.mark(id, guest.booking.kind, guest.flight.place, guest.flight.heading)
+    }
   }
 }
 

@@ -1,6 +1,8 @@
 // The map: one canvas for the ground, and one over it for everything that moves.
 import browser
 import ./game
+import ./paint/air
+import ./paint/stalls
 import ./paint/ground
 import ./paint/mounts
 import ./paint/brushes { Pen, prepare }
@@ -31,7 +33,11 @@ fn animate(canvas: HTMLCanvasElement) {
 }
 
 fn paint_sky(pen: Pen, scene: Scene) {
+  stalls.paint(pen, scene)
+  air.paint_windsock(pen, scene)
   mounts.paint_shadows(pen, scene)
+  air.paint_wakes(pen, scene)
+  air.paint_wind(pen, scene)
   mounts.paint(pen, scene)
 }
 

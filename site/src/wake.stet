@@ -52,9 +52,9 @@ pub proof fn wakes_always_fade(kind: Kind, age: Int, later: Int) {
 pub data Place { position: Vector, height: F64 }
 
 // Where a guest was at one tick, and how far the air had drifted by then.
-pub data Mark { guest: Int, kind: Kind, place: Place, tick: Int, drift: Vector }
+pub data Mark { guest: Int, kind: Kind, place: Place, heading: Vector, tick: Int, drift: Vector }
 
-pub data Swirl { guest: Int, place: Place, radius: F64, strength: Int, born: Int }
+pub data Swirl { guest: Int, place: Place, heading: Vector, radius: F64, strength: Int, born: Int }
 
 // A swirl is at full strength in its middle, and gives out toward its edge.
 fn Swirl.felt_at(self, place: Place) -> Int {
@@ -80,13 +80,17 @@ pub fn Sky.new(weather: Weather) -> Sky { Sky { weather } }
 
 pub fn Sky.wind(self) -> Wind { @weather.wind_at(@tick) }
 
+pub fn Sky.drift_in_a_tick(self) -> Vector {
+  @wind().velocity() * (drift_per_knot / F64(ticks.per_second))
+}
+
 pub fn Sky.advance(edit self) {
-  @drift += @wind().velocity() * (drift_per_knot / F64(ticks.per_second))
+  @drift += @drift_in_a_tick()
   @tick += 1
 }
 
-pub fn Sky.mark(edit self, guest: Int, kind: Kind, place: Place) {
-  @marks.push(Mark { guest, kind, place, tick: @tick, drift: @drift })
+pub fn Sky.mark(edit self, guest: Int, kind: Kind, place: Place, heading: Vector) {
+  @marks.push(Mark { guest, kind, place, heading, tick: @tick, drift: @drift })
 }
 
 // What has become of the air at a mark. It has slid with the wind, sunk, spread and weakened.
@@ -99,6 +103,7 @@ fn Sky.swirl_from(self, mark: Mark) -> Swirl {
       position: mark.place.position + (@drift - mark.drift),
       height: max(mark.place.height - sinking * seconds, 0.0),
     },
+    heading: mark.heading,
     radius: fresh_radius(mark.kind) + spreading * seconds,
     strength: strength_at_age(mark.kind, age),
     born: mark.tick,

@@ -8,7 +8,7 @@ fn place(x: F64, y: F64, height: F64) -> Place { Place { position: Vector { x, y
 // The sky some seconds after guest 0 flew through (100, 100).
 fn sky_after(kind: Kind, weather: Weather, height: F64, seconds: Int) -> Sky {
   var sky = Sky(weather)
-  sky.mark(0, kind, place(100.0, 100.0, height))
+  sky.mark(0, kind, place(100.0, 100.0, height), toward(0.0))
   for _ in 0..seconds * ticks.per_second { sky.advance() }
   sky
 }
@@ -28,7 +28,7 @@ test "a wake sinks, spreads, weakens and slides with the wind" {
 test "a wake slides only from the moment that it's made" {
   var sky = Sky(westerly)
   for _ in 0..200 { sky.advance() }
-  sky.mark(0, :horse, place(100.0, 100.0, 50.0))
+  sky.mark(0, :horse, place(100.0, 100.0, 50.0), toward(0.0))
   expect wake_felt(sky, place(100.0, 100.0, 50.0)) == 45
 }
 

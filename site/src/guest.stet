@@ -36,6 +36,7 @@ pub fn Guest.is_flying(self) -> Bool { @status is :flying }
 pub fn Guest.is_housed(self) -> Bool { @status is :housed(_) }
 pub fn Guest.is_settled(self) -> Bool { @status is :housed(_) | :diverted(_) }
 pub fn Guest.is_landing(self) -> Bool { @is_flying() and @flight.is_landing() }
+pub fn Guest.has_route(self) -> Bool { @is_flying() and not @flight.route.points.is_empty() }
 
 pub spec fn Guest.is_within_limits(self) -> Bool {
   (not @flight.is_landing() or @air.wake <= @booking.kind.wake_limit)

@@ -1,0 +1,66 @@
+// What will happen if every route stays as it is. The rules have no chance in them, so a copy of
+// the evening is simply played ahead, and the forecast can't disagree with what follows.
+import ./evening { Evening }
+import ./guest { Abort, Diversion, Guest }
+import ./wake { Place }
+
+const ticks_between_samples = 4
+
+pub data Sample { tick: Int, place: Place, wake: Int }
+
+pub type Ending = lands | aborts(Abort) | diverts(Diversion) | circles
+
+pub data Outlook {
+  id: Int,
+  track: List<Sample>,
+  ending: Ending,
+  ends_at: Int,
+
+  // Everyone as they will be when this route ends.
+  guests: List<Guest>,
+}
+
+pub fn Outlook.guest(self) -> read Guest { @guests[@id] }
+
+// Has an outlook for each guest who has a route, in the order that the routes will end.
+pub fn forecast(take future: Evening) -> List<Outlook> {
+  var tracks = Map<Int, List<Sample>>()
+  for id, guest in future.guests {
+    if guest.has_route() { tracks[id] = [sample_of(future, id)] }
+  }
+
+  var outlooks = List<Outlook>()
+  while not tracks.is_empty() {
+    future.step()
+    for id in tracks.keys() {
+      ending = ending_of(future.guests[id], future.sky.tick)
+      if ending is not none or future.sky.tick % ticks_between_samples == 0 {
+        tracks.get_or_insert(id, []).push(sample_of(future, id))
+      }
+
+      if ending is some(reached) and tracks.swap_remove(id) is some(track) {
+        outlooks.push(Outlook {
+          id,
+          track,
+          ending: reached,
+          ends_at: future.sky.tick,
+          guests: future.guests,
+        })
+      }
+    }
+  }
+
+  outlooks
+}
+
+fn sample_of(evening: Evening, id: Int) -> Sample {
+  guest = evening.guests[id]
+  Sample { tick: evening.sky.tick, place: guest.flight.place, wake: guest.air.wake }
+}
+
+fn ending_of(guest: Guest, tick: Int) -> Ending? {
+  if guest.is_housed() { return :lands }
+  if guest.aborts.last() is some(abort) and abort.tick == tick { return :aborts(abort) }
+  if guest.status is :diverted(why) { return :diverts(why) }
+  if guest.has_route() { none } else { :circles }
+}

@@ -1,0 +1,53 @@
+import ./field
+import ./helpers { booking, bring_in, calm, route_through, run_to }
+import ./kinds { Kind }
+import ./vector { Vector }
+import ./wind { Weather }
+
+test "a goose's outlook turns bad when a dragon is sent in ahead of it" {
+  var evening = Evening([booking(:goose, 1, 270.0), booking(:dragon, 1, 0.0)], calm, 2)
+  bring_in(edit evening, 0)
+  expect forecast(evening).map(outlook => (outlook.id, outlook.ending)) == [(0, :lands)]
+
+  bring_in(edit evening, 1)
+  [dragon, goose] = forecast(evening) else panic("both have routes")
+  expect dragon.id == 1 and dragon.ending == :lands
+  expect goose.ending is :aborts(abort) and abort.air.stirred_by == 1
+}
+
+test "a route that stops short ends in circling, and one that's too long in a diversion" {
+  var evening = Evening([booking(:goose, 1, 270.0)], calm, 1)
+  run_to(edit evening, 1)
+  expect forecast(evening).is_empty()
+
+  corner = Vector { x: 900.0, y: 50.0 }
+  evening.assign(0, route_through(evening, 0, [corner]))
+  expect forecast(evening)[0].ending == :circles
+  evening.assign(0, route_through(evening, 0, [corner, Vector { y: 50.0 }, field.meadow]))
+  expect forecast(evening)[0].ending == :diverts(:tired)
+}
+
+type Second = Int where 0 <= it <= 9
+type Plan { kind: Kind, due: Second, bearing: u8, x: u8, y: u8 }
+
+test "every forecast comes true" (first: Plan, second: Plan, third: Plan, wind: u8) {
+  plans = [first, second, third]
+  weather = Weather { from: F64(wind) * 7.0, veer: 40.0, knots: F64(wind % 16), gust: 2.0 }
+  var evening =
+    Evening(plans.map(it => booking(it.kind, it.due, F64(it.bearing) * 1.4)), weather, 2)
+  run_to(edit evening, 10)
+  for id, plan in plans {
+    corner = Vector { x: 220.0 + F64(plan.x) * 2.0, y: 130.0 + F64(plan.y) * 2.0 }
+    evening.assign(id, route_through(evening, id, [corner, field.meadow]))
+  }
+
+  outlooks = forecast(evening)
+  expect outlooks.size == 3
+  for outlook in outlooks {
+    while evening.sky.tick < outlook.ends_at { evening.step() }
+    guest = evening.guests[outlook.id]
+    expect (outlook.ending == :lands) == guest.is_housed()
+    expect (outlook.ending is :aborts(_)) == (guest.aborts.size == 1)
+    expect outlook.track.last()?.place == guest.flight.place
+  }
+}

@@ -33,6 +33,9 @@ body { margin: 0; background: var(--night) }
 
 .stage { position: relative; aspect-ratio: 6 / 5; align-self: center; user-select: none }
 .stage canvas { position: absolute; inset: 0; width: 100%; height: 100%; border-radius: 14px }
+#sky.playing { touch-action: none }
+#sky.can-grab { cursor: grab }
+#sky.dragging { cursor: crosshair }
 
 aside { display: flex; flex-direction: column; gap: 0.75rem; height: calc(100dvh - 2rem); overflow-y: auto }
 

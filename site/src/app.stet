@@ -4,7 +4,7 @@ import ./menu { Menu }
 import ./stage { Stage }
 
 view Page() {
-  <main class="inn dark">
+  <main class="inn dark" on.keydown.escape={game.drop_draft()}>
     <Stage/>
     <aside>
       match game.screen {

@@ -1,15 +1,9 @@
-import test_tabs { BrowserTab, css, open_tab, wait }
+import test_tabs { BrowserTab, wait }
+import ./player { play, text_of }
 
 with test_tabs
 
-fn play(title: Str) -> BrowserTab {
-  tab = open_tab("/")
-  tab.set_frame_rate(4)
-  tab.click("Play {title}")
-  tab
-}
-
-fn wind(tab: BrowserTab) -> Text { tab.texts(css("#wind"))[0] }
+fn wind(tab: BrowserTab) -> Text { text_of(tab, "#wind") }
 
 // The gale gusts to 19 knots after 5.75 seconds, and drops to 11 after 17.25.
 test "the wind changes as time passes, which Pause stops and Hurry triples" {

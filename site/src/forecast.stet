@@ -2,7 +2,7 @@
 // the evening is simply played ahead, and the forecast can't disagree with what follows.
 import ./evening { Evening }
 import ./guest { Abort, Diversion, Guest }
-import ./wake { Place }
+import ./wake { Place, Swirl }
 
 const ticks_between_samples = 4
 
@@ -16,11 +16,10 @@ pub data Outlook {
   ending: Ending,
   ends_at: Int,
 
-  // Everyone as they will be when this route ends.
-  guests: List<Guest>,
+  // The guest and the rough air, as they will be when the route ends.
+  guest: Guest,
+  swirls: List<Swirl>,
 }
-
-pub fn Outlook.guest(self) -> read Guest { @guests[@id] }
 
 // Has an outlook for each guest who has a route, in the order that the routes will end.
 pub fn forecast(take future: Evening) -> List<Outlook> {
@@ -44,7 +43,8 @@ pub fn forecast(take future: Evening) -> List<Outlook> {
           track,
           ending: reached,
           ends_at: future.sky.tick,
-          guests: future.guests,
+          guest: future.guests[id],
+          swirls: future.sky.swirls(),
         })
       }
     }

@@ -1,9 +1,17 @@
-// The evening that's being played, and its clock.
+// The evening that's being played, its clock, and the route that's being drawn.
 import ./evening { Evening }
+import ./forecast { Outlook, forecast }
 import ./nights { Night, season }
+import ./route { Route, Sketch }
+import ./sweep { Sweep }
 import ./ticks
+import ./vector { Vector }
 
 pub type Screen = menu | playing
+
+pub data Drag { pointer: Int, pressed_at: Vector, sketch: Sketch }
+pub type Hand = pointer(Drag) | keys(Sweep)
+pub data Draft { hand: Hand, route: Route }
 
 pub var screen = Screen.menu
 pub var night: Night = season[0]
@@ -14,6 +22,15 @@ pub var is_hurried = false
 // The share of the next tick that has already passed.
 pub var lead = 0.0
 
+// A selected guest is always a flying one.
+pub var selected: Int? = none
+
+// A route for the selected guest that hasn't been given to it yet. Time stands still meanwhile.
+pub var draft: Draft? = none
+
+// These change only when a route does, since all else was foreseen.
+pub var outlooks: List<Outlook> = []
+
 const hurried_pace = 3.0
 
 pub fn begin(chosen: Night) {
@@ -23,18 +40,64 @@ pub fn begin(chosen: Night) {
   @is_hurried = false
   @lead = 0.0
   @screen = :playing
+  select(none)
 }
 
-pub fn leave() { @screen = :menu }
+pub fn leave() {
+  @screen = :menu
+  select(none)
+}
 
 pub fn toggle_pause() { @is_paused = not @is_paused }
 pub fn toggle_hurry() { @is_hurried = not @is_hurried }
 
 pub fn pass_time(seconds: F64) {
-  if @screen != :playing or @is_paused { return }
+  if @screen != :playing or @is_paused or @draft is not none { return }
   @lead += seconds * F64(ticks.per_second) * if @is_hurried { hurried_pace } else { 1.0 }
   while @lead >= 1.0 {
     @lead -= 1.0
-    @evening.step()
+    step()
   }
+}
+
+fn step() {
+  @evening.step()
+  now = @evening.sky.tick
+  @outlooks.retain(outlook => outlook.ends_at > now)
+  if @selected is some(id) and not @evening.guests[id].is_flying() { @selected = none }
+}
+
+// Drops any draft, since that belonged to whoever was selected before.
+pub fn select(id: Int?) {
+  @selected = if id is some(wanted) and @evening.guests[wanted].is_flying() { wanted } else { none }
+  drop_draft()
+}
+
+pub fn propose(hand: Hand) {
+  id = @selected else return
+  flight = @evening.guests[id].flight
+  route = match hand {
+    // Until the pointer has moved, the guest keeps the route that it has.
+    :pointer(drag) => if drag.sketch.is_blank() { flight.route } else { drag.sketch.route() }
+    :keys(sweep) => sweep.sketch_from(flight.place.position).route()
+  }
+
+  @draft = Draft { hand, route }
+  look_ahead()
+}
+
+pub fn fly_draft() {
+  if @selected is some(id) and @draft is some(draft) { @evening.assign(id, draft.route) }
+  drop_draft()
+}
+
+pub fn drop_draft() {
+  @draft = none
+  look_ahead()
+}
+
+fn look_ahead() {
+  var future = @evening
+  if @selected is some(id) and @draft is some(draft) { future.assign(id, draft.route) }
+  @outlooks = forecast(future)
 }

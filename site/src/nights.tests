@@ -10,7 +10,7 @@ fn with_sweep(take evening: Evening, id: Int, sweep: Sweep) -> Evening {
 // Any landing counts for more than all the stars.
 fn promise_of(evening: Evening) -> Int {
   forecast(evening).sum(outlook => {
-    if outlook.ending == :lands { 100 + (stars_from(outlook.guest()) else 0) } else { 0 }
+    if outlook.ending == :lands { 100 + (stars_from(outlook.guest) else 0) } else { 0 }
   })
 }
 

@@ -1,5 +1,6 @@
 // What each guest writes in the visitors' book.
 import ./guest { Guest }
+import ./kinds { Air }
 import ./ticks
 
 pub type Stars = Int where 1 <= it <= 5
@@ -73,16 +74,18 @@ pub fn review_by(guests: [Guest], id: Int) -> Text {
   }
 }
 
+// The name of the guest whose wake this air is.
+pub fn stirrer(air: Air, guests: [Guest]) -> Text {
+  air.stirred_by.map(id => guests[id].booking.name) else "someone"
+}
+
 fn grumble(guests: [Guest], guest: Guest, complaint: Complaint) -> Text {
   match complaint {
     :went_round => {
       times = if guest.aborts.size == 1 { "once" } else { "{guest.aborts.size} times" }
       "We had to go round {times}."
     }
-    :bumpy => {
-      culprit = guest.roughest.stirred_by.map(id => guests[id].booking.name) else "someone"
-      "Lost my hat in {culprit}'s wake."
-    }
+    :bumpy => "Lost my hat in {stirrer(guest.roughest, guests)}'s wake."
     :sideways => "Came in sideways, with {guest.air.crosswind} knots across us."
     :weary => {
       seconds = ticks.whole_seconds(guest.settled_at - guest.booking.due)

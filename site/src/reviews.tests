@@ -1,6 +1,5 @@
 import ./guest { Abort, Status }
 import ./helpers { booking }
-import ./kinds { Air }
 
 // A horse that came at second 10, and whose flight ended 25 seconds later.
 fn horse(status: Status) -> Guest {

@@ -1,6 +1,8 @@
 // The map: one canvas for the ground, and one over it for everything that moves.
 import browser
+import ./dragging { zoom_for }
 import ./game
+import ./paint/routes
 import ./paint/air
 import ./paint/stalls
 import ./paint/ground
@@ -10,11 +12,6 @@ import ./paint/scene { Scene }
 
 // A hidden tab gets no frames, so a longer gap than this counts as this.
 const longest_frame_ms = 250.0
-
-// On a map that's fewer screen pixels across than this, mounts and words are enlarged.
-const roomy_width = 760.0
-
-fn zoom_for(width: F64) -> F64 { (roomy_width / max(width, 1.0)).clamp(1.0, 2.1) }
 
 fn paint_ground(canvas: HTMLCanvasElement) {
   if prepare(canvas, 1920.0) is some(pen) { ground.paint(pen) }
@@ -28,7 +25,14 @@ fn animate(canvas: HTMLCanvasElement) {
     last_frame = now
     width = F64(canvas.client_width)
     pen = prepare(canvas, width * window.device_pixel_ratio) else return
-    paint_sky(pen, Scene { evening: game.evening, lead: game.lead, zoom: zoom_for(width) })
+    paint_sky(pen, Scene {
+      evening: game.evening,
+      outlooks: game.outlooks,
+      selected: game.selected,
+      draft_route: game.draft?.route,
+      lead: game.lead,
+      zoom: zoom_for(width),
+    })
   }
 }
 
@@ -38,17 +42,31 @@ fn paint_sky(pen: Pen, scene: Scene) {
   mounts.paint_shadows(pen, scene)
   air.paint_wakes(pen, scene)
   air.paint_wind(pen, scene)
+  routes.paint(pen, scene)
   mounts.paint(pen, scene)
+  routes.paint_verdicts(pen, scene)
 }
 
 pub view Stage() {
+  var can_grab = false
+
   <div class="stage">
     <canvas aria-hidden="true" on.mount={paint_ground(element)}></canvas>
     <canvas
       id="sky"
       role="img"
       aria-label="The sky over the inn"
+      class.playing={game.screen == :playing}
+      class.can-grab={@can_grab}
+      class.dragging={dragging.is_dragging}
       on.mount={await animate(element)}
+      on.pointerdown={dragging.press(event)}
+      on.pointermove={
+        @can_grab = dragging.guest_under(event) is not none
+        dragging.move(event)
+      }
+      on.pointerup={dragging.release(event)}
+      on.pointercancel={dragging.cancel(event)}
     ></canvas>
   </div>
 }

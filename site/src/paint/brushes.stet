@@ -7,6 +7,7 @@ import ../vector { Vector }
 pub type Pen = CanvasRenderingContext2D
 
 pub const danger = "#ff7088"
+pub const caution = "#ff9d4d"
 pub const safe = "#8dffb0"
 
 pub const serif =
@@ -105,18 +106,35 @@ pub fn faded(pen: Pen, opacity: F64, draw: fn()) {
   pen.global_alpha = before
 }
 
-// Writes words with a dark edge, as near to `at` as they fit on the map. Returns where they went.
-pub fn label(pen: Pen, words: Str, at: Vector, color: Str, zoom: F64) -> Vector {
-  pen.font = "600 {14.0 * zoom}px system-ui, sans-serif"
+// Sets the font, and returns the nearest spot to `at` where the words fit on the map, and their
+// width.
+fn fit(pen: Pen, words: Str, at: Vector, size: F64) -> (Vector, F64) {
+  pen.font = "600 {size}px system-ui, sans-serif"
   pen.text_align = :center
   pen.text_baseline = :middle
-  half = min(pen.measure_text(words).width / 2.0 + 8.0, field.width / 2.0)
+  width = pen.measure_text(words).width
+  half = min(width / 2.0 + size, field.width / 2.0)
   x = at.x.clamp(half, field.width - half)
-  y = at.y.clamp(14.0 * zoom, field.height - 18.0 * zoom)
+  y = at.y.clamp(size * 1.3, field.height - size * 1.3)
+  (Vector { x, y }, width)
+}
+
+// Writes words with a dark edge, and returns where they went.
+pub fn label(pen: Pen, words: Str, at: Vector, color: Str, zoom: F64) -> Vector {
+  (spot, _) = fit(pen, words, at, 14.0 * zoom)
   pen.stroke_style = "rgb(10 14 32 / 0.8)"
   pen.line_width = 4.0 * zoom
-  pen.stroke_text(words, x, y)
+  pen.stroke_text(words, spot.x, spot.y)
   pen.fill_style = color
-  pen.fill_text(words, x, y)
-  Vector { x, y }
+  pen.fill_text(words, spot.x, spot.y)
+  spot
+}
+
+// Writes words on a dark plate.
+pub fn placard(pen: Pen, words: Str, at: Vector, color: Str, zoom: F64) {
+  (spot, width) = fit(pen, words, at, 15.0 * zoom)
+  half = Vector { x: width / 2.0 }
+  line(pen, [spot - half, spot + half], "rgb(14 18 38 / 0.88)", 28.0 * zoom)
+  pen.fill_style = color
+  pen.fill_text(words, spot.x, spot.y)
 }

@@ -5,7 +5,7 @@ import ../flight { cruising_height }
 import ../guest { Guest }
 import ../vector { Vector }
 import ./figures { color_of, wing_spread }
-import ./brushes { Pen, arc, danger, faded, label, line, placed }
+import ./brushes { Pen, arc, danger, faded, glow, label, line, placed }
 import ./scene { Scene }
 
 const warning_seconds = 4.0
@@ -24,6 +24,10 @@ pub fn paint_shadows(pen: Pen, scene: Scene) {
 
 pub fn paint(pen: Pen, scene: Scene) {
   guests = scene.evening.guests
+  if scene.selected is some(id) {
+    glow(pen, scene.position_of(guests[id]), 62.0 * scene.zoom.sqrt(), "255 240 200", 0.45)
+  }
+
   for guest in guests.sorted_by(guest => guest.flight.place.height.to_int_clamped()) {
     match guest.status {
       :expected => paint_herald(pen, scene, guest)

@@ -1,17 +1,29 @@
 import ../evening { Evening }
+import ../forecast { Outlook }
 import ../guest { Guest }
+import ../route { Route }
 import ../ticks
 import ../vector { Vector }
 
 // All that one frame shows.
 pub data Scene {
   evening: read Evening,
+  outlooks: [Outlook],
+  selected: Int?,
+  draft_route: Route?,
 
   // The share of the next tick that has already passed, which keeps motion smooth.
   lead: F64,
 
   // Mounts and words are enlarged by this on a small screen.
   zoom: F64,
+}
+
+pub fn Scene.is_drafting(self, id: Int) -> Bool { @selected == id and @draft_route is not none }
+
+pub fn Scene.route_of(self, id: Int) -> Route {
+  if @selected == id and @draft_route is some(route) { return route }
+  @evening.guests[id].flight.route
 }
 
 pub fn Scene.seconds_since(self, tick: Int) -> F64 {

@@ -1,0 +1,99 @@
+import test_tabs { BrowserTab, css, wait }
+import ./player {
+  color_at, draw, east_of_meadow, first_lanterns, is_like, meadow, move_to, north_of_meadow,
+  on_screen, sketch, text_of, thistledown,
+}
+
+with test_tabs
+
+fn lands_soon(tab: BrowserTab) -> Bool {
+  wait(14s)
+  text_of(tab, "#stalls") == "1 of 3 taken"
+}
+
+test "a horse that's dragged in along the wind gets a stall" {
+  tab = first_lanterns()
+  draw(tab, [thistledown, (780.0, 390.0), east_of_meadow, meadow])
+  wait(250ms)
+  expect is_like(color_at(tab, (600.0, 390.0)), 159, 220, 255)
+  expect lands_soon(tab)
+}
+
+test "a horse that's dragged in across the wind doesn't" {
+  tab = first_lanterns()
+  draw(tab, [thistledown, north_of_meadow, meadow])
+  expect not lands_soon(tab)
+}
+
+test "a drag that starts on empty sky does nothing" {
+  tab = first_lanterns()
+  draw(tab, [(700.0, 200.0), east_of_meadow, meadow])
+  expect not lands_soon(tab)
+}
+
+test "the sky waits while a path is drawn" {
+  tab = first_lanterns()
+  sketch(tab, [thistledown, east_of_meadow])
+  wait(55s)
+  move_to(tab, meadow)
+  tab.pointer_up()
+  expect lands_soon(tab)
+}
+
+test "a tap beside a mount selects it, and leaves its route alone" {
+  tab = first_lanterns()
+  draw(tab, [thistledown, east_of_meadow, meadow])
+  draw(tab, [(860.0, 42.0), (857.0, 42.0)])
+  expect lands_soon(tab)
+}
+
+test "Escape drops a path in mid-drag, and the old route stands" {
+  tab = first_lanterns()
+  draw(tab, [thistledown, east_of_meadow, meadow])
+  sketch(tab, [thistledown, north_of_meadow])
+  tab.press("escape")
+  move_to(tab, meadow)
+  tab.pointer_up()
+  expect lands_soon(tab)
+}
+
+fn touch(tab: BrowserTab, points: [(F64, F64)], finger: Int = 1) {
+  for i, point in points {
+    (x, y) = on_screen(tab, point)
+    if i == 0 {
+      tab.finger_down(css("#sky"), x, y, finger: finger)
+    } else {
+      tab.finger_move(css("#sky"), x, y, finger: finger)
+    }
+  }
+}
+
+test "a second finger doesn't disturb the first" {
+  tab = first_lanterns()
+  touch(tab, [thistledown, east_of_meadow, meadow])
+  touch(tab, [(100.0, 100.0), north_of_meadow], finger: 2)
+  tab.finger_up(finger: 2)
+  tab.finger_up()
+  expect lands_soon(tab)
+}
+
+test "a touch that's canceled gives no route, and lets the clock run" {
+  tab = first_lanterns()
+  touch(tab, [thistledown, east_of_meadow, meadow])
+  tab.cancel_touch()
+  tab.click("Hurry")
+  wait(4s)
+  expect text_of(tab, "#stalls") == "0 of 3 taken"
+  expect color_at(tab, thistledown).a < 200
+}
+
+// In 8 knots a horse can be up to 69 degrees off the wind.
+test "the meadow's edge is green where the selected mount may cross it" {
+  tab = first_lanterns()
+  expect not is_like(color_at(tab, (549.0, 390.0)), 141, 255, 176)
+  draw(tab, [thistledown])
+  wait(250ms)
+  expect is_like(color_at(tab, (549.0, 390.0)), 141, 255, 176)
+  expect is_like(color_at(tab, (411.0, 390.0)), 141, 255, 176)
+  expect not is_like(color_at(tab, (480.0, 321.0)), 141, 255, 176)
+}

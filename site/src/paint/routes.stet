@@ -1,0 +1,120 @@
+// The routes ahead of the mounts, what the forecast says of them, and the gates of the meadow.
+import browser
+import ../field { meadow, meadow_radius }
+import ../forecast { Outlook }
+import ../guest { Guest }
+import ../ticks
+import ../vector { Vector, toward }
+import ../verdicts { verdict_on }
+import ./brushes {
+  Pen, arc, caution, danger, disc, faded, line, placard, placed, ring, safe, stroke,
+}
+import ./figures { color_of }
+import ./scene { Scene }
+
+const degrees_per_gate_piece = 2
+
+pub fn paint(pen: Pen, scene: Scene) {
+  if scene.selected is some(id) { paint_gates(pen, scene, id) }
+  for outlook in scene.outlooks {
+    if scene.is_drafting(outlook.id) { paint_coming_wake(pen, outlook) }
+    paint_route(pen, scene, outlook)
+  }
+}
+
+// These go over the mounts, so that nothing hides them.
+pub fn paint_verdicts(pen: Pen, scene: Scene) {
+  for outlook in scene.outlooks {
+    spot = outlook.guest.flight.place.position
+    if outlook.ending is :aborts(_) | :diverts(_) { paint_cross(pen, spot, scene.zoom) }
+    if scene.is_drafting(outlook.id) { paint_verdict(pen, scene, outlook, spot) }
+  }
+}
+
+fn paint_verdict(pen: Pen, scene: Scene, outlook: Outlook, spot: Vector) {
+  color = match outlook.ending {
+    :lands => safe
+    :circles => "#f6ecd6"
+    :aborts(_) | :diverts(_) => danger
+  }
+
+  // The words are kept clear of the meadow, where the player is aiming.
+  clear_of_meadow = meadow_radius + 24.0 + 16.0 * scene.zoom
+  above = spot.y - 40.0 * scene.zoom
+  y = if (above - meadow.y).abs() < clear_of_meadow { meadow.y - clear_of_meadow } else { above }
+  placard(pen, verdict_on(outlook, scene.evening), Vector { x: spot.x, y }, color, scene.zoom)
+}
+
+// The meadow's edge turns green where this guest could cross it, in the wind that it will find.
+fn paint_gates(pen: Pen, scene: Scene, id: Int) {
+  guest = scene.evening.guests[id]
+  kind = guest.booking.kind
+  route = scene.route_of(id)
+  start = guest.flight.place.position
+  distance = route.length_from(start) + (route.points.last() else start).distance_to(meadow)
+  flying_ticks = (distance / kind.speed * F64(ticks.per_second)).to_int_clamped()
+  wind = scene.evening.sky.weather.wind_at(scene.evening.sky.tick + flying_ticks)
+  pen.line_cap = :butt
+  for degrees in 0..360 by degrees_per_gate_piece {
+    bearing = F64(degrees)
+    crosswind = wind.across(toward(bearing))
+    if crosswind > kind.crosswind_limit { continue }
+    width = scene.zoom.sqrt() * if crosswind <= kind.crosswind_limit / 2 { 11.0 } else { 4.0 }
+    reach = F64(degrees_per_gate_piece) * 0.65
+    arc(
+      pen,
+      meadow,
+      meadow_radius + 5.0 + width / 2.0,
+      bearing - reach,
+      bearing + reach,
+      safe,
+      width,
+    )
+  }
+
+  pen.line_cap = :round
+}
+
+// The whole route is dotted, and as much as will really be flown is drawn solid over that.
+fn paint_route(pen: Pen, scene: Scene, outlook: Outlook) {
+  guest = scene.evening.guests[outlook.id]
+  kind = guest.booking.kind
+  width = scene.zoom * if scene.selected == outlook.id { 4.0 } else { 2.6 }
+  start = scene.position_of(guest)
+  pen.set_line_dash([0.1, width * 2.4])
+  line(pen, scene.route_of(outlook.id).points.reversed() + [start], color_of(kind), width * 0.8)
+  pen.set_line_dash(List<F64>())
+  if outlook.ending == :circles { return }
+
+  ahead = outlook.track.filter(sample => sample.tick > scene.evening.sky.tick + 1)
+  points = [start] + ahead.map(sample => sample.place.position)
+  line(pen, points, "rgb(10 14 32 / 0.45)", width + 3.0)
+  line(pen, points, color_of(kind), width)
+  for sample in ahead {
+    if sample.wake > kind.wake_limit / 2 { disc(pen, sample.place.position, width + 1.0, caution) }
+  }
+}
+
+fn paint_cross(pen: Pen, spot: Vector, zoom: F64) {
+  placed(pen, spot, 0.0, zoom, () => {
+    disc(pen, Vector {}, 10.0, danger)
+    stroke(pen, "M-4 -4 L4 4 M-4 4 L4 -4", "#1a1026", 2.6)
+  })
+}
+
+// Outlines where the wake that spoils a draft will have got to, which may be nowhere near it yet.
+fn paint_coming_wake(pen: Pen, outlook: Outlook) {
+  :aborts(abort) = outlook.ending else return
+  if abort.hazard != :wake { return }
+  pen.set_line_dash([3.0, 7.0])
+  for swirl in outlook.swirls {
+    if swirl.guest != abort.air.stirred_by or swirl.born % 15 != 0 { continue }
+    nearness = 1.0 - swirl.place.position.distance_to(abort.place.position) / 190.0
+    faded(pen, nearness, () => {
+      disc(pen, swirl.place.position, swirl.radius, "rgb(255 112 136 / 0.12)")
+      ring(pen, swirl.place.position, swirl.radius, danger, 1.3)
+    })
+  }
+
+  pen.set_line_dash(List<F64>())
+}

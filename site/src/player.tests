@@ -1,0 +1,64 @@
+// What a player does with the page, in the map's own units.
+import test_tabs { BrowserTab, TestColor, css, open_tab, wait }
+
+pub type Point = (F64, F64)
+
+pub const meadow: Point = (480.0, 390.0)
+
+// In First Lanterns the wind is 8 knots from the west. Thistledown comes in on a bearing of 50
+// degrees, and is here after a second.
+pub const thistledown: Point = (895.0, 42.0)
+pub const east_of_meadow: Point = (680.0, 390.0)
+pub const north_of_meadow: Point = (480.0, 190.0)
+
+pub fn open_page() -> BrowserTab {
+  tab = open_tab("/")
+  tab.resize(1000, 700)
+  tab.set_frame_rate(4)
+  tab
+}
+
+pub fn play(title: Str) -> BrowserTab {
+  tab = open_page()
+  tab.click("Play {title}")
+  tab
+}
+
+pub fn first_lanterns() -> BrowserTab {
+  tab = play("First Lanterns")
+  wait(1s)
+  tab
+}
+
+pub fn text_of(tab: BrowserTab, selector: Str) -> Text { tab.texts(css(selector)).join(" | ") }
+
+pub fn on_screen(tab: BrowserTab, point: Point) -> Point {
+  scale = tab.bounding_box(css("#sky")).width / 960.0
+  (point.0 * scale, point.1 * scale)
+}
+
+pub fn move_to(tab: BrowserTab, point: Point) {
+  (x, y) = on_screen(tab, point)
+  tab.point_at(css("#sky"), x, y)
+}
+
+// Presses at the first point and moves through the rest, without letting go.
+pub fn sketch(tab: BrowserTab, points: [Point]) {
+  move_to(tab, points[0])
+  tab.pointer_down()
+  for point in points[1..] { move_to(tab, point) }
+}
+
+pub fn draw(tab: BrowserTab, points: [Point]) {
+  sketch(tab, points)
+  tab.pointer_up()
+}
+
+pub fn color_at(tab: BrowserTab, point: Point) -> TestColor {
+  (x, y) = on_screen(tab, point)
+  tab.color_at(css("#sky"), x, y)
+}
+
+pub fn is_like(color: TestColor, r: Int, g: Int, b: Int) -> Bool {
+  color.a > 200 and (color.r - r).abs() + (color.g - g).abs() + (color.b - b).abs() < 45
+}

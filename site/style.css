@@ -9,6 +9,8 @@
   --cream: #f6ecd6;
   --dim: #aab2cf;
   --lamp: #ffcd78;
+  --good: #8dffb0;
+  --bad: #ff8da0;
   --font-heading: "Iowan Old Style", "Palatino Linotype", Palatino, Georgia, "Liberation Serif", serif;
   --radius: 10px;
 }
@@ -68,6 +70,40 @@ aside { display: flex; flex-direction: column; gap: 0.75rem; height: calc(100dvh
 .controls { display: flex; gap: 0.4rem }
 .controls > button { flex: 1 }
 .controls > [aria-pressed="true"] { background: var(--lamp); color: var(--night) }
+
+.news { margin: 0; min-height: 1.4em; color: var(--dim); font: italic 0.95rem var(--font-heading) }
+.good { color: var(--good) }
+.bad { color: var(--bad) }
+
+.mounts { display: grid; gap: 0.35rem; margin: 0; padding: 0; list-style: none; outline: none }
+.mount {
+  position: relative;
+  display: grid;
+  grid-template-columns: 1fr auto;
+  align-items: baseline;
+  padding: 0.35rem 0.6rem 0.5rem 3.4rem;
+  border: 1px solid var(--edge);
+  border-radius: var(--radius);
+  background: var(--raised);
+  font-size: 0.8rem;
+  font-variant-numeric: tabular-nums;
+}
+.mount:hover, .mount.selected { border-color: var(--kind) }
+.mount.selected { background: #273256 }
+.mount > .plain { position: static; text-align: start; color: var(--kind); font: 1rem var(--font-heading) }
+.mount > .plain::after { content: ""; position: absolute; inset: 0 }
+.mount .portrait { position: absolute; left: 0.4rem; top: 0.75rem }
+.portrait { width: 2.6rem; height: 2.6rem }
+.strength:not(.bad) { color: var(--dim) }
+.plan, .gauges, .send-on { grid-column: 1 / -1; margin: 0 }
+.send-on { position: relative; justify-self: start; margin-top: 0.4rem; font-size: inherit }
+
+.gauges { display: grid; grid-template-columns: 1fr 1fr; gap: 0.75rem }
+.gauge { color: var(--dim); font-size: 0.72rem; background: linear-gradient(var(--night) 0 0) bottom / 100% 4px no-repeat }
+.gauge b { color: var(--cream) }
+.gauge i { display: block; height: 4px; border-radius: 2px; background: var(--good); opacity: 0.35 }
+.gauge.over i { background: var(--bad) }
+.gauge.counts i { opacity: 1 }
 
 @media (max-aspect-ratio: 1 / 1), (max-width: 620px) {
   .inn { grid-template-columns: minmax(0, 1fr); align-content: start; gap: 0; padding: 0 }

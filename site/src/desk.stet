@@ -1,8 +1,11 @@
 // The panel beside the map while an evening is played.
 import icons { Icon }
+import ./cards { Card }
 import ./game
+import ./verdicts { news_of }
 
 pub view Desk() {
+  live still_to_come = game.evening.guests.count(guest => guest.status == :expected)
   live wind = game.evening.sky.wind()
 
   <header class="desk">
@@ -13,6 +16,7 @@ pub view Desk() {
         <dt>"Stalls"</dt>
         <dd id="stalls">"{game.evening.stalls_taken} of {game.evening.stall_count} taken"</dd>
       </div>
+      <div><dt>"To come"</dt><dd id="to-come">"{@still_to_come}"</dd></div>
     </dl>
     <div class="controls">
       <button on.click={game.toggle_pause()}>
@@ -28,4 +32,10 @@ pub view Desk() {
       <button class="ghost" on.click={game.leave()}>"Leave"</button>
     </div>
   </header>
+  <p class="news" role="status">{news_of(game.evening) else "The lanterns are lit."}</p>
+  <ul class="mounts" aria-label="Mounts in the sky" tabindex="-1">
+    for id, guest in game.evening.guests key id {
+      if guest.is_flying() { <Card id={id} guest={guest}/> }
+    }
+  </ul>
 }

@@ -96,6 +96,11 @@ pub fn drop_draft() {
   look_ahead()
 }
 
+pub fn send_on(id: Int) {
+  @evening.send_on(id)
+  select(none)
+}
+
 fn look_ahead() {
   var future = @evening
   if @selected is some(id) and @draft is some(draft) { future.assign(id, draft.route) }

@@ -2,6 +2,7 @@
 import browser
 import ./dragging { zoom_for }
 import ./game
+import ./paint/notices
 import ./paint/routes
 import ./paint/air
 import ./paint/stalls
@@ -44,6 +45,7 @@ fn paint_sky(pen: Pen, scene: Scene) {
   air.paint_wind(pen, scene)
   routes.paint(pen, scene)
   mounts.paint(pen, scene)
+  notices.paint(pen, scene)
   routes.paint_verdicts(pen, scene)
 }
 

@@ -25,3 +25,33 @@ pub fn verdict_on(outlook: Outlook, evening: Evening) -> Text {
     :circles => "Path doesn't end on the meadow"
   }
 }
+
+// The latest thing that has happened to anyone.
+pub fn news_of(evening: Evening) -> Text? {
+  var events = List<(Int, Text)>()
+  for guest in evening.guests {
+    name = guest.booking.name
+    if guest.status != :expected {
+      events.push((guest.booking.due, "{name} the {guest.booking.kind.name} is here."))
+    }
+
+    if guest.aborts.last() is some(abort) {
+      events.push((abort.tick, "{name} aborted: {cause_of(abort, guest, evening.guests)}."))
+    }
+
+    if guest.is_settled() { events.push((guest.settled_at, "{name}: {fate_of(guest)}.")) }
+  }
+
+  events.sorted_by(event => event.0).last()?.1
+}
+
+pub fn fate_of(guest: Guest) -> Text {
+  match guest.status {
+    :expected => "expected"
+    :flying => "aloft"
+    :housed(stall) => "housed in stall {stall + 1}"
+    :diverted(:tired) => "diverted, too tired"
+    :diverted(:sent_on) => "diverted, sent on"
+    :diverted(:no_room) => "diverted, no stall left"
+  }
+}

@@ -1,0 +1,83 @@
+// A card for each mount in the sky, with the air that it feels beside its limits.
+import ./game
+import ./guest { Guest }
+import ./kinds { Kind }
+import ./paint/figures { Shape, color_of, figure_of }
+import ./ticks
+import ./verdicts { cause_of, verdict_on }
+
+pub view Card(id: Int, guest: Guest) {
+  live kind = guest.booking.kind
+  live name = guest.booking.name
+  live outlook = game.outlooks.first_where(outlook => outlook.id == id)
+  live ticks_left = guest.deadline() - game.evening.sky.tick
+  live is_selected = game.selected == id
+
+  <li class="mount" class.selected={@is_selected} style.--kind={color_of(@kind)}>
+    <button
+      class="plain"
+      aria-label="Select {@name}"
+      aria-pressed={@is_selected}
+      on.click={game.select(id)}
+    >
+      <Portrait kind={@kind}/>
+      <strong>{@name}</strong>
+    </button>
+    <span class="strength" class.bad={@ticks_left * 10 < @kind.stamina_ticks() * 3}>
+      "tires in {ticks.whole_seconds(@ticks_left)} s"
+    </span>
+    if @outlook is some(outlook) {
+      <p
+        class="plan"
+        class.good={outlook.ending == :lands}
+        class.bad={outlook.ending is :aborts(_) | :diverts(_)}
+      >
+        {verdict_on(outlook, game.evening)}
+      </p>
+    } else if guest.aborts.last() is some(abort) {
+      <p class="plan bad">"Aborted: {cause_of(abort, guest, game.evening.guests)}"</p>
+    } else {
+      <p class="plan">"Circling, and needs a path"</p>
+    }
+    <div class="gauges">
+      <Gauge
+        label="Wake"
+        reading={guest.air.wake}
+        limit={@kind.wake_limit}
+        counts={guest.is_landing()}
+      />
+      <Gauge
+        label="Crosswind"
+        reading={guest.air.crosswind}
+        limit={@kind.crosswind_limit}
+        counts={guest.flight.is_touching_down()}
+      />
+    </div>
+    if @is_selected {
+      <button class="link send-on" on.click={game.send_on(id)}>"Send on to the next inn"</button>
+    }
+  </li>
+}
+
+// The bar is full at the limit. It's dim while the reading can't cause an abort.
+view Gauge(label: Str, reading: Int, limit: Int, counts: Bool) {
+  <div class="gauge" class.over={reading > limit} class.counts={counts}>
+    <span>"{label} " <b>"{reading}"</b> " / {limit}"</span>
+    <i style.width="{min(100 * reading / limit, 100)}%"></i>
+  </div>
+}
+
+pub view Portrait(kind: Kind) {
+  live figure = figure_of(kind)
+  live half = 30 + 17 * Int(kind)
+
+  <svg class="portrait" viewBox="{-@half} {-@half} {2 * @half} {2 * @half}" aria-hidden="true">
+    for side in [1, -1] {
+      <g transform="rotate(-90) scale(1 {side})">
+        for i, shape in @figure.wing + @figure.body key i {
+          <path d={shape.outline} fill={shape.color}/>
+        }
+      </g>
+    }
+  </svg>
+}

@@ -1,0 +1,65 @@
+import test_tabs { css, wait }
+import ./player {
+  draw, east_of_meadow, first_lanterns, meadow, move_to, north_of_meadow, play, sketch, text_of,
+  thistledown,
+}
+
+with test_tabs
+
+// Heading 230 degrees in 8 knots from 270, the crosswind is 8 × sin 40° = 5.
+test "a card shows how long a mount has left, and the air that it feels beside its limits" {
+  tab = first_lanterns()
+  expect text_of(tab, ".mount strong") == "Thistledown"
+  expect text_of(tab, ".strength") == "tires in 49 s"
+  expect text_of(tab, ".gauge") == "Wake 0 / 35 | Crosswind 5 / 7"
+  expect text_of(tab, ".plan") == "Circling, and needs a path"
+  expect text_of(tab, "#to-come") == "2"
+  wait(20s)
+  expect text_of(tab, ".strength") == "tires in 29 s | tires in 52 s | tires in 44 s"
+  expect text_of(tab, ".news") == "Puddle the goose is here."
+  expect text_of(tab, "#to-come") == "0"
+}
+
+// The path is about 605 units long, and a horse flies 48 in a second.
+test "the forecast follows the pointer, and then comes true" {
+  tab = first_lanterns()
+  sketch(tab, [thistledown, east_of_meadow])
+  expect text_of(tab, ".plan") == "Path doesn't end on the meadow"
+  move_to(tab, meadow)
+  expect text_of(tab, ".plan") == "Lands in 13 s ★★★★★"
+  tab.pointer_up()
+  wait(12s)
+  expect tab.texts(css(".plan"))[0] == "Lands in 1 s ★★★★★"
+  wait(1s)
+  expect text_of(tab, "#stalls") == "1 of 3 taken"
+}
+
+test "an abort is foretold, is explained, and can be followed by a landing" {
+  tab = first_lanterns()
+  draw(tab, [thistledown, north_of_meadow, meadow])
+  expect text_of(tab, ".plan") == "Will abort: crosswind 8 kn, limit 7"
+  wait(12500ms)
+  expect tab.texts(css(".plan"))[0] == "Aborted: crosswind 8 kn, limit 7"
+  draw(tab, [(480.0, 350.0), (300.0, 390.0), meadow])
+  expect tab.texts(css(".plan"))[0] == "Lands in 8 s ★★★★☆"
+}
+
+test "sending a mount on takes it out of the sky, even in the middle of a pause" {
+  tab = first_lanterns()
+  tab.click("Pause")
+  tab.click("Select Thistledown")
+  tab.click("Send on to the next inn")
+  expect tab.count(css(".mount")) == 0
+  expect text_of(tab, ".news") == "Thistledown: diverted, sent on."
+}
+
+test "leaving in the middle of an evening and coming back starts it afresh" {
+  tab = first_lanterns()
+  draw(tab, [thistledown, east_of_meadow, meadow])
+  tab.click("Pause")
+  tab.click("Leave")
+  tab.click("Play First Lanterns")
+  wait(1s)
+  expect text_of(tab, ".plan") == "Circling, and needs a path"
+  expect tab.count(css(".selected")) == 0
+}

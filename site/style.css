@@ -62,8 +62,10 @@ aside { display: flex; flex-direction: column; gap: 0.75rem; height: calc(100dvh
 .night strong { font: 600 1.1rem var(--font-heading) }
 .night small { display: block; color: var(--dim); font-size: 0.8rem }
 
-.desk { display: grid; gap: 0.5rem }
-.desk h1 { margin: 0; color: var(--lamp) }
+.night .best { color: var(--lamp); white-space: nowrap }
+
+.desk, .report { display: grid; gap: 0.5rem }
+.desk h1, .report h1 { margin: 0; color: var(--lamp); outline: none }
 .desk dl { display: flex; justify-content: space-between; margin: 0 }
 .desk dt { color: var(--dim); font-size: 0.75rem }
 .desk dd { margin: 0; font-variant-numeric: tabular-nums }
@@ -104,6 +106,27 @@ aside { display: flex; flex-direction: column; gap: 0.75rem; height: calc(100dvh
 .gauge i { display: block; height: 4px; border-radius: 2px; background: var(--good); opacity: 0.35 }
 .gauge.over i { background: var(--bad) }
 .gauge.counts i { opacity: 1 }
+
+.rating { display: flex; align-items: center; gap: 1rem; margin: 0 }
+.rating strong { font: 2.75rem/1.1 var(--font-heading) }
+.rating small { display: block; color: var(--dim) }
+
+.book-title { margin: 0.5rem 0 0; font-size: 1.1rem; color: var(--dim) }
+.book { margin: 0; padding: 0; list-style: none }
+.book li {
+  position: relative;
+  display: grid;
+  grid-template-columns: 1fr auto;
+  align-items: baseline;
+  margin: 0;
+  padding: 0.5rem 0.5rem 0.5rem 3.4rem;
+  border-top: 1px solid var(--edge);
+}
+.book .portrait { position: absolute; left: 0.3rem; top: 0.7rem }
+.book strong { color: var(--kind); font: 600 1rem var(--font-heading) }
+.book span.stars { color: var(--lamp) }
+.book small { color: var(--dim) }
+.book q { grid-column: 1 / -1; font: italic 0.98rem/1.3 var(--font-heading) }
 
 @media (max-aspect-ratio: 1 / 1), (max-width: 620px) {
   .inn { grid-template-columns: minmax(0, 1fr); align-content: start; gap: 0; padding: 0 }

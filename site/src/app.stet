@@ -1,6 +1,7 @@
 import ./desk { Desk }
 import ./game
 import ./menu { Menu }
+import ./report { Report }
 import ./stage { Stage }
 
 view Page() {
@@ -10,6 +11,7 @@ view Page() {
       match game.screen {
         :menu => <Menu/>
         :playing => <Desk/>
+        :report => <Report/>
       }
     </aside>
   </main>

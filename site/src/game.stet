@@ -2,12 +2,14 @@
 import ./evening { Evening }
 import ./forecast { Outlook, forecast }
 import ./nights { Night, season }
+import ./records
+import ./reviews { rating_of }
 import ./route { Route, Sketch }
 import ./sweep { Sweep }
 import ./ticks
 import ./vector { Vector }
 
-pub type Screen = menu | playing
+pub type Screen = menu | playing | report
 
 pub data Drag { pointer: Int, pressed_at: Vector, sketch: Sketch }
 pub type Hand = pointer(Drag) | keys(Sweep)
@@ -33,6 +35,9 @@ pub var outlooks: List<Outlook> = []
 
 const hurried_pace = 3.0
 
+// The last guest gets this long to reach its stall before the report.
+const closing_ticks = 3 * ticks.per_second
+
 pub fn begin(chosen: Night) {
   @night = chosen
   @evening = chosen.begin()
@@ -44,6 +49,7 @@ pub fn begin(chosen: Night) {
 }
 
 pub fn leave() {
+  if @screen == :playing and @evening.is_over() { note_rating() }
   @screen = :menu
   select(none)
 }
@@ -52,12 +58,23 @@ pub fn toggle_pause() { @is_paused = not @is_paused }
 pub fn toggle_hurry() { @is_hurried = not @is_hurried }
 
 pub fn pass_time(seconds: F64) {
-  if @screen != :playing or @is_paused or @draft is not none { return }
+  if @screen != :playing or @draft is not none or (@is_paused and not @evening.is_over()) { return }
   @lead += seconds * F64(ticks.per_second) * if @is_hurried { hurried_pace } else { 1.0 }
   while @lead >= 1.0 {
     @lead -= 1.0
     step()
   }
+
+  if @evening.guests.all(
+    guest => guest.is_settled() and @evening.sky.tick > guest.settled_at + closing_ticks
+  ) {
+    note_rating()
+    @screen = :report
+  }
+}
+
+fn note_rating() {
+  if rating_of(@evening.guests) is some(rating) { records.note(@night.id, rating) }
 }
 
 fn step() {

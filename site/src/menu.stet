@@ -1,6 +1,8 @@
 // The first screen's panel, where an evening is chosen.
 import ./game
 import ./nights { Night, season }
+import ./records
+import ./reviews { rating_text }
 
 pub view Menu() {
   <header class="welcome">
@@ -21,5 +23,8 @@ view NightButton(night: Night, number: Str) {
   <button class="plain night" aria-label="Play {night.title}" on.click={game.begin(night)}>
     <span class="numeral">{number}</span>
     <span><strong>{night.title}</strong><small>{night.blurb}</small></span>
+    if records.best_for(night.id) is some(best) {
+      <span class="best">"{rating_text(best)} ★"</span>
+    }
   </button>
 }

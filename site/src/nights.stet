@@ -50,6 +50,10 @@ pub fn Night.begin(self) -> Evening {
   Evening(bookings, @weather, @stalls)
 }
 
+pub fn night_after(night: Night) -> Night? {
+  season.get((try season.find_where(other => other.id == night.id)) + 1)
+}
+
 pub const season: List<Night> = [
   Night {
     id: "lanterns",

@@ -45,6 +45,11 @@ pub fn news_of(evening: Evening) -> Text? {
   events.sorted_by(event => event.0).last()?.1
 }
 
+pub fn tally_of(evening: Evening) -> Text {
+  diverted = evening.guests.count(guest => guest.status is :diverted(_))
+  "{evening.stalls_taken} housed, {diverted} diverted"
+}
+
 pub fn fate_of(guest: Guest) -> Text {
   match guest.status {
     :expected => "expected"

@@ -1,0 +1,51 @@
+// The panel at the end of an evening, with the visitors' book.
+import ./cards { Portrait }
+import ./game
+import ./guest { Guest }
+import ./nights { night_after }
+import ./paint/figures { color_of }
+import ./records
+import ./reviews { rating_of, rating_text, review_by, star_row, stars_from }
+import ./verdicts { fate_of, tally_of }
+
+pub view Report() {
+  <header class="report">
+    <h1 tabindex="-1" autofocus>{game.night.title}</h1>
+    <p class="rating">
+      <strong id="rating">"{rating_of(game.evening.guests).map(rating_text) else "–"} ★"</strong>
+      <span>
+        <span id="tally">{tally_of(game.evening)}</span>
+        if records.best_for(game.night.id) is some(best) {
+          <small id="best">"Your best is {rating_text(best)}"</small>
+        }
+      </span>
+    </p>
+    <div class="controls">
+      if night_after(game.night) is some(next) {
+        <button class="primary" on.click={game.begin(next)}>"Next evening"</button>
+      }
+      <button on.click={game.begin(game.night)}>"Again"</button>
+      <button class="ghost" on.click={game.leave()}>"Menu"</button>
+    </div>
+  </header>
+  <h2 class="book-title">"The visitors' book"</h2>
+  <ul class="book">
+    for id, guest in game.evening.guests key id { <Review id={id} guest={guest}/> }
+  </ul>
+}
+
+view Review(id: Int, guest: Guest) {
+  <li style.--kind={color_of(guest.booking.kind)}>
+    <Portrait kind={guest.booking.kind}/>
+    <strong>{guest.booking.name}</strong>
+    if stars_from(guest) is some(stars) {
+      <span class="stars" role="img" aria-label={stars.with_noun("star", "stars")}>
+        {star_row(stars)}
+      </span>
+    } else {
+      <small class="stars">"not rated"</small>
+    }
+    <q>{review_by(game.evening.guests, id)}</q>
+    <small class="fate">{fate_of(guest)}</small>
+  </li>
+}

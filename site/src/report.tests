@@ -1,0 +1,79 @@
+import test_tabs { BrowserTab, css, wait }
+import ./player { draw, east_of_meadow, first_lanterns, meadow, open_page, text_of, thistledown }
+
+with test_tabs
+
+// The horse lands perfectly, the dragon is sent on, and the goose is left to tire at second 65.
+fn mixed_evening() -> BrowserTab {
+  tab = first_lanterns()
+  draw(tab, [thistledown, east_of_meadow, meadow])
+  tab.click("Hurry")
+  wait(5s)
+  tab.click("Select Old Cinder")
+  tab.click("Send on to the next inn")
+  wait(18s)
+  tab
+}
+
+fn send_everyone_on(tab: BrowserTab) {
+  tab.click("Hurry")
+  wait(8s)
+  for name in ["Thistledown", "Old Cinder", "Puddle"] {
+    tab.click("Select {name}")
+    tab.click("Send on to the next inn")
+  }
+}
+
+test "the evening ends with each guest's fate, stars and review, and their mean" {
+  tab = mixed_evening()
+  expect text_of(tab, ".book strong") == "Thistledown | Old Cinder | Puddle"
+  expect text_of(tab, ".book .stars") == "★★★★★ | ★★☆☆☆ | ★☆☆☆☆"
+  expect text_of(tab, ".fate") == "housed in stall 1 | diverted, sent on | diverted, too tired"
+  expect tab.texts(css("q"))[2] == "Flew round until our wings gave out, and slept in a hedge."
+  expect text_of(tab, "#rating") == "2.6 ★" and text_of(tab, "#tally") == "1 housed, 2 diverted"
+  tab.click("Next evening")
+  expect text_of(tab, "h1") == "The Goose Post" and text_of(tab, "#stalls") == "0 of 6 taken"
+}
+
+test "the best rating outlasts a worse evening and a reload" {
+  tab = mixed_evening()
+  tab.click("Again")
+  send_everyone_on(tab)
+  wait(2s)
+  expect text_of(tab, "#rating") == "2.0 ★" and text_of(tab, "#best") == "Your best is 2.6"
+  tab.reload()
+  expect text_of(tab, ".night .best") == "2.6 ★"
+}
+
+test "an evening that ends during a pause still gets its report" {
+  tab = first_lanterns()
+  tab.click("Hurry")
+  wait(8s)
+  tab.click("Pause")
+  for name in ["Thistledown", "Old Cinder", "Puddle"] {
+    tab.click("Select {name}")
+    tab.click("Send on to the next inn")
+  }
+
+  wait(2s)
+  expect text_of(tab, "#tally") == "0 housed, 3 diverted"
+}
+
+test "leaving keeps the rating of a finished evening, but not of an unfinished one" {
+  tab = first_lanterns()
+  tab.click("Select Thistledown")
+  tab.click("Send on to the next inn")
+  tab.click("Leave")
+  expect text_of(tab, ".night .best") == ""
+  tab.click("Play First Lanterns")
+  send_everyone_on(tab)
+  tab.click("Leave")
+  expect text_of(tab, ".night .best") == "2.0 ★"
+}
+
+test "records that can't be read are as good as none" {
+  tab = open_page()
+  tab.store(:local, "winged-horses", `{"best":{"lanterns":900}}`)
+  tab.reload()
+  expect tab.is_visible("Play First Lanterns") and text_of(tab, ".night .best") == ""
+}

@@ -69,8 +69,10 @@ aside { display: flex; flex-direction: column; gap: 0.75rem; height: calc(100dvh
 .desk dl { display: flex; justify-content: space-between; margin: 0 }
 .desk dt { color: var(--dim); font-size: 0.75rem }
 .desk dd { margin: 0; font-variant-numeric: tabular-nums }
-.controls { display: flex; gap: 0.4rem }
-.controls > button { flex: 1 }
+.controls { display: flex; flex-wrap: wrap; gap: 0.4rem }
+.controls > button { flex: 1 1 auto; padding-inline: 0.6rem }
+.controls > button:not(.primary, .ghost, [aria-pressed="true"]) { background: var(--edge) }
+.controls > button:hover { filter: brightness(1.15) }
 .controls > [aria-pressed="true"] { background: var(--lamp); color: var(--night) }
 
 .news { margin: 0; min-height: 1.4em; color: var(--dim); font: italic 0.95rem var(--font-heading) }
@@ -111,7 +113,8 @@ aside { display: flex; flex-direction: column; gap: 0.75rem; height: calc(100dvh
 .rating strong { font: 2.75rem/1.1 var(--font-heading) }
 .rating small { display: block; color: var(--dim) }
 
-.book-title { margin: 0.5rem 0 0; font-size: 1.1rem; color: var(--dim) }
+.book-title { margin: 0.5rem 0 0; font: 600 1.15rem var(--font-heading); color: var(--dim) }
+.book-title small { display: block; font: 0.78rem var(--font-sans); letter-spacing: 0 }
 .book { margin: 0; padding: 0; list-style: none }
 .book li {
   position: relative;
@@ -122,6 +125,7 @@ aside { display: flex; flex-direction: column; gap: 0.75rem; height: calc(100dvh
   padding: 0.5rem 0.5rem 0.5rem 3.4rem;
   border-top: 1px solid var(--edge);
 }
+.book li.picked { background: var(--raised); outline-offset: -2px }
 .book .portrait { position: absolute; left: 0.3rem; top: 0.7rem }
 .book strong { color: var(--kind); font: 600 1rem var(--font-heading) }
 .book span.stars { color: var(--lamp) }

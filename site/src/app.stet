@@ -1,4 +1,6 @@
+import widgets/toasts
 import ./desk { Desk }
+import ./drawing { Drawing }
 import ./game
 import ./menu { Menu }
 import ./report { Report }
@@ -6,7 +8,7 @@ import ./stage { Stage }
 
 view Page() {
   <main class="inn dark" on.keydown.escape={game.drop_draft()}>
-    <Stage/>
+    if game.screen == :report { <Drawing/> } else { <Stage/> }
     <aside>
       match game.screen {
         :menu => <Menu/>
@@ -14,5 +16,6 @@ view Page() {
         :report => <Report/>
       }
     </aside>
+    <toasts.ToastList/>
   </main>
 }

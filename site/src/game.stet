@@ -33,6 +33,9 @@ pub var draft: Draft? = none
 // These change only when a route does, since all else was foreseen.
 pub var outlooks: List<Outlook> = []
 
+// The guest whose ribbon stands out in the report.
+pub var picked: Int? = none
+
 const hurried_pace = 3.0
 
 // The last guest gets this long to reach its stall before the report.
@@ -44,6 +47,7 @@ pub fn begin(chosen: Night) {
   @is_paused = false
   @is_hurried = false
   @lead = 0.0
+  @picked = none
   @screen = :playing
   select(none)
 }
@@ -54,6 +58,7 @@ pub fn leave() {
   select(none)
 }
 
+pub fn pick(id: Int?) { @picked = id }
 pub fn toggle_pause() { @is_paused = not @is_paused }
 pub fn toggle_hurry() { @is_hurried = not @is_hurried }
 

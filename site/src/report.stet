@@ -1,5 +1,6 @@
 // The panel at the end of an evening, with the visitors' book.
 import ./cards { Portrait }
+import ./drawing
 import ./game
 import ./guest { Guest }
 import ./nights { night_after }
@@ -25,17 +26,28 @@ pub view Report() {
         <button class="primary" on.click={game.begin(next)}>"Next evening"</button>
       }
       <button on.click={game.begin(game.night)}>"Again"</button>
+      <button on.click={drawing.save()}>"Save picture"</button>
       <button class="ghost" on.click={game.leave()}>"Menu"</button>
     </div>
   </header>
-  <h2 class="book-title">"The visitors' book"</h2>
+  <h2 class="book-title">
+    "The visitors' book " <small>"Point at a review to pick out its ribbon."</small>
+  </h2>
   <ul class="book">
     for id, guest in game.evening.guests key id { <Review id={id} guest={guest}/> }
   </ul>
 }
 
 view Review(id: Int, guest: Guest) {
-  <li style.--kind={color_of(guest.booking.kind)}>
+  <li
+    tabindex="0"
+    class.picked={game.picked == id}
+    style.--kind={color_of(guest.booking.kind)}
+    on.pointermove={if not event.touch { game.pick(id) }}
+    on.pointerleave={if not event.touch { game.pick(none) }}
+    on.focus={game.pick(id)}
+    on.blur={game.pick(none)}
+  >
     <Portrait kind={guest.booking.kind}/>
     <strong>{guest.booking.name}</strong>
     if stars_from(guest) is some(stars) {

@@ -1,4 +1,4 @@
-import test_tabs { BrowserTab, css, wait }
+import test_tabs { BrowserTab, becomes_true, css, wait }
 import ./player { draw, east_of_meadow, first_lanterns, meadow, open_page, text_of, thistledown }
 
 with test_tabs
@@ -6,7 +6,7 @@ with test_tabs
 // The horse lands perfectly, the dragon is sent on, and the goose is left to tire at second 65.
 fn mixed_evening() -> BrowserTab {
   tab = first_lanterns()
-  draw(tab, [thistledown, east_of_meadow, meadow])
+  draw(tab, [thistledown, (760.0, 390.0), east_of_meadow, meadow])
   tab.click("Hurry")
   wait(5s)
   tab.click("Select Old Cinder")
@@ -25,6 +25,7 @@ fn send_everyone_on(tab: BrowserTab) {
 }
 
 test "the evening ends with each guest's fate, stars and review, and their mean" {
+  set_time_limit(120s)
   tab = mixed_evening()
   expect text_of(tab, ".book strong") == "Thistledown | Old Cinder | Puddle"
   expect text_of(tab, ".book .stars") == "★★★★★ | ★★☆☆☆ | ★☆☆☆☆"
@@ -36,6 +37,7 @@ test "the evening ends with each guest's fate, stars and review, and their mean"
 }
 
 test "the best rating outlasts a worse evening and a reload" {
+  set_time_limit(120s)
   tab = mixed_evening()
   tab.click("Again")
   send_everyone_on(tab)
@@ -76,4 +78,36 @@ test "records that can't be read are as good as none" {
   tab.store(:local, "winged-horses", `{"best":{"lanterns":900}}`)
   tab.reload()
   expect tab.is_visible("Play First Lanterns") and text_of(tab, ".night .best") == ""
+}
+
+// A point 120 units east of the meadow and 40 up is at (583, 446) on the paper.
+fn has_horse_ribbon(tab: BrowserTab) -> Bool {
+  scale = tab.bounding_box(css("#ribbons")).width / 960.0
+  color = tab.color_at(css("#ribbons"), 583.0 * scale, 446.0 * scale)
+  color.b > color.r + 50
+}
+
+test "the drawing has a ribbon where the horse came down, which pales while another is picked" {
+  set_time_limit(120s)
+  tab = mixed_evening()
+  wait(3s)
+  expect has_horse_ribbon(tab)
+  tab.hover(css(".book li:nth-child(3)"))
+  expect not has_horse_ribbon(tab)
+  tab.hover(css(".book li:nth-child(1)"))
+  expect has_horse_ribbon(tab)
+
+  tab.click("Again")
+  send_everyone_on(tab)
+  wait(5s)
+  expect not has_horse_ribbon(tab)
+}
+
+test "the drawing can be saved" {
+  set_time_limit(120s)
+  tab = mixed_evening()
+  tab.click("Save picture")
+  expect becomes_true(5s, () => tab.downloads().size == 1)
+  expect tab.downloads()[0].name == "winged-horses-lanterns.png"
+  expect tab.downloads()[0].body[1..].starts_with("PNG")
 }

@@ -6,7 +6,7 @@ import ../vector { Vector, toward }
 import ./brushes { Pen, disc, fill, glow, line, placed, polygon, ring, stroke }
 
 const lamplight = "255 196 110"
-const inn = Vector { x: 352.0, y: 292.0 }
+pub const inn = Vector { x: 352.0, y: 292.0 }
 const river = "M690 820 C740 745 820 770 862 700 S905 600 980 570"
 const road = "M352 322 C345 365 270 350 248 400 S215 500 160 490 S70 520 110 590 S120 720 -10 745"
 
@@ -99,7 +99,7 @@ fn paint_meadow(pen: Pen) {
   }
 }
 
-fn paint_inn(pen: Pen) {
+pub fn paint_inn(pen: Pen) {
   glow(pen, Vector { y: 20.0 }, 95.0, lamplight, 0.3)
   fill(pen, "M-46 28 H48 L70 38 H-30 Z", "rgb(6 10 26 / 0.3)")
   fill(pen, "M24 -46 H34 V-20 H24 Z", "#6f5a5c")

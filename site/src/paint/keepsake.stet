@@ -1,0 +1,160 @@
+// The drawing that ends an evening, with every flight as a ribbon over the hill.
+import browser
+import ../evening { Evening }
+import ../field
+import ../flight { cruising_height }
+import ../guest { Guest }
+import ../reviews { rating_of, rating_text }
+import ../ribbon { Rib, on_ground, on_paper, path_flown, ribs_along }
+import ../vector { Vector, toward }
+import ../verdicts { tally_of }
+import ../wake { Place }
+import ./figures
+import ./brushes { Pen, disc, faded, fill, glow, line, placed, polygon, serif, stroke }
+import ./ground { contour, paint_inn }
+
+const paper = "#f5ead0"
+const ink = "#3d2f3a"
+const abort_red = "#c4202f"
+
+// `unfurled` goes from 0 to 1 as the ribbons are drawn in. If one guest is `picked`, the rest pale.
+pub data Keepsake { title: Str, evening: read Evening, unfurled: F64 = 1.0, picked: Int? = none }
+
+pub fn paint(pen: Pen, keepsake: Keepsake) {
+  paint_paper(pen)
+  paint_hill(pen)
+  guests = keepsake.evening.guests
+  var name_spots = List<Vector>()
+  for id, guest in guests {
+    opacity = if keepsake.picked is none or keepsake.picked == id { 1.0 } else { 0.12 }
+    ribs = ribs_along(path_flown(keepsake.evening, id), guest.booking.kind)
+    shown = (F64(ribs.size) * keepsake.unfurled).ceil().to_int_clamped(1, ribs.size)
+    faded(pen, opacity, () => {
+      paint_ribbon(pen, ribs[..shown], hue_of(guests, id))
+      paint_name(pen, guest, ribs[0].middle, hue_of(guests, id), edit name_spots)
+      if shown == ribs.size { paint_mishaps(pen, guest) }
+    })
+  }
+
+  paint_captions(pen, keepsake)
+}
+
+// Each kind has its own family of hues, and neighbors within it differ.
+fn hue_of(guests: [Guest], id: Int) -> Int {
+  kind = guests[id].booking.kind
+  shift = [0, 16, -14, 8, -7][guests[..id].count(guest => guest.booking.kind == kind) % 5]
+  shift + match kind {
+    :goose => 32
+    :horse => 203
+    :dragon => 280
+  }
+}
+
+fn paint_paper(pen: Pen) {
+  pen.fill_style = "#e6d3aa"
+  pen.fill_rect(0, 0, field.width, field.height)
+  glow(pen, Vector { x: 480.0, y: 400.0 }, 760.0, "255 250 234", 1.0)
+  stroke(pen, "M18 18 H942 V782 H18 Z", "rgb(61 47 58 / 0.6)", 1.6)
+  stroke(pen, "M24 24 H936 V776 H24 Z", "rgb(61 47 58 / 0.3)", 0.8)
+}
+
+fn paint_hill(pen: Pen) {
+  for level, radius in [400.0, 335.0, 270.0, 205.0, 145.0] {
+    edge = contour(level, radius).map(on_ground)
+    polygon(pen, edge, "rgb(120 150 90 / 0.06)")
+    line(pen, edge, "rgb(90 80 50 / 0.22)", 0.9)
+  }
+
+  rim = List.filled_by(
+    61,
+    i => on_ground(field.meadow + toward(F64(i) * 6.0) * field.meadow_radius),
+  )
+  polygon(pen, rim, "#b4c98a")
+  line(pen, rim, "#6d8450", 1.3)
+  placed(pen, on_ground(ground.inn), 0.0, 0.55, () => paint_inn(pen))
+}
+
+fn paint_ribbon(pen: Pen, ribs: [Rib], hue: Int) {
+  line(pen, ribs.map(rib => rib.ground), "hsl({hue} 30% 35% / 0.14)", 1.2)
+  for i in 0..ribs.size by 18 {
+    line(pen, [ribs[i].middle, ribs[i].ground], "hsl({hue} 30% 35% / 0.13)", 0.7)
+  }
+
+  for i in 1..ribs.size {
+    (a, b) = (ribs[i - 1], ribs[i])
+    lightness = 40.0 + b.facing.abs() * if b.facing > 0.0 { 12.0 } else { 28.0 }
+    color = "hsl({hue} 60% {lightness}%)"
+    corners = [a.middle + a.half, b.middle + b.half, b.middle - b.half, a.middle - a.half]
+    polygon(pen, corners, color)
+
+    // The outline closes the hairline between one piece and the next.
+    line(pen, corners[..] + [corners[0]], color, 0.8)
+  }
+
+  for side in [-1.0, 1.0] {
+    line(pen, ribs.map(rib => rib.middle + rib.half * side), "hsl({hue} 55% 28%)", 0.8)
+  }
+}
+
+// A name goes above the start of its ribbon, or higher still if another name is there.
+fn paint_name(pen: Pen, guest: Guest, start: Vector, hue: Int, edit taken: List<Vector>) {
+  var spot = Vector { x: start.x.clamp(84.0, field.width - 84.0), y: start.y - 30.0 }
+  while taken.any(other => (other.x - spot.x).abs() < 92.0 and (other.y - spot.y).abs() < 17.0) {
+    spot.y -= 9.0
+  }
+
+  taken.push(spot)
+  aloft_over_meadow = on_paper(Place { position: field.meadow, height: cruising_height })
+  placed(pen, start, (aloft_over_meadow - start).angle(), 0.42, () => {
+    figures.paint(pen, guest.booking.kind, 1.0, tint: "hsl({hue} 55% 28%)")
+  })
+
+  write(pen, guest.booking.name, spot, "italic 16px", "hsl({hue} 55% 26%)")
+}
+
+fn paint_mishaps(pen: Pen, guest: Guest) {
+  for abort in guest.aborts { paint_knot(pen, on_paper(abort.place)) }
+  if guest.status is :diverted(_) { paint_loose_end(pen, on_paper(guest.flight.place)) }
+}
+
+fn paint_knot(pen: Pen, spot: Vector) {
+  placed(pen, spot, 0.0, 1.0, () => {
+    disc(pen, Vector {}, 8.0, abort_red)
+    stroke(pen, "M-3 -3 L3 3 M-3 3 L3 -3", paper, 1.8)
+  })
+}
+
+fn paint_loose_end(pen: Pen, spot: Vector) {
+  placed(pen, spot, 0.0, 1.0, () => {
+    disc(pen, Vector {}, 8.0, ink)
+    stroke(pen, "M-3 3 L3 -3 M-2 -3 H3 V2", paper, 1.6)
+  })
+}
+
+fn paint_captions(pen: Pen, keepsake: Keepsake) {
+  rating = rating_of(keepsake.evening.guests).map(rating_text) else "–"
+  write(pen, keepsake.title, Vector { x: 480.0, y: 64.0 }, "38px", ink)
+  write(
+    pen,
+    "{tally_of(keepsake.evening)}  ·  {rating} ★",
+    Vector { x: 480.0, y: 99.0 },
+    "italic 18px",
+    ink,
+  )
+  write(pen, "Landing the Winged Horses", Vector { x: 140.0, y: 754.0 }, "italic 16px", ink)
+  paint_knot(pen, Vector { x: 726.0, y: 754.0 })
+  write(pen, "aborted", Vector { x: 766.0, y: 754.0 }, "italic 16px", ink)
+  paint_loose_end(pen, Vector { x: 830.0, y: 754.0 })
+  write(pen, "diverted", Vector { x: 872.0, y: 754.0 }, "italic 16px", ink)
+}
+
+fn write(pen: Pen, words: Str, at: Vector, font: Str, color: Str) {
+  pen.font = "{font} {serif}"
+  pen.text_align = :center
+  pen.text_baseline = :middle
+  pen.stroke_style = "rgb(245 234 208 / 0.7)"
+  pen.line_width = 3
+  pen.stroke_text(words, at.x, at.y)
+  pen.fill_style = color
+  pen.fill_text(words, at.x, at.y)
+}

@@ -35,6 +35,18 @@ body { margin: 0; background: var(--night) }
 
 .stage { position: relative; aspect-ratio: 6 / 5; align-self: center; user-select: none }
 .stage canvas { position: absolute; inset: 0; width: 100%; height: 100%; border-radius: 14px }
+.caption {
+  position: absolute;
+  inset: auto 0 0.75rem;
+  width: fit-content;
+  max-width: 94%;
+  margin: 0 auto;
+  padding: 0.4rem 1rem;
+  border-radius: 1.1rem;
+  background: rgb(14 18 38 / 0.8);
+  text-align: center;
+  pointer-events: none;
+}
 #sky.playing { touch-action: none }
 #sky.can-grab { cursor: grab }
 #sky.dragging { cursor: crosshair }
@@ -131,6 +143,24 @@ aside { display: flex; flex-direction: column; gap: 0.75rem; height: calc(100dvh
 .book span.stars { color: var(--lamp) }
 .book small { color: var(--dim) }
 .book q { grid-column: 1 / -1; font: italic 0.98rem/1.3 var(--font-heading) }
+
+.help { width: 38rem; max-width: calc(100vw - 1.5rem); background: var(--raised); color: var(--cream) }
+.help h2 { color: var(--lamp); font: 600 1.6rem var(--font-heading); outline: none }
+.help b { color: var(--lamp) }
+.kinds { display: grid; grid-template-columns: repeat(3, 1fr); gap: 0.5rem; padding: 0; list-style: none }
+.kinds li {
+  display: grid;
+  justify-items: center;
+  align-content: start;
+  margin: 0;
+  padding: 0.5rem 0.25rem;
+  border-radius: var(--radius);
+  background: var(--night);
+  font-size: 0.8rem;
+  text-align: center;
+}
+.kinds .portrait { width: 4rem; height: 4rem }
+.kinds strong { color: var(--kind); font: 600 1.05rem var(--font-heading) }
 
 @media (max-aspect-ratio: 1 / 1), (max-width: 620px) {
   .inn { grid-template-columns: minmax(0, 1fr); align-content: start; gap: 0; padding: 0 }

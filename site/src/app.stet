@@ -2,12 +2,14 @@ import widgets/toasts
 import ./desk { Desk }
 import ./drawing { Drawing }
 import ./game
+import ./help { Help }
+import ./keys
 import ./menu { Menu }
 import ./report { Report }
 import ./stage { Stage }
 
 view Page() {
-  <main class="inn dark" on.keydown.escape={game.drop_draft()}>
+  <main class="inn dark" on.keydown={keys.press(event)}>
     if game.screen == :report { <Drawing/> } else { <Stage/> }
     <aside>
       match game.screen {
@@ -16,6 +18,7 @@ view Page() {
         :report => <Report/>
       }
     </aside>
+    if game.is_help_open { <Help/> }
     <toasts.ToastList/>
   </main>
 }

@@ -29,6 +29,9 @@ pub view Desk() {
       <button aria-pressed={game.is_hurried} on.click={game.toggle_hurry()}>
         <Icon name={icons.fast_forward}/>"Hurry"
       </button>
+      <button class="ghost" aria-label="How to play" on.click={game.show_help(true)}>
+        <Icon name={icons.circle_question_mark}/>
+      </button>
       <button class="ghost" on.click={game.leave()}>"Leave"</button>
     </div>
   </header>

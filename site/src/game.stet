@@ -20,6 +20,7 @@ pub var night: Night = season[0]
 pub var evening: Evening = season[0].begin()
 pub var is_paused = false
 pub var is_hurried = false
+pub var is_help_open = false
 
 // The share of the next tick that has already passed.
 pub var lead = 0.0
@@ -59,11 +60,15 @@ pub fn leave() {
 }
 
 pub fn pick(id: Int?) { @picked = id }
+pub fn show_help(is_open: Bool) { @is_help_open = is_open }
 pub fn toggle_pause() { @is_paused = not @is_paused }
 pub fn toggle_hurry() { @is_hurried = not @is_hurried }
 
+// A pause can't hold back the report, since there's nothing left to plan by then.
+live is_held = @draft is not none or @is_help_open or (@is_paused and not @evening.is_over())
+
 pub fn pass_time(seconds: F64) {
-  if @screen != :playing or @draft is not none or (@is_paused and not @evening.is_over()) { return }
+  if @screen != :playing or @is_held { return }
   @lead += seconds * F64(ticks.per_second) * if @is_hurried { hurried_pace } else { 1.0 }
   while @lead >= 1.0 {
     @lead -= 1.0

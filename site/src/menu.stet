@@ -17,6 +17,7 @@ pub view Menu() {
       <li><NightButton night={night} number="{number + 1}"/></li>
     }
   </ol>
+  <button class="ghost" on.click={game.show_help(true)}>"How to play"</button>
 }
 
 view NightButton(night: Night, number: Str) {

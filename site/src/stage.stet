@@ -2,6 +2,7 @@
 import browser
 import ./dragging { zoom_for }
 import ./game
+import ./keys
 import ./paint/notices
 import ./paint/routes
 import ./paint/air
@@ -70,5 +71,10 @@ pub view Stage() {
       on.pointerup={dragging.release(event)}
       on.pointercancel={dragging.cancel(event)}
     ></canvas>
+    if keys.sweep is not none {
+      <p class="caption">"← → swing · ↑ ↓ widen · Enter flies it · Esc drops it"</p>
+    } else if game.screen == :playing and game.is_paused {
+      <p class="caption">"Paused. You can still draw."</p>
+    }
   </div>
 }

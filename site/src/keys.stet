@@ -1,0 +1,69 @@
+// Playing from the keyboard, where the arrows shape an approach in place of a drag.
+import widgets/shortcuts { Command, Listener }
+import ./game
+import ./sweep { Sweep, along_wind }
+
+const degrees_per_press = 6.0
+const bulge_per_press = 30.0
+
+pub type Key = next | left | right | wider | tighter | fly | drop | pause | hurry
+
+pub const commands: List<Command<Key>> = [
+  Command { id: :next, label: "Select the next mount", keys: "n" },
+  Command { id: :left, label: "Swing its approach anticlockwise", keys: "left" },
+  Command { id: :right, label: "Swing it clockwise", keys: "right" },
+  Command { id: :wider, label: "Take a wider way in", keys: "up" },
+  Command { id: :tighter, label: "Take a tighter way in", keys: "down" },
+  Command { id: :fly, label: "Fly that approach", keys: "enter" },
+  Command { id: :drop, label: "Drop the path being drawn", keys: "escape" },
+  Command { id: :pause, label: "Pause or resume", keys: "p" },
+  Command { id: :hurry, label: "Hurry or slow down", keys: "h" },
+]
+
+var listener = Listener()
+
+pub live sweep: Sweep? = if game.draft?.hand is some(:keys(sweep)) { sweep } else { none }
+
+// A key that has nothing to do is left to the browser, so that Enter still presses a button.
+fn applies(key: Key) -> Bool {
+  game.screen == :playing and match key {
+    :next | :pause | :hurry => true
+    :left | :right | :wider | :tighter => game.selected is not none
+    :fly => @sweep is not none
+    :drop => game.draft is not none
+  }
+}
+
+pub fn press(event: KeyEvent) {
+  key = @listener.press(event, commands.filter(command => applies(command.id))) else return
+  match key {
+    :next => select_next()
+    :left => reshape(-degrees_per_press, 0.0)
+    :right => reshape(degrees_per_press, 0.0)
+    :wider => reshape(0.0, bulge_per_press)
+    :tighter => reshape(0.0, -bulge_per_press)
+    :fly => game.fly_draft()
+    :drop => game.drop_draft()
+    :pause => game.toggle_pause()
+    :hurry => game.toggle_hurry()
+  }
+}
+
+fn select_next() {
+  count = game.evening.guests.size
+  first = (game.selected else -1) + 1
+  in_turn = List.filled_by(count, i => (first + i) % count)
+  game.select(in_turn.first_where(id => game.evening.guests[id].is_flying()))
+}
+
+// The first press offers an approach that's in line with the wind, and later ones change it.
+fn reshape(turn: F64, bulge: F64) {
+  id = game.selected else return
+  game.propose(:keys(match @sweep {
+    some(sweep) => Sweep {
+      turn: (sweep.turn + turn).clamp(-360.0, 360.0),
+      bulge: (sweep.bulge + bulge).clamp(-60.0, 300.0),
+    }
+    none => along_wind(game.evening.guests[id].flight.place.position, game.evening.sky.wind())
+  }))
+}

@@ -1,0 +1,52 @@
+import test_tabs { css, wait }
+import ./player { first_lanterns, text_of }
+
+with test_tabs
+
+test "a mount can be landed with the keyboard alone" {
+  tab = first_lanterns()
+  tab.press("n")
+  tab.press("right")
+  expect text_of(tab, ".plan").ends_with("★★★★★")
+  tab.press("enter")
+  wait(14s)
+  expect text_of(tab, "#stalls") == "1 of 3 taken"
+}
+
+// Fifteen presses swing the approach through a right angle.
+test "the arrows swing an approach across the wind, and Escape drops it" {
+  tab = first_lanterns()
+  tab.click("Select Thistledown")
+  for _ in 0..=15 { tab.press("left") }
+  expect text_of(tab, ".plan") == "Will abort: crosswind 8 kn, limit 7"
+  wait(3s)
+  expect text_of(tab, ".strength") == "tires in 49 s"
+  tab.press("escape")
+  wait(3s)
+  expect text_of(tab, ".plan") == "Circling, and needs a path"
+  expect text_of(tab, ".strength") == "tires in 46 s"
+}
+
+test "N goes round the mounts in the sky, and a draft doesn't pass from one to the next" {
+  tab = first_lanterns()
+  wait(13s)
+  tab.press("n")
+  tab.press("up")
+  tab.press("n")
+  expect text_of(tab, ".selected strong") == "Old Cinder"
+  tab.press("enter")
+  expect text_of(tab, ".plan") == "Circling, and needs a path | Circling, and needs a path"
+  tab.press("n")
+  expect text_of(tab, ".selected strong") == "Thistledown"
+}
+
+test "the help gives each kind's figures, and stops the clock" {
+  tab = first_lanterns()
+  tab.click("How to play")
+  expect tab.texts(css(".kinds li:last-child span"))
+    == ["Bears 12 kn across", "Bears a wake of 70", "Leaves 100, for 22 s", "Tires in 60 s"]
+  wait(3s)
+  tab.click("Close")
+  wait(1s)
+  expect text_of(tab, ".strength") == "tires in 48 s"
+}

@@ -1,5 +1,7 @@
 import test_tabs { BrowserTab, wait }
-import ./player { play, text_of }
+import ./player {
+  draw, east_of_meadow, first_lanterns, meadow, open_page, play, text_of, thistledown,
+}
 
 with test_tabs
 
@@ -18,4 +20,24 @@ test "the wind changes as time passes, which Pause stops and Hurry triples" {
   tab.click("Hurry")
   wait(4s)
   expect wind(tab) == "11 kn from the south-west"
+}
+
+test "the first evening advises on whoever needs a path, and later evenings don't" {
+  tab = first_lanterns()
+  expect text_of(tab, ".caption") == "Drag a path from Thistledown to the meadow."
+  draw(tab, [thistledown, east_of_meadow, meadow])
+  expect text_of(tab, ".caption") == ""
+  wait(13s)
+  expect text_of(tab, ".caption").starts_with("Old Cinder leaves a huge wake.")
+  tab.click("Leave")
+  tab.click("Play The Goose Post")
+  wait(1s)
+  expect text_of(tab, ".caption") == ""
+}
+
+test "the demo behind the menu ends in no report, and earns no rating" {
+  set_time_limit(120s)
+  tab = open_page()
+  wait(90s)
+  expect tab.is_visible("Play Midsummer Fair") and tab.stored_keys(:local).is_empty()
 }

@@ -1,4 +1,5 @@
 // The evening that's being played, its clock, and the route that's being drawn.
+import ./demo
 import ./evening { Evening }
 import ./forecast { Outlook, forecast }
 import ./nights { Night, season }
@@ -17,7 +18,7 @@ pub data Draft { hand: Hand, route: Route }
 
 pub var screen = Screen.menu
 pub var night: Night = season[0]
-pub var evening: Evening = season[0].begin()
+pub var evening: Evening = demo.begin()
 pub var is_paused = false
 pub var is_hurried = false
 pub var is_help_open = false
@@ -32,7 +33,7 @@ pub var selected: Int? = none
 pub var draft: Draft? = none
 
 // These change only when a route does, since all else was foreseen.
-pub var outlooks: List<Outlook> = []
+pub var outlooks: List<Outlook> = forecast(@evening)
 
 // The guest whose ribbon stands out in the report.
 pub var picked: Int? = none
@@ -56,6 +57,13 @@ pub fn begin(chosen: Night) {
 pub fn leave() {
   if @screen == :playing and @evening.is_over() { note_rating() }
   @screen = :menu
+  begin_demo()
+}
+
+fn begin_demo() {
+  @evening = demo.begin()
+  @is_paused = false
+  @is_hurried = false
   select(none)
 }
 
@@ -68,7 +76,7 @@ pub fn toggle_hurry() { @is_hurried = not @is_hurried }
 live is_held = @draft is not none or @is_help_open or (@is_paused and not @evening.is_over())
 
 pub fn pass_time(seconds: F64) {
-  if @screen != :playing or @is_held { return }
+  if @screen == :report or @is_held { return }
   @lead += seconds * F64(ticks.per_second) * if @is_hurried { hurried_pace } else { 1.0 }
   while @lead >= 1.0 {
     @lead -= 1.0
@@ -78,6 +86,14 @@ pub fn pass_time(seconds: F64) {
   if @evening.guests.all(
     guest => guest.is_settled() and @evening.sky.tick > guest.settled_at + closing_ticks
   ) {
+    close_evening()
+  }
+}
+
+fn close_evening() {
+  if @screen == :menu {
+    begin_demo()
+  } else {
     note_rating()
     @screen = :report
   }
@@ -89,6 +105,7 @@ fn note_rating() {
 
 fn step() {
   @evening.step()
+  if @screen == :menu and demo.plan(edit @evening) { look_ahead() }
   now = @evening.sky.tick
   @outlooks.retain(outlook => outlook.ends_at > now)
   if @selected is some(id) and not @evening.guests[id].is_flying() { @selected = none }

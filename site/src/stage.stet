@@ -1,10 +1,12 @@
 // The map: one canvas for the ground, and one over it for everything that moves.
 import browser
+import ./coach
 import ./dragging { zoom_for }
 import ./game
 import ./keys
 import ./paint/notices
 import ./paint/routes
+import ./nights { season }
 import ./paint/air
 import ./paint/stalls
 import ./paint/ground
@@ -15,6 +17,18 @@ import ./paint/scene { Scene }
 // A hidden tab gets no frames, so a longer gap than this counts as this.
 const longest_frame_ms = 250.0
 
+live is_coached = game.screen == :playing and game.night.id == season[0].id
+
+live caption: Text? = if keys.sweep is not none {
+  "← → swing · ↑ ↓ widen · Enter flies it · Esc drops it"
+} else if game.is_paused {
+  "Paused. You can still draw."
+} else if @is_coached {
+  coach.advice(game.evening, dragging.is_dragging)
+} else {
+  none
+}
+
 fn paint_ground(canvas: HTMLCanvasElement) {
   if prepare(canvas, 1920.0) is some(pen) { ground.paint(pen) }
 }
@@ -23,7 +37,11 @@ fn animate(canvas: HTMLCanvasElement) {
   var last_frame = await Window.next_frame()
   loop {
     now = await Window.next_frame()
-    game.pass_time(min(now - last_frame, longest_frame_ms) / 1000.0)
+    is_still = game.screen == :menu and Window.matches_media("(prefers-reduced-motion: reduce)")
+    if not is_still {
+      game.pass_time(min(now - last_frame, longest_frame_ms) / 1000.0)
+    }
+
     last_frame = now
     width = F64(canvas.client_width)
     pen = prepare(canvas, width * window.device_pixel_ratio) else return
@@ -45,6 +63,10 @@ fn paint_sky(pen: Pen, scene: Scene) {
   air.paint_wakes(pen, scene)
   air.paint_wind(pen, scene)
   routes.paint(pen, scene)
+  if @is_coached and game.draft is none and coach.example_route(scene.evening) is some(route) {
+    routes.paint_example(pen, scene, route)
+  }
+
   mounts.paint(pen, scene)
   notices.paint(pen, scene)
   routes.paint_verdicts(pen, scene)
@@ -71,10 +93,6 @@ pub view Stage() {
       on.pointerup={dragging.release(event)}
       on.pointercancel={dragging.cancel(event)}
     ></canvas>
-    if keys.sweep is not none {
-      <p class="caption">"← → swing · ↑ ↓ widen · Enter flies it · Esc drops it"</p>
-    } else if game.screen == :playing and game.is_paused {
-      <p class="caption">"Paused. You can still draw."</p>
-    }
+    if @caption is some(words) { <p class="caption">{words}</p> }
   </div>
 }

@@ -3,6 +3,7 @@ import browser
 import ../field { meadow, meadow_radius }
 import ../forecast { Outlook }
 import ../guest { Guest }
+import ../route { Route }
 import ../ticks
 import ../vector { Vector, toward }
 import ../verdicts { verdict_on }
@@ -117,4 +118,16 @@ fn paint_coming_wake(pen: Pen, outlook: Outlook) {
   }
 
   pen.set_line_dash(List<F64>())
+}
+
+// A fingertip runs along the route again and again, to show how one is drawn.
+pub fn paint_example(pen: Pen, scene: Scene, route: Route) {
+  share = min((scene.seconds() / 2.2).floor_mod(1.3), 1.0)
+  drawn = route.points[..(F64(route.points.size) * share).to_int_clamped(0, route.points.size)]
+  tip = drawn.last() else return
+  pen.set_line_dash([0.1, 11.0 * scene.zoom])
+  line(pen, drawn, "rgb(255 255 255 / 0.7)", 4.0 * scene.zoom)
+  pen.set_line_dash(List<F64>())
+  disc(pen, tip, 13.0 * scene.zoom, "rgb(255 255 255 / 0.3)")
+  ring(pen, tip, 13.0 * scene.zoom, "#ffffff", 2.0)
 }

@@ -47,6 +47,17 @@ body { margin: 0; background: var(--night) }
   text-align: center;
   pointer-events: none;
 }
+.start {
+  position: absolute;
+  left: 50%;
+  bottom: 9%;
+  translate: -50%;
+  height: auto;
+  padding: 0.55em 1.5em;
+  border-radius: 2em;
+  font: 600 clamp(1.1rem, 2vw, 1.5rem) var(--font-heading);
+  box-shadow: 0 0 2.5rem rgb(255 196 110 / 0.5);
+}
 #sky.playing { touch-action: none }
 #sky.can-grab { cursor: grab }
 #sky.dragging { cursor: crosshair }

@@ -1,4 +1,5 @@
-import test_tabs { BrowserTab, wait }
+import test_tabs { BrowserTab, css, wait }
+import time
 import ./player {
   draw, east_of_meadow, first_lanterns, meadow, open_page, play, text_of, thistledown,
 }
@@ -40,4 +41,11 @@ test "the demo behind the menu ends in no report, and earns no rating" {
   tab = open_page()
   wait(90s)
   expect tab.is_visible("Play Midsummer Fair") and tab.stored_keys(:local).is_empty()
+}
+
+test "the menu's last evening is today's" {
+  tab = open_page()
+  tab.click(css(".nights li:last-child button"))
+  expect text_of(tab, "h1") == "The Sky of {time.date(Clock.now())}"
+  expect text_of(tab, "#stalls") == "0 of 12 taken"
 }

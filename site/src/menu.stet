@@ -1,10 +1,14 @@
 // The first screen's panel, where an evening is chosen.
+import locale
 import ./game
 import ./nights { Night, season }
 import ./records
 import ./reviews { rating_text }
+import ./tonight
 
 pub view Menu() {
+  var today = locale.local_date(Clock.now())
+
   <header class="welcome">
     <h1>"Landing the Winged Horses"</h1>
     <p>
@@ -16,8 +20,18 @@ pub view Menu() {
     for number, night in season {
       <li><NightButton night={night} number="{number + 1}"/></li>
     }
+    if @today is some(date) {
+      <li><NightButton night={tonight.night_of(date)} number="☾"/></li>
+    }
   </ol>
   <button class="ghost" on.click={game.show_help(true)}>"How to play"</button>
+}
+
+// This lies over the demo, and starts the first evening that hasn't been played.
+pub view StartButton() {
+  live next = season.first_where(night => records.best_for(night.id) is none) else season[0]
+
+  <button class="primary start" on.click={game.begin(@next)}>"Open the inn"</button>
 }
 
 view NightButton(night: Night, number: Str) {

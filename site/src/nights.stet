@@ -16,7 +16,7 @@ pub data Night {
 }
 
 // The second that a mount appears, its kind, and the bearing that it comes from.
-type Arrival = (Size, Kind, Int)
+pub type Arrival = (Size, Kind, Int)
 
 const goose_names: List<Text> = [
   "Puddle", "Dame Greylag", "Quill", "Mrs Brent", "Pinkfoot", "Barnacle", "Honker", "Aunt Eider",

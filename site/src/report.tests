@@ -45,6 +45,8 @@ test "the best rating outlasts a worse evening and a reload" {
   expect text_of(tab, "#rating") == "2.0 ★" and text_of(tab, "#best") == "Your best is 2.6"
   tab.reload()
   expect text_of(tab, ".night .best") == "2.6 ★"
+  tab.click("Open the inn")
+  expect text_of(tab, "h1") == "The Goose Post"
 }
 
 test "an evening that ends during a pause still gets its report" {

@@ -6,6 +6,7 @@ import ./game
 import ./keys
 import ./paint/notices
 import ./paint/routes
+import ./menu { StartButton }
 import ./nights { season }
 import ./paint/air
 import ./paint/stalls
@@ -93,6 +94,7 @@ pub view Stage() {
       on.pointerup={dragging.release(event)}
       on.pointercancel={dragging.cancel(event)}
     ></canvas>
+    if game.screen == :menu { <StartButton/> }
     if @caption is some(words) { <p class="caption">{words}</p> }
   </div>
 }

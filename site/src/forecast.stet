@@ -16,9 +16,9 @@ pub data Outlook {
   ending: Ending,
   ends_at: Int,
 
-  // The guest and the rough air, as they will be when the route ends.
+  // The guest as it will be when the route ends, and the wake that will have ended it, if one does.
   guest: Guest,
-  swirls: List<Swirl>,
+  spoiling_wake: List<Swirl>,
 }
 
 // Has an outlook for each guest who has a route, in the order that the routes will end.
@@ -44,7 +44,7 @@ pub fn forecast(take future: Evening) -> List<Outlook> {
           ending: reached,
           ends_at: future.sky.tick,
           guest: future.guests[id],
-          swirls: future.sky.swirls(),
+          spoiling_wake: wake_behind(reached, future),
         })
       }
     }
@@ -56,6 +56,14 @@ pub fn forecast(take future: Evening) -> List<Outlook> {
 fn sample_of(evening: Evening, id: Int) -> Sample {
   guest = evening.guests[id]
   Sample { tick: evening.sky.tick, place: guest.flight.place, wake: guest.air.wake }
+}
+
+fn wake_behind(ending: Ending, evening: Evening) -> List<Swirl> {
+  if ending is :aborts(abort) and abort.hazard == :wake {
+    return evening.sky.swirls().filter(swirl => swirl.guest == abort.air.stirred_by)
+  }
+
+  []
 }
 
 fn ending_of(guest: Guest, tick: Int) -> Ending? {

@@ -107,7 +107,10 @@ fn step() {
   @evening.step()
   if @screen == :menu and demo.plan(edit @evening) { look_ahead() }
   now = @evening.sky.tick
-  @outlooks.retain(outlook => outlook.ends_at > now)
+  if @outlooks.any(outlook => outlook.ends_at <= now) {
+    @outlooks.retain(outlook => outlook.ends_at > now)
+  }
+
   if @selected is some(id) and not @evening.guests[id].is_flying() { @selected = none }
 }
 
@@ -126,8 +129,9 @@ pub fn propose(hand: Hand) {
     :keys(sweep) => sweep.sketch_from(flight.place.position).route()
   }
 
+  is_new_route = @draft?.route != route
   @draft = Draft { hand, route }
-  look_ahead()
+  if is_new_route { look_ahead() }
 }
 
 pub fn fly_draft() {

@@ -60,9 +60,12 @@ pub data Swirl { guest: Int, place: Place, heading: Vector, radius: F64, strengt
 fn Swirl.felt_at(self, place: Place) -> Int {
   claim 0 <= result <= max(@strength, 0)
 
-  gap = (place.position - @place.position) / @radius
+  // A forecast runs this a million times, so it builds no vectors and leaves early.
+  east = (place.position.x - @place.position.x) / @radius
+  if east.abs() >= 1.0 { return 0 }
+  south = (place.position.y - @place.position.y) / @radius
   rise = (place.height - @place.height) / depth
-  share = 1.0 - (gap.x * gap.x + gap.y * gap.y + rise * rise)
+  share = 1.0 - (east * east + south * south + rise * rise)
   if share <= 0.0 { return 0 }
   (F64(@strength) * share).round().to_int_clamped(0, max(@strength, 0))
 }

@@ -4,12 +4,14 @@ import ../field
 import ../flight { cruising_height }
 import ../vector { Vector, toward }
 import ../wake { Swirl }
-import ./brushes { Pen, disc, faded, fill, line, placed, stroke }
+import ./brushes { Pen, disc, faded, fill, line, placed }
 import ./scene { Scene }
 
 const windsock = Vector { x: 592.0, y: 286.0 }
 const ticks_between_curls = 15
-const curl = "M0 0 A1 1 0 0 1 2 0 A2.2 2.2 0 0 1 -2.4 0 A3.5 3.5 0 0 1 4.6 0 A5 5 0 0 1 -1 5"
+
+const curl_outline =
+  "M0 0 A1 1 0 0 1 2 0 A2.2 2.2 0 0 1 -2.4 0 A3.5 3.5 0 0 1 4.6 0 A5 5 0 0 1 -1 5"
 
 pub fn paint_wakes(pen: Pen, scene: Scene) {
   swirls = scene.evening.sky.swirls()
@@ -19,28 +21,33 @@ pub fn paint_wakes(pen: Pen, scene: Scene) {
     })
   }
 
+  curl = Path2D(curl_outline)
   for swirl in swirls {
-    if swirl.born % ticks_between_curls == 0 { paint_curls(pen, scene, swirl) }
+    if has_curls(swirl) { paint_curls(pen, scene, swirl, curl) }
   }
 }
+
+pub fn has_curls(swirl: Swirl) -> Bool { swirl.born % ticks_between_curls == 0 }
 
 // A wake is white at the height where mounts circle, and turns blue as it sinks.
 fn tint_of(swirl: Swirl) -> Text {
   high = swirl.place.height / cruising_height
-  "rgb({110.0 + 140.0 * high} {190.0 + 60.0 * high} 255)"
+  "rgb({(110.0 + 140.0 * high).round()} {(190.0 + 60.0 * high).round()} 255)"
 }
 
 // Each wing sheds a curl, and the two spin in opposite directions.
-fn paint_curls(pen: Pen, scene: Scene, swirl: Swirl) {
+fn paint_curls(pen: Pen, scene: Scene, swirl: Swirl, curl: Path2D) {
   age = scene.seconds_since(swirl.born)
+  size = swirl.radius / 17.0
+  pen.stroke_style = tint_of(swirl)
+  pen.line_width = 1.3 / size
   faded(pen, min(age * 2.0, 1.0) * 0.065 * F64(swirl.strength).sqrt(), () => {
     for side in [-1.0, 1.0] {
       spot = swirl.place.position + swirl.heading.to_right() * (side * swirl.radius * 0.55)
       spin = F64(swirl.born) + side * 9.0 * (age + 1.0).sqrt()
-      size = swirl.radius / 17.0
       placed(pen, spot, spin, size, () => {
         pen.scale(1.0, -side)
-        stroke(pen, curl, tint_of(swirl), 1.3 / size)
+        pen.stroke(curl)
       })
     }
   })

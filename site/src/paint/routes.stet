@@ -7,6 +7,7 @@ import ../route { Route }
 import ../ticks
 import ../vector { Vector, toward }
 import ../verdicts { verdict_on }
+import ./air { has_curls }
 import ./brushes {
   Pen, arc, caution, danger, disc, faded, line, placard, placed, ring, safe, stroke,
 }
@@ -105,12 +106,10 @@ fn paint_cross(pen: Pen, spot: Vector, zoom: F64) {
 
 // Outlines where the wake that spoils a draft will have got to, which may be nowhere near it yet.
 fn paint_coming_wake(pen: Pen, outlook: Outlook) {
-  :aborts(abort) = outlook.ending else return
-  if abort.hazard != :wake { return }
   pen.set_line_dash([3.0, 7.0])
-  for swirl in outlook.swirls {
-    if swirl.guest != abort.air.stirred_by or swirl.born % 15 != 0 { continue }
-    nearness = 1.0 - swirl.place.position.distance_to(abort.place.position) / 190.0
+  for swirl in outlook.spoiling_wake {
+    if not has_curls(swirl) { continue }
+    nearness = 1.0 - swirl.place.position.distance_to(outlook.guest.flight.place.position) / 190.0
     faded(pen, nearness, () => {
       disc(pen, swirl.place.position, swirl.radius, "rgb(255 112 136 / 0.12)")
       ring(pen, swirl.place.position, swirl.radius, danger, 1.3)

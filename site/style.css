@@ -122,7 +122,7 @@ aside { display: flex; flex-direction: column; gap: 0.75rem; height: calc(100dvh
 .mount .portrait { position: absolute; left: 0.4rem; top: 0.75rem }
 .portrait { width: 2.6rem; height: 2.6rem }
 .strength:not(.bad) { color: var(--dim) }
-.plan, .gauges, .send-on { grid-column: 1 / -1; margin: 0 }
+.plan, .gauges, .side-view, .send-on { grid-column: 1 / -1; margin: 0 }
 .send-on { position: relative; justify-self: start; margin-top: 0.4rem; font-size: inherit }
 
 .gauges { display: grid; grid-template-columns: 1fr 1fr; gap: 0.75rem }
@@ -173,6 +173,16 @@ aside { display: flex; flex-direction: column; gap: 0.75rem; height: calc(100dvh
 }
 .kinds .portrait { width: 4rem; height: 4rem }
 .kinds strong { color: var(--kind); font: 600 1.05rem var(--font-heading) }
+
+.side-view { width: 100%; margin-top: 0.5rem; border-radius: 6px; background: var(--night) }
+.side-view polyline { fill: none; stroke: var(--kind); stroke-width: 2; stroke-linecap: round }
+.side-view circle { fill: var(--cream) }
+.side-view text { fill: var(--dim); font-size: 9px }
+.side-view .ground { stroke: #4f7d52; stroke-width: 6 }
+.layers { filter: blur(2px) }
+.layers .faint { fill: #6ebeff; opacity: 0.3 }
+.layers .bumpy { fill: #ff9d4d; opacity: 0.55 }
+.layers .too-rough { fill: #ff7088; opacity: 0.8 }
 
 @media (max-aspect-ratio: 1 / 1), (max-width: 620px) {
   .inn { grid-template-columns: minmax(0, 1fr); align-content: start; gap: 0; padding: 0 }

@@ -3,6 +3,7 @@ import ./game
 import ./guest { Guest }
 import ./kinds { Kind }
 import ./paint/figures { Shape, color_of, figure_of }
+import ./side_view { SideView }
 import ./ticks
 import ./verdicts { cause_of, verdict_on }
 
@@ -54,6 +55,7 @@ pub view Card(id: Int, guest: Guest) {
       />
     </div>
     if @is_selected {
+      if @outlook is some(outlook) { <SideView outlook={outlook}/> }
       <button class="link send-on" on.click={game.send_on(id)}>"Send on to the next inn"</button>
     }
   </li>

@@ -44,6 +44,24 @@ test "an abort is foretold, is explained, and can be followed by a landing" {
   expect tab.texts(css(".plan"))[0] == "Lands in 8 s ★★★★☆"
 }
 
+test "the side view runs from cruising height to the ground, with no wake in an empty sky" {
+  tab = first_lanterns()
+  draw(tab, [thistledown, east_of_meadow, meadow])
+  points = tab.attribute(css(".side-view polyline"), "points") else ""
+  expect points.starts_with("0,10 ") and points.ends_with(" 280,52")
+  expect tab.count(css(".layers rect")) == 0
+}
+
+test "a goose that follows a dragon in is warned of its wake, by name and from the side" {
+  tab = first_lanterns()
+  wait(13s)
+  draw(tab, [(910.0, 755.0), (800.0, 390.0), east_of_meadow, meadow])
+  wait(7s)
+  draw(tab, [(910.0, 466.0), (800.0, 390.0), meadow])
+  expect text_of(tab, ".selected .plan").starts_with("Will abort: Old Cinder's wake")
+  expect tab.count(css(".layers .too-rough")) > 0
+}
+
 test "sending a mount on takes it out of the sky, even in the middle of a pause" {
   tab = first_lanterns()
   tab.click("Pause")

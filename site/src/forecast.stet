@@ -2,11 +2,15 @@
 // the evening is simply played ahead, and the forecast can't disagree with what follows.
 import ./evening { Evening }
 import ./guest { Abort, Diversion, Guest }
-import ./wake { Place, Swirl }
+import ./wake { Place, Swirl, air_at }
 
 const ticks_between_samples = 4
+const ticks_between_columns = 8
+const layer_count = 9
+pub const height_between_layers = 12.5
 
-pub data Sample { tick: Int, place: Place, wake: Int }
+// `layers` has the wake at each height above this spot, from the ground up, or else is empty.
+pub data Sample { tick: Int, place: Place, wake: Int, layers: List<Int> = [] }
 
 pub type Ending = lands | aborts(Abort) | diverts(Diversion) | circles
 
@@ -21,8 +25,9 @@ pub data Outlook {
   spoiling_wake: List<Swirl>,
 }
 
-// Has an outlook for each guest who has a route, in the order that the routes will end.
-pub fn forecast(take future: Evening) -> List<Outlook> {
+// Has an outlook for each guest who has a route, in the order that the routes will end. Layers
+// are costly, so only the guest who's `in_focus` gets them.
+pub fn forecast(take future: Evening, in_focus: Int? = none) -> List<Outlook> {
   var tracks = Map<Int, List<Sample>>()
   for id, guest in future.guests {
     if guest.has_route() { tracks[id] = [sample_of(future, id)] }
@@ -34,7 +39,12 @@ pub fn forecast(take future: Evening) -> List<Outlook> {
     for id in tracks.keys() {
       ending = ending_of(future.guests[id], future.sky.tick)
       if ending is not none or future.sky.tick % ticks_between_samples == 0 {
-        tracks.get_or_insert(id, []).push(sample_of(future, id))
+        var sample = sample_of(future, id)
+        if id == in_focus and sample.tick % ticks_between_columns == 0 {
+          sample.layers = layers_at(future, id)
+        }
+
+        tracks.get_or_insert(id, []).push(sample)
       }
 
       if ending is some(reached) and tracks.swap_remove(id) is some(track) {
@@ -56,6 +66,15 @@ pub fn forecast(take future: Evening) -> List<Outlook> {
 fn sample_of(evening: Evening, id: Int) -> Sample {
   guest = evening.guests[id]
   Sample { tick: evening.sky.tick, place: guest.flight.place, wake: guest.air.wake }
+}
+
+fn layers_at(evening: Evening, id: Int) -> List<Int> {
+  swirls = evening.sky.swirls()
+  flight = evening.guests[id].flight
+  List.filled_by(layer_count, layer => {
+    place = Place { ..flight.place, height: F64(layer) * height_between_layers }
+    air_at(swirls, evening.sky.wind(), id, place, flight.heading).wake
+  })
 }
 
 fn wake_behind(ending: Ending, evening: Evening) -> List<Swirl> {

@@ -27,6 +27,19 @@ test "a route that stops short ends in circling, and one that's too long in a di
   expect forecast(evening)[0].ending == :diverts(:tired)
 }
 
+// The dragon passes at a height of 100, and by second 13 its wake has sunk to about 60.
+test "the side view shows a sunken wake below a mount that passes over it" {
+  var evening = Evening([booking(:dragon, 1, 270.0), booking(:goose, 13, 270.0)], calm, 2)
+  bring_in(edit evening, 0)
+  bring_in(edit evening, 1)
+  column = forecast(evening, in_focus: 1)[0].track
+      .first_where(sample => not sample.layers.is_empty())
+    else panic("the goose is in focus")
+  roughest = column.layers.max() else panic("there are layers")
+  expect column.layers.find(roughest) == 5 and column.layers[0] == 0
+  expect column.layers[8] == column.wake and column.wake < 15 < roughest
+}
+
 type Second = Int where 0 <= it <= 9
 type Plan { kind: Kind, due: Second, bearing: u8, x: u8, y: u8 }
 

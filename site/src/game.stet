@@ -152,5 +152,5 @@ pub fn send_on(id: Int) {
 fn look_ahead() {
   var future = @evening
   if @selected is some(id) and @draft is some(draft) { future.assign(id, draft.route) }
-  @outlooks = forecast(future)
+  @outlooks = forecast(future, in_focus: @selected)
 }

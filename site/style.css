@@ -19,7 +19,7 @@ body { margin: 0; background: var(--night) }
 
 /* The map is as large as the window allows, with the panel beside it or, on a phone, below it. */
 .inn {
-  --panel: 22rem;
+  --panel: min(22rem, 46vw);
   --map: min(100vw - var(--panel) - 3rem, (100dvh - 2rem) * 1.2);
   display: grid;
   grid-template-columns: var(--map) var(--panel);
@@ -62,7 +62,7 @@ body { margin: 0; background: var(--night) }
 #sky.can-grab { cursor: grab }
 #sky.dragging { cursor: crosshair }
 
-aside { display: flex; flex-direction: column; gap: 0.75rem; height: calc(100dvh - 2rem); overflow-y: auto }
+aside { display: flex; flex-direction: column; gap: 0.75rem; height: calc(100dvh - 2rem); overflow-y: auto; scrollbar-width: thin }
 
 .welcome h1 { font-size: 2.5rem; line-height: 1.02; color: var(--lamp); margin: 0.75rem 0 }
 .welcome p { color: var(--dim); margin: 0 }
@@ -118,7 +118,9 @@ aside { display: flex; flex-direction: column; gap: 0.75rem; height: calc(100dvh
 .mount:hover, .mount.selected { border-color: var(--kind) }
 .mount.selected { background: #273256 }
 .mount > .plain { position: static; text-align: start; color: var(--kind); font: 1rem var(--font-heading) }
-.mount > .plain::after { content: ""; position: absolute; inset: 0 }
+.mount > .plain::after { content: ""; position: absolute; inset: 0; border-radius: var(--radius) }
+.mount > .plain:focus-visible { outline: none }
+.mount > .plain:focus-visible::after { outline: 2px solid var(--lamp); outline-offset: -1px }
 .mount .portrait { position: absolute; left: 0.4rem; top: 0.75rem }
 .portrait { width: 2.6rem; height: 2.6rem }
 .strength:not(.bad) { color: var(--dim) }
@@ -184,8 +186,12 @@ aside { display: flex; flex-direction: column; gap: 0.75rem; height: calc(100dvh
 .layers .bumpy { fill: #ff9d4d; opacity: 0.55 }
 .layers .too-rough { fill: #ff7088; opacity: 0.8 }
 
-@media (max-aspect-ratio: 1 / 1), (max-width: 620px) {
+/* On an upright screen, the map stays in view while the panel scrolls under it. */
+@media (max-aspect-ratio: 1 / 1) {
   .inn { grid-template-columns: minmax(0, 1fr); align-content: start; gap: 0; padding: 0 }
+  .stage { position: sticky; top: 0; z-index: 1; justify-self: center; width: min(100%, 72dvh) }
   .stage canvas { border-radius: 0 }
-  aside { height: auto; padding: 0.75rem; overflow: visible }
+  .caption { bottom: 0.25rem; padding: 0.15rem 0.6rem; font-size: 0.75rem }
+  aside { justify-self: center; width: min(100%, 72dvh); height: auto; padding: 0.75rem; overflow: visible }
+  aside * { scroll-margin-top: min(100vw, 72dvh) }
 }

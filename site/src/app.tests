@@ -49,3 +49,21 @@ test "the menu's last evening is today's" {
   expect text_of(tab, "h1") == "The Sky of {time.date(Clock.now())}"
   expect text_of(tab, "#stalls") == "0 of 12 taken"
 }
+
+test "on a phone nothing overflows, and the map and its controls share the first screen" {
+  tab = open_page()
+  tab.resize(360, 640)
+  expect not tab.overflows_horizontally(css("html"))
+  tab.click("Play Midsummer Fair")
+  wait(10s)
+  expect not tab.overflows_horizontally(css("html"))
+  map = tab.bounding_box(css("#sky"))
+  pause = tab.bounding_box("Pause")
+  expect map.y == 0.0 and map.height < pause.y and pause.y + pause.height < 640.0
+}
+
+test "no order of clicks and keys breaks the page" {
+  set_time_limit(120s)
+  tab = first_lanterns()
+  tab.run_random_steps(60)
+}

@@ -9,7 +9,7 @@ pub view Desk() {
   live wind = game.evening.sky.wind()
 
   <header class="desk">
-    <h1>{game.night.title}</h1>
+    <h1 tabindex="-1" autofocus>{game.night.title}</h1>
     <dl>
       <div><dt>"Wind"</dt><dd id="wind">{@wind.describe()}</dd></div>
       <div>

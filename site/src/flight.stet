@@ -13,6 +13,7 @@ const glide_length = 300.0
 
 const climb_per_tick = 1.2
 const degrees_per_tick = 4.0
+const facing_degrees_per_tick = 16.0
 
 // A circling mount heads straight for its ring from this far off, and eases onto it from nearer.
 const ring_approach = 70.0
@@ -23,14 +24,13 @@ table ring_radius(kind: Kind) -> F64 {
   :dragon => 335.0
 }
 
-pub data Flight { place: Place, heading: Vector, route: Route = Route {} }
+// `heading` is the way that a mount moves. `facing` swings after it, and is only for the picture.
+pub data Flight { place: Place, heading: Vector, facing: Vector, route: Route = Route {} }
 
 pub fn arriving_from(bearing: F64) -> Flight {
   position = field.edge_at(bearing)
-  Flight {
-    place: Place { position, height: cruising_height },
-    heading: (field.meadow - position).with_length(1.0),
-  }
+  heading = (field.meadow - position).with_length(1.0)
+  Flight { place: Place { position, height: cruising_height }, heading, facing: heading }
 }
 
 pub fn Flight.is_landing(self) -> Bool { @route.lands }
@@ -51,6 +51,8 @@ pub fn Flight.advance(edit self, kind: Kind) {
   } else {
     @circle(kind, stride)
   }
+
+  @facing = @facing.turned_toward(@heading, facing_degrees_per_tick)
 }
 
 fn Flight.height_after(self, stride: F64) -> F64 {

@@ -7,7 +7,7 @@ import ../wake { Swirl }
 import ./brushes { Pen, disc, faded, fill, line, placed }
 import ./scene { Scene }
 
-const windsock = Vector { x: 592.0, y: 286.0 }
+const windsock = Vector { x: 626.0, y: 340.0 }
 const ticks_between_curls = 15
 
 const curl_outline =

@@ -16,7 +16,7 @@ pub fn paint_shadows(pen: Pen, scene: Scene) {
   for guest in scene.evening.guests {
     if not guest.is_flying() { continue }
     spot = scene.position_of(guest) + shadow_per_height * guest.flight.place.height
-    placed(pen, spot, guest.flight.heading.angle(), size_at(scene, 0.0), () => {
+    placed(pen, spot, guest.flight.facing.angle(), size_at(scene, 0.0), () => {
       figures.paint(pen, guest.booking.kind, spread_of(scene, guest), tint: "rgb(4 8 22 / 0.28)")
     })
   }
@@ -28,6 +28,11 @@ pub fn paint(pen: Pen, scene: Scene) {
     glow(pen, scene.position_of(guests[id]), 62.0 * scene.zoom.sqrt(), "255 240 200", 0.45)
   }
 
+  // The names go first, so that they never hide a mount.
+  for guest in guests {
+    if guest.is_flying() { paint_name(pen, scene, guest) }
+  }
+
   for guest in guests.sorted_by(guest => guest.flight.place.height.to_int_clamped()) {
     match guest.status {
       :expected => paint_herald(pen, scene, guest)
@@ -35,10 +40,6 @@ pub fn paint(pen: Pen, scene: Scene) {
       :diverted(_) => paint_leaving(pen, scene, guest)
       :housed(_) => {}
     }
-  }
-
-  for guest in guests {
-    if guest.is_flying() { paint_name(pen, scene, guest) }
   }
 }
 
@@ -55,7 +56,7 @@ fn paint_mount(pen: Pen, scene: Scene, guest: Guest, position: Vector, height: F
   kind = guest.booking.kind
   buffeting = min(F64(guest.air.wake) / F64(kind.wake_limit), 1.5)
   wobble = 0.16 * buffeting * (scene.seconds() * 17.0).sin()
-  placed(pen, position, guest.flight.heading.angle() + wobble, size_at(scene, height), () => {
+  placed(pen, position, guest.flight.facing.angle() + wobble, size_at(scene, height), () => {
     figures.paint(pen, kind, spread_of(scene, guest))
   })
 }

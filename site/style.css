@@ -130,9 +130,10 @@ aside { display: flex; flex-direction: column; gap: 0.75rem; height: calc(100dvh
 .gauges { display: grid; grid-template-columns: 1fr 1fr; gap: 0.75rem }
 .gauge { color: var(--dim); font-size: 0.72rem; background: linear-gradient(var(--night) 0 0) bottom / 100% 4px no-repeat }
 .gauge b { color: var(--cream) }
-.gauge i { display: block; height: 4px; border-radius: 2px; background: var(--good); opacity: 0.35 }
-.gauge.over i { background: var(--bad) }
-.gauge.counts i { opacity: 1 }
+.gauge i { display: block; height: 4px; border-radius: 2px; background: #5a6694 }
+.gauge.counts i { background: var(--good) }
+.gauge.counts.near i { background: #ff9d4d }
+.footnote { margin: 0; color: var(--dim); font-size: 0.75rem }
 
 .rating { display: flex; align-items: center; gap: 1rem; margin: 0 }
 .rating strong { font: 2.75rem/1.1 var(--font-heading) }

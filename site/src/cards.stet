@@ -61,9 +61,9 @@ pub view Card(id: Int, guest: Guest) {
   </li>
 }
 
-// The bar is full at the limit. It's dim while the reading can't cause an abort.
+// The bar is full at the limit. It's gray while the reading can't cause an abort.
 view Gauge(label: Str, reading: Int, limit: Int, counts: Bool) {
-  <div class="gauge" class.over={reading > limit} class.counts={counts}>
+  <div class="gauge" class.near={reading > limit / 2} class.counts={counts}>
     <span>"{label} " <b>"{reading}"</b> " / {limit}"</span>
     <i style.width="{min(100 * reading / limit, 100)}%"></i>
   </div>

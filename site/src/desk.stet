@@ -41,4 +41,7 @@ pub view Desk() {
       if guest.is_flying() { <Card id={id} guest={guest}/> }
     }
   </ul>
+  <p class="footnote">
+    "Each gauge ends at the mount's limit. Wake counts all along an approach, and crosswind only over the meadow."
+  </p>
 }

@@ -30,7 +30,7 @@ test "the evening ends with each guest's fate, stars and review, and their mean"
   expect text_of(tab, ".book strong") == "Thistledown | Old Cinder | Puddle"
   expect text_of(tab, ".book .stars") == "★★★★★ | ★★☆☆☆ | ★☆☆☆☆"
   expect text_of(tab, ".fate") == "housed in stall 1 | diverted, sent on | diverted, too tired"
-  expect tab.texts(css("q"))[2] == "Flew round until our wings gave out, and slept in a hedge."
+  expect tab.texts(css("q"))[2] == "I could smell the pies on every lap. Never again."
   expect text_of(tab, "#rating") == "2.6 ★" and text_of(tab, "#tally") == "1 housed, 2 diverted"
   tab.click("Next evening")
   expect text_of(tab, "h1") == "The Goose Post" and text_of(tab, "#stalls") == "0 of 6 taken"

@@ -61,14 +61,24 @@ const praise: List<Text> = [
   "I'd heard good things about this meadow. All true.",
 ]
 
+const laments: List<Text> = [
+  "Flew round until our wings gave out, and slept in a hedge.",
+  "A charming inn, from above. We had ages to admire it.",
+  "I could smell the pies on every lap. Never again.",
+  "Spent the night in a haystack, thinking hard things.",
+  "Is it an inn, or only a painting of one?",
+]
+
+const mishaps: List<Text> = ["Bit my tongue", "Lost my hat", "Broke all the eggs", "Dropped a boot"]
+
 pub fn review_by(guests: [Guest], id: Int) -> Text {
   guest = guests[id]
   match guest.status {
-    :diverted(:tired) => "Flew round until our wings gave out, and slept in a hedge."
+    :diverted(:tired) => laments[id % laments.size]
     :diverted(:sent_on) => "Waved on to the next inn. At least they told us."
     :diverted(:no_room) => "Every stall taken. It must be good, so we'll come earlier next time."
     else => {
-      grumbles = complaints_of(guest).map(complaint => grumble(guests, guest, complaint))
+      grumbles = complaints_of(guest).map(complaint => grumble(guests, id, complaint))
       if grumbles.is_empty() { praise[id % praise.size] } else { grumbles.join(" ") }
     }
   }
@@ -79,13 +89,14 @@ pub fn stirrer(air: Air, guests: [Guest]) -> Text {
   air.stirred_by.map(id => guests[id].booking.name) else "someone"
 }
 
-fn grumble(guests: [Guest], guest: Guest, complaint: Complaint) -> Text {
+fn grumble(guests: [Guest], id: Int, complaint: Complaint) -> Text {
+  guest = guests[id]
   match complaint {
     :went_round => {
       times = if guest.aborts.size == 1 { "once" } else { "{guest.aborts.size} times" }
       "We had to go round {times}."
     }
-    :bumpy => "Lost my hat in {stirrer(guest.roughest, guests)}'s wake."
+    :bumpy => "{mishaps[id % mishaps.size]} in {stirrer(guest.roughest, guests)}'s wake."
     :sideways => "Came in sideways, with {guest.air.crosswind} knots across us."
     :weary => {
       seconds = ticks.whole_seconds(guest.settled_at - guest.booking.due)

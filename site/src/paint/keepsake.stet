@@ -2,13 +2,12 @@
 import browser
 import ../evening { Evening }
 import ../field
-import ../flight { cruising_height }
+import ../flight { arriving_from }
 import ../guest { Guest }
 import ../reviews { rating_of, rating_text }
 import ../ribbon { Rib, on_ground, on_paper, path_flown, ribs_along }
 import ../vector { Vector, toward }
 import ../verdicts { tally_of }
-import ../wake { Place }
 import ./figures
 import ./brushes { Pen, disc, faded, fill, glow, line, placed, polygon, serif, stroke }
 import ./ground { contour, paint_inn }
@@ -23,20 +22,30 @@ pub data Keepsake { title: Str, evening: read Evening, unfurled: F64 = 1.0, pick
 pub fn paint(pen: Pen, keepsake: Keepsake) {
   paint_paper(pen)
   paint_hill(pen)
+  paint_flights(pen, keepsake)
+  paint_captions(pen, keepsake)
+}
+
+fn Keepsake.opacity_of(self, id: Int) -> F64 {
+  if @picked is none or @picked == id { 1.0 } else { 0.12 }
+}
+
+// All the ribbons go down before any name or knot, so that they hide none.
+fn paint_flights(pen: Pen, keepsake: Keepsake) {
   guests = keepsake.evening.guests
-  var name_spots = List<Vector>()
   for id, guest in guests {
-    opacity = if keepsake.picked is none or keepsake.picked == id { 1.0 } else { 0.12 }
     ribs = ribs_along(path_flown(keepsake.evening, id), guest.booking.kind)
     shown = (F64(ribs.size) * keepsake.unfurled).ceil().to_int_clamped(1, ribs.size)
-    faded(pen, opacity, () => {
-      paint_ribbon(pen, ribs[..shown], hue_of(guests, id))
-      paint_name(pen, guest, ribs[0].middle, hue_of(guests, id), edit name_spots)
-      if shown == ribs.size { paint_mishaps(pen, guest) }
-    })
+    faded(pen, keepsake.opacity_of(id), () => paint_ribbon(pen, ribs[..shown], hue_of(guests, id)))
   }
 
-  paint_captions(pen, keepsake)
+  var name_spots = List<Vector>()
+  for id, guest in guests {
+    faded(pen, keepsake.opacity_of(id), () => {
+      paint_arrival(pen, guest, hue_of(guests, id), edit name_spots)
+      if keepsake.unfurled == 1.0 { paint_mishaps(pen, guest) }
+    })
+  }
 }
 
 // Each kind has its own family of hues, and neighbors within it differ.
@@ -80,15 +89,12 @@ fn paint_ribbon(pen: Pen, ribs: [Rib], hue: Int) {
     line(pen, [ribs[i].middle, ribs[i].ground], "hsl({hue} 30% 35% / 0.13)", 0.7)
   }
 
+  // Each piece overlaps the one before, which leaves no hairline between them.
   for i in 1..ribs.size {
-    (a, b) = (ribs[i - 1], ribs[i])
+    (a, b) = (ribs[max(i - 2, 0)], ribs[i])
     lightness = 40.0 + b.facing.abs() * if b.facing > 0.0 { 12.0 } else { 28.0 }
-    color = "hsl({hue} 60% {lightness}%)"
     corners = [a.middle + a.half, b.middle + b.half, b.middle - b.half, a.middle - a.half]
-    polygon(pen, corners, color)
-
-    // The outline closes the hairline between one piece and the next.
-    line(pen, corners[..] + [corners[0]], color, 0.8)
+    polygon(pen, corners, "hsl({hue} 60% {lightness.round()}%)")
   }
 
   for side in [-1.0, 1.0] {
@@ -96,20 +102,32 @@ fn paint_ribbon(pen: Pen, ribs: [Rib], hue: Int) {
   }
 }
 
-// A name goes above the start of its ribbon, or higher still if another name is there.
-fn paint_name(pen: Pen, guest: Guest, start: Vector, hue: Int, edit taken: List<Vector>) {
-  var spot = Vector { x: start.x.clamp(84.0, field.width - 84.0), y: start.y - 30.0 }
-  while taken.any(other => (other.x - spot.x).abs() < 92.0 and (other.y - spot.y).abs() < 17.0) {
-    spot.y -= 9.0
-  }
-
-  taken.push(spot)
-  aloft_over_meadow = on_paper(Place { position: field.meadow, height: cruising_height })
-  placed(pen, start, (aloft_over_meadow - start).angle(), 0.42, () => {
-    figures.paint(pen, guest.booking.kind, 1.0, tint: "hsl({hue} 55% 28%)")
+// A mount's outline marks where it appeared. Its name goes on the outer side, if that's free.
+fn paint_arrival(pen: Pen, guest: Guest, hue: Int, edit taken: List<Vector>) {
+  arrival = arriving_from(guest.booking.bearing)
+  start = on_paper(arrival.place)
+  outward = if arrival.heading.y < -0.3 { 1.0 } else { -1.0 }
+  choices = [30.0, -30.0, -48.0].map(gap => {
+    Vector { x: start.x.clamp(84.0, field.width - 84.0), y: start.y + gap * outward }
   })
 
-  write(pen, guest.booking.name, spot, "italic 16px", "hsl({hue} 55% 26%)")
+  spot = choices.first_where(choice => not taken.any(other => would_clash(choice, other)))
+    else choices[0]
+  taken.push(spot)
+
+  color = "hsl({hue} 55% 27%)"
+  placed(
+    pen,
+    start,
+    arrival.heading.angle(),
+    0.42,
+    () => figures.paint(pen, guest.booking.kind, 1.0, tint: color),
+  )
+  write(pen, guest.booking.name, spot, "italic 16px", color)
+}
+
+fn would_clash(a: Vector, b: Vector) -> Bool {
+  (a.x - b.x).abs() < 92.0 and (a.y - b.y).abs() < 17.0
 }
 
 fn paint_mishaps(pen: Pen, guest: Guest) {

@@ -1,0 +1,41 @@
+import test_tabs { wait }
+import ./player {
+  color_at, draw, east_of_meadow, first_lanterns, is_like, meadow, north_of_meadow, thistledown,
+}
+
+with test_tabs
+
+// The dragon is sent up the east side. In 6 seconds it gets to y = 510, and the 8 knots have
+// carried the air that it stirred at y = 700 about 25 units east.
+test "a wake is painted behind a mount and downwind of its path, never ahead, and fades" {
+  tab = first_lanterns()
+  tab.click("Select Thistledown")
+  tab.click("Send on to the next inn")
+  wait(13s)
+  draw(tab, [(900.0, 745.0), (850.0, 720.0), (850.0, 300.0)])
+  wait(6s)
+  expect color_at(tab, (895.0, 660.0)).a > 25
+  expect color_at(tab, (805.0, 660.0)).a < 10
+  expect color_at(tab, (865.0, 360.0)).a < 10
+
+  tab.click("Select Old Cinder")
+  tab.click("Send on to the next inn")
+  wait(23s)
+  expect color_at(tab, (895.0, 660.0)).a < 10 and color_at(tab, (950.0, 600.0)).a < 10
+}
+
+// Of three stalls, the first is at (452, 521) and the last at (508, 521).
+test "a housed horse stands in the first stall" {
+  tab = first_lanterns()
+  draw(tab, [thistledown, east_of_meadow, meadow])
+  expect color_at(tab, (452.0, 521.0)).b < 80
+  wait(16s)
+  expect color_at(tab, (451.0, 528.0)).b > 100 and color_at(tab, (509.0, 528.0)).b < 80
+}
+
+test "a cross marks where a route will be aborted" {
+  tab = first_lanterns()
+  draw(tab, [thistledown, (480.0, 100.0), north_of_meadow, meadow])
+  wait(250ms)
+  expect [-6.0, 0.0, 6.0].any(dy => is_like(color_at(tab, (487.0, 322.0 + dy)), 255, 112, 136))
+}

@@ -29,6 +29,9 @@ pub type Evening {
   }
 
 pub fn Evening.new(bookings: [Booking], weather: Weather, stall_count: Size) -> Evening {
+  claim result.sky.marks.is_empty()
+  claim result.guests.size == bookings.size and result.stall_count == stall_count
+
   Evening { guests: bookings.map(booking => Guest(booking)), sky: Sky(weather), stall_count }
 }
 
@@ -36,13 +39,13 @@ pub fn Evening.is_over(self) -> Bool { @guests.all(guest => guest.is_settled()) 
 
 // Gives a flying guest a new route. Drawing one stirs no air.
 pub fn Evening.assign(edit self, id: Int, take route: Route) {
-  claim identical(@sky, old @sky)
+  claim identical(@sky, old @sky) and follows_from(@guests, old @guests)
 
   if @guests[id].is_flying() { @guests[id].flight.route = route }
 }
 
 pub fn Evening.send_on(edit self, id: Int) {
-  claim identical(@sky, old @sky)
+  claim identical(@sky, old @sky) and follows_from(@guests, old @guests)
 
   if @guests[id].is_flying() { @guests[id].end_flight(:diverted(:sent_on), @sky.tick) }
 }

@@ -113,10 +113,20 @@ fn Sky.swirl_from(self, mark: Mark) -> Swirl {
   }
 }
 
+spec fn Sky.is_left_by(self, swirl: Swirl, mark: Mark) -> Bool {
+  swirl.guest == mark.guest
+    and swirl.strength == strength_at_age(mark.kind, @tick - mark.tick)
+    and identical(swirl.place.position, mark.place.position + (@drift - mark.drift))
+}
+
 // All the rough air that there is now, from the oldest to the newest.
 pub fn Sky.swirls(self) -> List<Swirl> {
   claim every swirl in result {
-    any mark in @marks { identical(swirl, @swirl_from(mark)) }
+    any mark in @marks { @is_left_by(swirl, mark) }
+  }
+
+  claim every mark in @marks {
+    @tick - mark.tick >= life(mark.kind) or any swirl in result { @is_left_by(swirl, mark) }
   }
 
   claim every swirl in result { @tick - swirl.born < longest_life }

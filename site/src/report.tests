@@ -75,6 +75,14 @@ test "leaving keeps the rating of a finished evening, but not of an unfinished o
   expect text_of(tab, ".night .best") == "2.0 ★"
 }
 
+test "the report comes even if the rating can't be saved" {
+  tab = first_lanterns()
+  tab.set_storage_full(true)
+  send_everyone_on(tab)
+  wait(2s)
+  expect text_of(tab, "#rating") == "2.0 ★"
+}
+
 test "records that can't be read are as good as none" {
   tab = open_page()
   tab.store(:local, "winged-horses", `{"best":{"lanterns":900}}`)

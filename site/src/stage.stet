@@ -92,6 +92,7 @@ pub view Stage() {
         dragging.move(event)
       }
       on.pointerup={dragging.release(event)}
+      on.contextmenu={if dragging.is_dragging { event.prevent_default() }}
       on.pointercancel={dragging.cancel(event)}
     ></canvas>
     if game.screen == :menu { <StartButton/> }

@@ -1,4 +1,4 @@
-import test_tabs { css, wait }
+import test_tabs { becomes_true, css, wait }
 import ./player {
   draw, east_of_meadow, first_lanterns, meadow, move_to, north_of_meadow, play, sketch, text_of,
   thistledown,
@@ -57,9 +57,14 @@ test "a goose that follows a dragon in is warned of its wake, by name and from t
   wait(13s)
   draw(tab, [(910.0, 755.0), (800.0, 390.0), east_of_meadow, meadow])
   wait(7s)
-  draw(tab, [(910.0, 466.0), (800.0, 390.0), meadow])
+  sketch(tab, [(910.0, 466.0), (800.0, 390.0), meadow])
   expect text_of(tab, ".selected .plan").starts_with("Will abort: Old Cinder's wake")
   expect tab.count(css(".layers .too-rough")) > 0
+
+  // It flies on regardless, and its gauge is over the limit of 15 when it aborts.
+  tab.pointer_up()
+  expect becomes_true(12s, () => text_of(tab, ".news").starts_with("Puddle aborted: Old Cinder's"))
+  expect (tab.texts(css(".selected .gauge b"))[0].to_int() else 0) > 15
 }
 
 test "sending a mount on takes it out of the sky, even in the middle of a pause" {

@@ -1,8 +1,8 @@
 // An evening at the inn: the guests, the sky that they share, and the stable. A guest's id is its
 // position in `guests`.
 import ./guest { Booking, Guest }
-import ./route { Route }
 import ./kinds { Air }
+import ./route { Route }
 import ./stable
 import ./wake { Mark, Sky, air_at }
 import ./wind { Weather }
@@ -96,6 +96,7 @@ fn leave_marks(edit sky: Sky, guests: [Guest]) {
   }
 
   for id, guest in guests {
+    // Each mark so far is where a flying guest is.
     invariant every i in old sky.marks.size..sky.marks.size {
       is_true_mark(sky.marks[i], guests) and guests[sky.marks[i].guest].is_flying()
     }

@@ -27,6 +27,7 @@ pub fn settle_all(edit guests: List<Guest>, edit stalls_taken: Size, stall_count
   claim every id, was in old guests { guests[id].is_outcome_of(was, tick) }
 
   for edit guest in guests {
+    // The stable is in order after each guest, so two who land together can't share a stall.
     invariant is_in_order(guests, stalls_taken, stall_count)
 
     if not guest.is_flying() { continue }

@@ -4,16 +4,16 @@ import ./coach
 import ./dragging { zoom_for }
 import ./game
 import ./keys
-import ./paint/notices
-import ./paint/routes
 import ./menu { StartButton }
 import ./nights { season }
 import ./paint/air
-import ./paint/stalls
+import ./paint/brushes { Pen, prepare }
 import ./paint/ground
 import ./paint/mounts
-import ./paint/brushes { Pen, prepare }
+import ./paint/notices
+import ./paint/routes
 import ./paint/scene { Scene }
+import ./paint/stalls
 
 // A hidden tab gets no frames, so a longer gap than this counts as this.
 const longest_frame_ms = 250.0

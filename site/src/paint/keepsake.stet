@@ -8,8 +8,8 @@ import ../reviews { rating_of, rating_text }
 import ../ribbon { Rib, on_ground, on_paper, path_flown, ribs_along }
 import ../vector { Vector, toward }
 import ../verdicts { tally_of }
-import ./figures
 import ./brushes { Pen, disc, faded, fill, glow, line, placed, polygon, serif, stroke }
+import ./figures
 import ./ground { contour, paint_inn }
 
 const paper = "#f5ead0"

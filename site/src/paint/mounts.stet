@@ -4,8 +4,8 @@ import ../field
 import ../flight { cruising_height }
 import ../guest { Guest }
 import ../vector { Vector }
-import ./figures { color_of, wing_spread }
 import ./brushes { Pen, arc, danger, faded, glow, label, line, placed }
+import ./figures { color_of, wing_spread }
 import ./scene { Scene }
 
 const warning_seconds = 4.0

@@ -6,27 +6,32 @@ import ./paint/brushes { prepare }
 import ./paint/keepsake { Keepsake }
 
 const unfurling_ms = 2500.0
-const pixels_across = 1920.0
+const pixels_in_file = 1920.0
 
-fn paint(canvas: HTMLCanvasElement, unfurled: F64, picked: Int?) {
-  pen = prepare(canvas, pixels_across) else return
+fn paint(canvas: HTMLCanvasElement, pixels: F64, unfurled: F64, picked: Int?) {
+  pen = prepare(canvas, pixels) else return
   keepsake.paint(pen, Keepsake { title: game.night.title, evening: game.evening, unfurled, picked })
+}
+
+// Twice the screen's own pixels shrink smoothly, and leave room for the window to grow.
+fn show(canvas: HTMLCanvasElement, unfurled: F64) {
+  paint(canvas, F64(canvas.client_width) * max(window.device_pixel_ratio, 2.0), unfurled, game.picked)
 }
 
 // Paints each frame while the ribbons unfurl, and after that only when another guest is picked.
 fn unfurl(canvas: HTMLCanvasElement) {
   var unfurled = if Window.matches_media("(prefers-reduced-motion: reduce)") { 1.0 } else { 0.0 }
-  paint(canvas, unfurled, none)
+  show(canvas, unfurled)
   began = await Window.next_frame()
   while unfurled < 1.0 {
     unfurled = min((await Window.next_frame() - began) / unfurling_ms, 1.0)
-    paint(canvas, unfurled, game.picked)
+    show(canvas, unfurled)
   }
 
   loop {
     shown = game.picked
     await until game.picked != shown
-    paint(canvas, 1.0, game.picked)
+    show(canvas, 1.0)
   }
 }
 
@@ -36,7 +41,7 @@ pub action save() {
 
   name = "winged-horses-{game.night.id}.png"
   canvas = document.create_element("canvas")
-  paint(canvas, 1.0, none)
+  paint(canvas, pixels_in_file, 1.0, none)
   if await canvas.blob("image/png") is some(picture) {
     Files.download(File([picture], name, type: "image/png"))
   } else {

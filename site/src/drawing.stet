@@ -15,7 +15,12 @@ fn paint(canvas: HTMLCanvasElement, pixels: F64, unfurled: F64, picked: Int?) {
 
 // Twice the screen's own pixels shrink smoothly, and leave room for the window to grow.
 fn show(canvas: HTMLCanvasElement, unfurled: F64) {
-  paint(canvas, F64(canvas.client_width) * max(window.device_pixel_ratio, 2.0), unfurled, game.picked)
+  paint(
+    canvas,
+    F64(canvas.client_width) * max(window.device_pixel_ratio, 2.0),
+    unfurled,
+    game.picked,
+  )
 }
 
 // Paints each frame while the ribbons unfurl, and after that only when another guest is picked.

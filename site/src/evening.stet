@@ -55,10 +55,22 @@ pub fn Evening.step(edit self) {
   claim @sky.tick == old @sky.tick + 1
   claim follows_from(@guests, old @guests)
 
+  // The air moves with the wind, and the weather stays the one that the evening began with.
+  claim identical(@sky.drift, (old @sky).drift + (old @sky).drift_in_a_tick())
+  claim identical(@sky.weather, old @sky.weather)
+
   // The only new marks are where mounts that were still aloft have just flown.
   claim identical(@sky.marks[..old @sky.marks.size], (old @sky.marks)[..])
   claim every i in old @sky.marks.size..@sky.marks.size {
-    is_true_mark(@sky.marks[i], @guests) and not (old @guests)[@sky.marks[i].guest].is_settled()
+    is_true_mark(@sky.marks[i], @sky, @guests)
+      and not (old @guests)[@sky.marks[i].guest].is_settled()
+  }
+
+  // Four times a second, every mount aloft leaves a mark, whatever it's doing or has done.
+  claim every id, guest in @guests {
+    if @sky.tick % 5 == 0 and guest.status != :expected and not (old @guests)[id].is_settled() {
+      any i in old @sky.marks.size..@sky.marks.size { @sky.marks[i].guest == id }
+    }
   }
 
   // Everyone aloft has felt the air where they are, and nobody flies on with an approach in air
@@ -90,15 +102,22 @@ fn fly_all(edit guests: List<Guest>, tick: Int) {
 
 fn leave_marks(edit sky: Sky, guests: [Guest]) {
   claim sky.tick == old sky.tick
+  claim identical(sky.drift, old sky.drift) and identical(sky.weather, old sky.weather)
   claim identical(sky.marks[..old sky.marks.size], (old sky.marks)[..])
   claim every i in old sky.marks.size..sky.marks.size {
-    is_true_mark(sky.marks[i], guests) and guests[sky.marks[i].guest].is_flying()
+    is_true_mark(sky.marks[i], sky, guests) and guests[sky.marks[i].guest].is_flying()
+  }
+
+  claim every id, guest in guests {
+    if guest.is_flying() {
+      any i in old sky.marks.size..sky.marks.size { sky.marks[i].guest == id }
+    }
   }
 
   for id, guest in guests {
     // Each mark so far is where a flying guest is.
     invariant every i in old sky.marks.size..sky.marks.size {
-      is_true_mark(sky.marks[i], guests) and guests[sky.marks[i].guest].is_flying()
+      is_true_mark(sky.marks[i], sky, guests) and guests[sky.marks[i].guest].is_flying()
     }
 
     if guest.is_flying() {
@@ -137,8 +156,11 @@ spec fn follows_from(guests: [Guest], earlier: [Guest]) -> Bool {
   }
 }
 
-spec fn is_true_mark(mark: Mark, guests: [Guest]) -> Bool {
-  0 <= mark.guest < guests.size
+// The mark says where a guest is now, and it starts to age and to drift from now.
+spec fn is_true_mark(mark: Mark, sky: Sky, guests: [Guest]) -> Bool {
+  mark.tick == sky.tick
+    and identical(mark.drift, sky.drift)
+    and 0 <= mark.guest < guests.size
     and guests[mark.guest].status != :expected
     and mark.kind == guests[mark.guest].booking.kind
     and identical(mark.place, guests[mark.guest].flight.place)

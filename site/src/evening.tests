@@ -61,6 +61,17 @@ test "a route that's drawn and then replaced leaves no wake along it" {
   expect evening.sky.swirls().all(swirl => swirl.place.position.x < 15.0)
 }
 
+test "a dragon that has aborted goes on leaving a wake" {
+  gale = Weather { from: 0.0, knots: 13.0 }
+  var evening = Evening([booking(:dragon, 1, 270.0)], gale, 1)
+  bring_in(edit evening, 0)
+  run_to(edit evening, 15)
+  dragon = evening.guests[0]
+  expect dragon.aborts.size == 1
+  newest = evening.sky.swirls().last() else panic("it has left a wake")
+  expect newest.place == dragon.flight.place and newest.strength == 100
+}
+
 test "a goose that's left to circle is diverted after 45 seconds" {
   var evening = Evening([booking(:goose, 1, 0.0)], calm, 1)
   run_to(edit evening, 45)

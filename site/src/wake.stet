@@ -78,6 +78,8 @@ pub type Sky {
   pub readonly drift: Vector = Vector {},
   pub readonly marks: List<Mark> = [],
 }
+  // No mark is dated in the future, which would put off its fading.
+  claim every mark in @marks { mark.tick <= @tick }
 
 pub fn Sky.new(weather: Weather) -> Sky { Sky { weather } }
 

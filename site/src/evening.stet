@@ -4,6 +4,7 @@ import ./guest { Booking, Guest }
 import ./kinds { Air }
 import ./route { Route }
 import ./stable
+import ./ticks
 import ./wake { Mark, Sky, air_at }
 import ./wind { Weather }
 
@@ -20,6 +21,8 @@ pub type Evening {
   claim stable.is_in_order(@guests, @stalls_taken, @stall_count)
   // Everyone is housed or diverted by the time that their wings give out.
   claim every guest in @guests { guest.is_settled() or @sky.tick < guest.deadline() }
+  // Every mark was left by a guest of this evening, while it was aloft.
+  claim every mark in @sky.marks { is_from_a_flight(mark, @guests) }
   // Nobody has touched down in air that was over their limits.
   claim every guest in @guests {
     if guest.is_housed() {
@@ -148,10 +151,12 @@ fn feel_the_air(edit guests: List<Guest>, sky: Sky) {
   }
 }
 
-// These are the same guests, and nothing more has happened to those who were settled.
+// These are the same guests, those who had arrived still have, and nothing more has happened to
+// those who were settled.
 spec fn follows_from(guests: [Guest], earlier: [Guest]) -> Bool {
   guests.size == earlier.size and every id, was in earlier {
     identical(guests[id].booking, was.booking)
+      and (was.status == :expected or guests[id].status != :expected)
       and (not was.is_settled() or identical(guests[id], was))
   }
 }
@@ -164,6 +169,30 @@ spec fn is_true_mark(mark: Mark, sky: Sky, guests: [Guest]) -> Bool {
     and guests[mark.guest].status != :expected
     and mark.kind == guests[mark.guest].booking.kind
     and identical(mark.place, guests[mark.guest].flight.place)
+}
+
+spec fn is_from_a_flight(mark: Mark, guests: [Guest]) -> Bool {
+  0 <= mark.guest < guests.size
+    and mark.kind == guests[mark.guest].booking.kind
+    and guests[mark.guest].status != :expected
+    and (guests[mark.guest].is_flying() or mark.tick <= guests[mark.guest].settled_at)
+}
+
+// Nobody is ever shaken by air that no one stirred. Wherever a guest is, any wake that it feels is
+// blamed on another who has been aloft in the last 22 seconds, and whose wings could have made it.
+pub proof fn no_wake_without_a_flight(evening: Evening, id: Int, guest: Guest) {
+  spec air = air_around(evening.sky, id, guest)
+  claim if air.wake != 0 {
+    air.stirred_by is some(other) and other != id and could_stir(evening, other, air.wake)
+  }
+
+  prove every swirl in evening.sky.swirls() { could_stir(evening, swirl.guest, swirl.strength) }
+}
+
+spec fn could_stir(evening: Evening, id: Int, strength: Int) -> Bool {
+  guest = evening.guests.get(id) else return false
+  is_just_gone = guest.is_settled() and evening.sky.tick - guest.settled_at < 22 * ticks.per_second
+  (guest.is_flying() or is_just_gone) and strength <= wake.fresh_strength(guest.booking.kind)
 }
 
 spec fn air_around(sky: Sky, id: Int, guest: Guest) -> Air {

@@ -94,6 +94,7 @@ pub fn Guest.settle(edit self, free_stall: Int?, tick: Int) {
 // All that settling may change is the status of a flying guest, and that only for a good reason.
 pub spec fn Guest.is_outcome_of(self, was: Guest, tick: Int) -> Bool {
   if not was.is_flying() { return identical(self, was) }
+  if @is_settled() and @settled_at != tick { return false }
   identical(self, Guest { ..was, status: @status, settled_at: @settled_at }) and match @status {
     :flying => tick < @deadline() and not @flight.has_landed()
     :housed(_) => @flight.has_landed()

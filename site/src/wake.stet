@@ -43,9 +43,14 @@ pub fn strength_at_age(kind: Kind, age: Int) -> Int {
   fresh_strength(kind) * (life(kind) - max(age, 0)) / life(kind)
 }
 
-// A wake never grows stronger, and none is left after 22 seconds.
+// A wake starts at full strength, is weaker with each second, and is gone after 22.
 pub proof fn wakes_always_fade(kind: Kind, age: Int, later: Int) {
+  claim strength_at_age(kind, 0) == fresh_strength(kind) > 0
   claim if later >= age { strength_at_age(kind, later) <= strength_at_age(kind, age) }
+  claim if age >= 0 and later >= age + ticks.per_second and strength_at_age(kind, age) > 0 {
+    strength_at_age(kind, later) < strength_at_age(kind, age)
+  }
+
   claim if age >= 22 * ticks.per_second { strength_at_age(kind, age) == 0 }
 }
 
@@ -79,7 +84,7 @@ pub type Sky {
   pub readonly marks: List<Mark> = [],
 }
   // No mark is dated in the future, which would put off its fading.
-  claim every mark in @marks { mark.tick <= @tick }
+  claim @tick >= 0 and every mark in @marks { 0 <= mark.tick <= @tick }
 
 pub fn Sky.new(weather: Weather) -> Sky { Sky { weather } }
 
@@ -117,6 +122,7 @@ fn Sky.swirl_from(self, mark: Mark) -> Swirl {
 
 spec fn Sky.is_left_by(self, swirl: Swirl, mark: Mark) -> Bool {
   swirl.guest == mark.guest
+    and swirl.born == mark.tick
     and swirl.strength == strength_at_age(mark.kind, @tick - mark.tick)
     and identical(swirl.place.position, mark.place.position + (@drift - mark.drift))
 }
@@ -145,8 +151,11 @@ pub fn Sky.swirls(self) -> List<Swirl> {
 pub fn air_at(swirls: [Swirl], wind: Wind, guest: Int, place: Place, heading: Vector) -> Air {
   claim result.crosswind == wind.across(heading)
   claim every swirl in swirls { swirl.guest == guest or swirl.felt_at(place) <= result.wake }
-  claim result.wake == 0
-    or any swirl in swirls { swirl.guest != guest and swirl.felt_at(place) == result.wake }
+  claim result.wake == 0 or any swirl in swirls {
+    swirl.guest != guest
+      and swirl.guest == result.stirred_by
+      and swirl.felt_at(place) == result.wake
+  }
 
   var wake = 0, stirred_by: Int? = none
   for swirl in swirls {

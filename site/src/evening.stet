@@ -23,6 +23,10 @@ pub type Evening {
   claim every guest in @guests { guest.is_settled() or @sky.tick < guest.deadline() }
   // Every mark was left by a guest of this evening, while it was aloft.
   claim every mark in @sky.marks { is_from_a_flight(mark, @guests) }
+  // Nobody is housed from the air, or from anywhere but the meadow.
+  claim every guest in @guests {
+    if guest.is_housed() { guest.flight.is_on_the_meadow() }
+  }
   // Nobody has touched down in air that was over their limits.
   claim every guest in @guests {
     if guest.is_housed() {
@@ -42,9 +46,10 @@ pub fn Evening.is_over(self) -> Bool { @guests.all(guest => guest.is_settled()) 
 
 // Gives a flying guest a new route. Drawing one stirs no air.
 pub fn Evening.assign(edit self, id: Int, take route: Route) {
+  require not route.is_spent()
   claim identical(@sky, old @sky) and follows_from(@guests, old @guests)
 
-  if @guests[id].is_flying() { @guests[id].flight.route = route }
+  if @guests[id].is_flying() { @guests[id].flight.take_route(route) }
 }
 
 pub fn Evening.send_on(edit self, id: Int) {

@@ -25,7 +25,13 @@ table ring_radius(kind: Kind) -> F64 {
 }
 
 // `heading` is the way that a mount moves. `facing` swings after it, and is only for the picture.
-pub data Flight { place: Place, heading: Vector, facing: Vector, route: Route = Route {} }
+pub type Flight {
+  pub readonly place: Place,
+  pub readonly heading: Vector,
+  pub readonly facing: Vector,
+  pub readonly route: Route = Route.empty(),
+}
+  claim if @has_landed() { @is_on_the_meadow() }
 
 pub fn arriving_from(bearing: F64) -> Flight {
   position = field.edge_at(bearing)
@@ -38,7 +44,18 @@ pub fn Flight.is_landing(self) -> Bool { @route.lands }
 // The last straight run over the meadow, which is where a crosswind matters.
 pub fn Flight.is_touching_down(self) -> Bool { @route.lands and @route.points.size <= 1 }
 
-pub fn Flight.has_landed(self) -> Bool { @route.lands and @route.points.is_empty() }
+pub fn Flight.has_landed(self) -> Bool { @route.is_spent() }
+
+// In the middle of the meadow, and on the ground.
+pub spec fn Flight.is_on_the_meadow(self) -> Bool {
+  identical(@place.position, field.meadow) and @place.height == 0.0
+}
+
+pub fn Flight.take_route(edit self, take route: Route) {
+  require not route.is_spent()
+
+  @route = route
+}
 
 // Flies on for one tick.
 pub fn Flight.advance(edit self, kind: Kind) {
@@ -76,11 +93,16 @@ fn Flight.follow_route(edit self, stride: F64) {
 
     left -= way.length()
     @place.position = next
-    _ = @route.points.remove(0)
+    @route.pass_point()
   }
+
+  // The glide rounds in its own way, and could end a hair above the grass.
+  if @route.lands { @place.height = 0.0 }
 }
 
 fn Flight.circle(edit self, kind: Kind, stride: F64) {
+  proved require not @route.lands
+
   offset = @place.position - field.meadow
   outward = offset.with_length(1.0)
   pull = ((ring_radius(kind) - offset.length()) / ring_approach).clamp(-1.0, 1.0)

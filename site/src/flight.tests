@@ -14,7 +14,7 @@ test "a horse flies 466 units in 9.75 seconds, and glides down over the last 300
   for _ in 69..132 { flight.advance(:horse) }
   expect flight.place.height.is_near(50.0, 1.0) and not flight.is_touching_down()
   for _ in 132..194 { flight.advance(:horse) }
-  expect flight.is_touching_down() and not flight.has_landed()
+  expect flight.is_touching_down() and not flight.has_landed() and flight.place.height < 1.0
   flight.advance(:horse)
   expect flight.has_landed() and flight.place == Place { position: field.meadow, height: 0.0 }
   expect flight.heading.bearing().is_near(90.0, 0.01)

@@ -71,7 +71,7 @@ pub fn Guest.meet(edit self, air: Air, tick: Int) {
   felt = if @flight.is_touching_down() { air } else { Air { ..air, crosswind: 0 } }
   if @booking.kind.hazard_in(felt) is some(hazard) {
     @aborts.push(Abort { hazard, air, place: @flight.place, tick })
-    @flight.route = Route {}
+    @flight.take_route(Route.empty())
   } else if air.wake > @roughest.wake {
     @roughest = air
   }

@@ -10,7 +10,16 @@ const most_points = 400
 
 // The points that are still to be flown through. A route that lands ends with a straight run from
 // the meadow's edge to its middle, so where it crosses that edge decides the crosswind.
-pub data Route { points: List<Vector> = [], lands: Bool = false }
+pub type Route { pub readonly points: List<Vector> = [], pub readonly lands: Bool = false }
+  claim if @lands and @points.last() is some(end) { identical(end, field.meadow) }
+
+// No route at all, which leaves a mount to circle.
+pub fn Route.empty() -> Route { Route {} }
+
+pub fn Route.pass_point(edit self) { _ = @points.remove(0) }
+
+// It has been flown all the way to the meadow, and can't be flown again.
+pub fn Route.is_spent(self) -> Bool { @lands and @points.is_empty() }
 
 // A line being drawn. Its points are evenly spaced, and its tip is under the pointer.
 pub type Sketch { points: List<Vector>, pub readonly tip: Vector }
@@ -34,6 +43,8 @@ pub fn Sketch.extend_to(edit self, pointer: Vector) {
 }
 
 pub fn Sketch.route(self) -> Route {
+  claim not result.is_spent()
+
   line = smoothed(@points + [@tip])
 
   // A mount that's already over the meadow has to leave it before it can make an approach.

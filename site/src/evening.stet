@@ -89,6 +89,19 @@ pub fn Evening.step(edit self) {
     }
   }
 
+  // Everyone aloft moves on by one tick's flying, and aborts if the air there is over a limit, but
+  // never otherwise.
+  claim every id, was in old @guests {
+    if @guests[id].status != :expected and not was.is_settled() {
+      @guests[id].has_heeded_air(was.next_flight(), was.aborts, @sky.tick)
+    }
+  }
+
+  // Nobody appears, is housed or is diverted without cause, and no cause is ignored.
+  claim every id, was in old @guests {
+    was.is_settled() or has_cause(@guests[id], was, @sky.tick, @stalls_taken == @stall_count)
+  }
+
   @sky.advance()
   fly_all(edit @guests, @sky.tick)
   if @sky.tick % ticks_between_marks == 0 { leave_marks(edit @sky, @guests) }
@@ -99,8 +112,10 @@ pub fn Evening.step(edit self) {
 fn fly_all(edit guests: List<Guest>, tick: Int) {
   claim follows_from(guests, old guests)
   claim every id, was in old guests { guests[id].is_settled() == was.is_settled() }
-  claim every guest in guests {
-    if guest.status is :expected { tick < guest.booking.due }
+  claim every id, was in old guests {
+    (guests[id].status == :expected) == (was.status == :expected and tick < was.booking.due)
+      and identical(guests[id].flight, was.next_flight())
+      and identical(guests[id].aborts, was.aborts)
   }
 
   claim guests.count(guest => guest.is_housed()) == (old guests).count(guest => guest.is_housed())
@@ -140,6 +155,14 @@ fn feel_the_air(edit guests: List<Guest>, sky: Sky) {
     guests[id].status == was.status and identical(guests[id].flight.place, was.flight.place)
   }
 
+  claim every id, was in old guests {
+    if was.is_flying() {
+      guests[id].has_heeded_air(was.flight, was.aborts, sky.tick)
+    } else {
+      identical(guests[id], was)
+    }
+  }
+
   claim every id, guest in guests {
     if guest.is_flying() {
       guest.air == air_around(sky, id, guest) and guest.is_within_limits()
@@ -163,6 +186,21 @@ spec fn follows_from(guests: [Guest], earlier: [Guest]) -> Bool {
     identical(guests[id].booking, was.booking)
       and (was.status == :expected or guests[id].status != :expected)
       and (not was.is_settled() or identical(guests[id], was))
+  }
+}
+
+// Whether a guest who wasn't yet settled has good reason for the status that it has now.
+spec fn has_cause(guest: Guest, was: Guest, tick: Int, is_stable_full: Bool) -> Bool {
+  is_here = was.is_flying() or tick >= was.booking.due
+  is_spent = tick >= was.booking.due + was.booking.kind.stamina * ticks.per_second
+  match guest.status {
+    :expected =>
+      not is_here and identical(guest.flight, was.flight) and identical(guest.aborts, was.aborts)
+    :flying => is_here and not is_spent and not guest.flight.has_landed()
+    :housed(_) => is_here and guest.flight.has_landed() and guest.settled_at == tick
+    :diverted(:tired) => is_spent and not guest.flight.has_landed() and guest.settled_at == tick
+    :diverted(:no_room) => is_here and is_stable_full and guest.settled_at == tick
+    :diverted(:sent_on) => false
   }
 }
 

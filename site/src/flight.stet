@@ -72,6 +72,13 @@ pub fn Flight.advance(edit self, kind: Kind) {
   @facing = @facing.turned_toward(@heading, facing_degrees_per_tick)
 }
 
+// A claim can't call `advance`, since that edits its flight.
+pub fn Flight.advanced(self, kind: Kind) -> Flight {
+  var next = self
+  next.advance(kind)
+  next
+}
+
 fn Flight.height_after(self, stride: F64) -> F64 {
   to_go = @route.length_from(@place.position)
   if not @route.lands or to_go > glide_length {

@@ -54,6 +54,32 @@ pub fn Guest.fly(edit self, tick: Int) {
   }
 }
 
+// Where a guest's flight has got to a tick later, before it feels the air there.
+pub spec fn Guest.next_flight(self) -> Flight {
+  if @is_flying() { @flight.advanced(@booking.kind) } else { @flight }
+}
+
+// Whether this guest did right by the air that it felt at the end of `flown`. Over a limit it gave
+// up its route on the spot and recorded why, and otherwise it flew on with no abort.
+pub spec fn Guest.has_heeded_air(self, flown: Flight, earlier: [Abort], tick: Int) -> Bool {
+  is_too_rough = flown.is_landing() and @air.wake > @booking.kind.wake_limit
+  is_too_windy = flown.is_touching_down() and @air.crosswind > @booking.kind.crosswind_limit
+  if not is_too_rough and not is_too_windy {
+    return identical(@flight, flown) and identical(@aborts[..], earlier)
+  }
+
+  abort = @aborts.last() else return false
+  identical(@aborts[..@aborts.size - 1], earlier)
+    and abort.hazard == (if is_too_rough { Hazard.wake } else { Hazard.crosswind })
+    and abort.air == @air
+    and abort.tick == tick
+    and identical(abort.place, flown.place)
+    and identical(@flight.place, flown.place)
+    and identical(@flight.heading, flown.heading)
+    and not @flight.is_landing()
+    and @flight.route.points.is_empty()
+}
+
 // Has the guest feel the air where it is. A wake can spoil any part of an approach, but a
 // crosswind only the touchdown.
 pub fn Guest.meet(edit self, air: Air, tick: Int) {
@@ -65,6 +91,8 @@ pub fn Guest.meet(edit self, air: Air, tick: Int) {
   } else {
     identical(@flight, old @flight) and identical(@aborts, old @aborts)
   }
+
+  claim @has_heeded_air(old @flight, old @aborts, tick)
 
   @air = air
   if not @flight.is_landing() { return }
@@ -98,7 +126,7 @@ pub spec fn Guest.is_outcome_of(self, was: Guest, tick: Int) -> Bool {
   identical(self, Guest { ..was, status: @status, settled_at: @settled_at }) and match @status {
     :flying => tick < @deadline() and not @flight.has_landed()
     :housed(_) => @flight.has_landed()
-    :diverted(:tired) => tick >= @deadline()
+    :diverted(:tired) => tick >= @deadline() and not @flight.has_landed()
     :diverted(:no_room) => true
     :expected | :diverted(:sent_on) => false
   }

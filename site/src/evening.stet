@@ -36,24 +36,52 @@ pub type Evening {
   }
 
 pub fn Evening.new(bookings: [Booking], weather: Weather, stall_count: Size) -> Evening {
-  claim result.sky.marks.is_empty()
+  claim result.sky.marks.is_empty() and result.sky.tick == 0
+  claim identical(result.sky.weather, weather)
   claim result.guests.size == bookings.size and result.stall_count == stall_count
+  claim every id, guest in result.guests {
+    identical(guest.booking, bookings[id]) and guest.status == :expected and guest.aborts.is_empty()
+  }
 
   Evening { guests: bookings.map(booking => Guest(booking)), sky: Sky(weather), stall_count }
 }
 
-pub fn Evening.is_over(self) -> Bool { @guests.all(guest => guest.is_settled()) }
+pub fn Evening.is_over(self) -> Bool {
+  claim result == every guest in @guests { guest.status is :housed(_) | :diverted(_) }
+
+  // Whatever the player does, it's over a minute after the last guest was due.
+  claim if every guest in @guests { @sky.tick >= guest.booking.due + 60 * ticks.per_second } {
+    result
+  }
+
+  @guests.all(guest => guest.is_settled())
+}
 
 // Gives a flying guest a new route. Drawing one stirs no air.
 pub fn Evening.assign(edit self, id: Int, take route: Route) {
   require not route.is_spent()
-  claim identical(@sky, old @sky) and follows_from(@guests, old @guests)
+  spec was = (old @guests)[id]
+  claim changes_only(id, self, old self)
+  claim if was.is_flying() {
+    identical(@guests[id], Guest { ..was, flight: @guests[id].flight })
+      and identical(@guests[id].flight.place, was.flight.place)
+      and identical(@guests[id].flight.heading, was.flight.heading)
+      and identical(@guests[id].flight.route, old route)
+  } else {
+    identical(@guests[id], was)
+  }
 
   if @guests[id].is_flying() { @guests[id].flight.take_route(route) }
 }
 
 pub fn Evening.send_on(edit self, id: Int) {
-  claim identical(@sky, old @sky) and follows_from(@guests, old @guests)
+  spec was = (old @guests)[id]
+  claim changes_only(id, self, old self)
+  claim if was.is_flying() {
+    identical(@guests[id], Guest { ..was, status: :diverted(:sent_on), settled_at: @sky.tick })
+  } else {
+    identical(@guests[id], was)
+  }
 
   if @guests[id].is_flying() { @guests[id].end_flight(:diverted(:sent_on), @sky.tick) }
 }
@@ -61,7 +89,7 @@ pub fn Evening.send_on(edit self, id: Int) {
 // Moves on by one tick. Everyone flies before anyone feels the air, so their order doesn't matter.
 pub fn Evening.step(edit self) {
   claim @sky.tick == old @sky.tick + 1
-  claim follows_from(@guests, old @guests)
+  claim follows_from(@guests, old @guests) and @stall_count == old @stall_count
 
   // The air moves with the wind, and the weather stays the one that the evening began with.
   claim identical(@sky.drift, (old @sky).drift + (old @sky).drift_in_a_tick())
@@ -100,6 +128,13 @@ pub fn Evening.step(edit self) {
   // Nobody appears, is housed or is diverted without cause, and no cause is ignored.
   claim every id, was in old @guests {
     was.is_settled() or has_cause(@guests[id], was, @sky.tick, @stalls_taken == @stall_count)
+  }
+
+  // Nobody is kept circling over a full stable, or blamed for tiring there.
+  claim every id, was in old @guests {
+    if old @stalls_taken == @stall_count and not was.is_settled() {
+      @guests[id].status is :expected | :diverted(:no_room)
+    }
   }
 
   @sky.advance()
@@ -187,6 +222,15 @@ spec fn follows_from(guests: [Guest], earlier: [Guest]) -> Bool {
       and (was.status == :expected or guests[id].status != :expected)
       and (not was.is_settled() or identical(guests[id], was))
   }
+}
+
+// The sky, the stable and every other guest are just as they were.
+spec fn changes_only(id: Int, evening: Evening, earlier: Evening) -> Bool {
+  identical(evening.sky, earlier.sky)
+    and evening.stall_count == earlier.stall_count
+    and evening.stalls_taken == earlier.stalls_taken
+    and evening.guests.size == earlier.guests.size
+    and every other, was in earlier.guests { other == id or identical(evening.guests[other], was) }
 }
 
 // Whether a guest who wasn't yet settled has good reason for the status that it has now.

@@ -25,6 +25,11 @@ pub fn settle_all(edit guests: List<Guest>, edit stalls_taken: Size, stall_count
   claim is_in_order(guests, stalls_taken, stall_count)
   claim guests.size == old guests.size
   claim every id, was in old guests { guests[id].is_outcome_of(was, tick) }
+  claim every id, was in old guests {
+    if was.is_flying() and old stalls_taken == stall_count {
+      guests[id].status == :diverted(:no_room)
+    }
+  }
 
   for edit guest in guests {
     // The stable is in order after each guest, so two who land together can't share a stall.

@@ -53,18 +53,20 @@ test "the side view runs from cruising height to the ground, with no wake in an 
 }
 
 test "a goose that follows a dragon in is warned of its wake, by name and from the side" {
+  set_time_limit(120s)
   tab = first_lanterns()
   wait(13s)
   draw(tab, [(910.0, 755.0), (800.0, 390.0), east_of_meadow, meadow])
   wait(7s)
   sketch(tab, [(910.0, 466.0), (800.0, 390.0), meadow])
-  expect text_of(tab, ".selected .plan").starts_with("Will abort: Old Cinder's wake")
+  expect text_of(tab, ".selected .plan") == "Will abort: Old Cinder's wake 21, limit 15"
   expect tab.count(css(".layers .too-rough")) > 0
 
   // It flies on regardless, and its gauge is over the limit of 15 when it aborts.
   tab.pointer_up()
   expect becomes_true(12s, () => text_of(tab, ".news").starts_with("Puddle aborted: Old Cinder's"))
   expect (tab.texts(css(".selected .gauge b"))[0].to_int() else 0) > 15
+  expect text_of(tab, ".news") == "Puddle aborted: Old Cinder's wake 21, limit 15."
 }
 
 test "sending a mount on takes it out of the sky, even in the middle of a pause" {

@@ -1,8 +1,9 @@
 import test_tabs { BrowserTab, css, wait }
 import ./player {
   color_at, draw, east_of_meadow, first_lanterns, is_like, meadow, move_to, north_of_meadow,
-  on_screen, sketch, text_of, thistledown,
+  on_screen, play, sketch, text_of, thistledown,
 }
+import ./vector { toward }
 
 with test_tabs
 
@@ -96,4 +97,25 @@ test "the meadow's edge is green where the selected mount may cross it" {
   expect is_like(color_at(tab, (549.0, 390.0)), 141, 255, 176)
   expect is_like(color_at(tab, (411.0, 390.0)), 141, 255, 176)
   expect not is_like(color_at(tab, (480.0, 321.0)), 141, 255, 176)
+}
+
+// The gale is from 202 degrees now. Straight in, Thistledown would land near second 10, when it's
+// from 215, and the green reaches some 25 degrees to either side of that.
+test "the meadow's edge is green for the wind on arrival, and not for the wind now" {
+  tab = play("The Turning Gale")
+  wait(1s)
+  tab.click("Select Thistledown")
+  wait(250ms)
+  expect [182.0, 200.0, 234.0, 250.0].map(bearing => is_green_at(tab, bearing))
+    == [false, true, true, false]
+
+  // This detour puts the landing off to second 37, when the gale is from 255.
+  sketch(tab, [(890.0, 462.0), (900.0, 60.0), (100.0, 60.0)])
+  wait(250ms)
+  expect is_green_at(tab, 270.0) and not is_green_at(tab, 200.0)
+}
+
+fn is_green_at(tab: BrowserTab, bearing: F64) -> Bool {
+  spot = toward(bearing) * 69.0
+  is_like(color_at(tab, (meadow.0 + spot.x, meadow.1 + spot.y)), 141, 255, 176)
 }

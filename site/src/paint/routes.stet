@@ -2,10 +2,10 @@
 import browser
 import ../field { meadow, meadow_radius }
 import ../forecast { Outlook }
+import ../gates { Gates }
 import ../guest { Guest }
 import ../route { Route }
-import ../ticks
-import ../vector { Vector, toward }
+import ../vector { Vector }
 import ../verdicts { verdict_on }
 import ./air { has_curls }
 import ./brushes {
@@ -50,18 +50,14 @@ fn paint_verdict(pen: Pen, scene: Scene, outlook: Outlook, spot: Vector) {
 // The meadow's edge turns green where this guest could cross it, in the wind that it will find.
 fn paint_gates(pen: Pen, scene: Scene, id: Int) {
   guest = scene.evening.guests[id]
-  kind = guest.booking.kind
-  route = scene.route_of(id)
   start = guest.flight.place.position
-  distance = route.length_from(start) + (route.points.last() else start).distance_to(meadow)
-  flying_ticks = (distance / kind.speed * F64(ticks.per_second)).to_int_clamped()
-  wind = scene.evening.sky.weather.wind_at(scene.evening.sky.tick + flying_ticks)
+  gates = Gates(scene.evening.sky, guest.booking.kind, start, scene.route_of(id))
   pen.line_cap = :butt
   for degrees in 0..360 by degrees_per_gate_piece {
     bearing = F64(degrees)
-    crosswind = wind.across(toward(bearing))
-    if crosswind > kind.crosswind_limit { continue }
-    width = scene.zoom.sqrt() * if crosswind <= kind.crosswind_limit / 2 { 11.0 } else { 4.0 }
+    gate = gates.at(bearing)
+    if gate == :shut { continue }
+    width = scene.zoom.sqrt() * if gate == :smooth { 11.0 } else { 4.0 }
     reach = F64(degrees_per_gate_piece) * 0.65
     arc(
       pen,

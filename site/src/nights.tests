@@ -1,6 +1,9 @@
+import random
+import time { Date }
 import ./forecast { forecast }
 import ./reviews { rating_of, stars_from }
 import ./sweep { Sweep, along_wind }
+import ./tonight { night_of }
 
 fn with_sweep(take evening: Evening, id: Int, sweep: Sweep) -> Evening {
   evening.assign(id, sweep.sketch_from(evening.guests[id].flight.place.position).route())
@@ -42,11 +45,11 @@ fn plan_carefully(edit evening: Evening, id: Int) {
   }
 }
 
-// Plays a whole evening, and looks at one circling guest every two seconds.
-fn played(night: Night, plan: fn(edit Evening, Int)) -> Evening {
+// Plays a whole evening, and looks at one circling guest every `pace` ticks.
+fn played(night: Night, pace: Int, plan: fn(edit Evening, Int)) -> Evening {
   var evening = night.begin(), next = 0
   while not evening.is_over() {
-    for _ in 0..2 * ticks.per_second { evening.step() }
+    for _ in 0..pace { evening.step() }
     for turn in 0..evening.guests.size {
       id = (next + turn) % evening.guests.size
       if evening.guests[id].is_flying() and not evening.guests[id].has_route() {
@@ -60,12 +63,27 @@ fn played(night: Night, plan: fn(edit Evening, Int)) -> Evening {
   evening
 }
 
+const easy_pace = 2 * ticks.per_second
+
 fn played_carefully(night: Night) -> Evening {
-  played(night, (edit evening, id) => plan_carefully(edit evening, id))
+  played(night, easy_pace, (edit evening, id) => plan_carefully(edit evening, id))
+}
+
+// The careful player never takes a route back, so some evenings need another go. Each go has its
+// own pace, and keeps each dragon waiting for a time of its own. A person could do the same, since
+// the game can be paused to draw.
+fn played_again(night: Night, go: Int) -> Evening {
+  var rng = random.new(go)
+  pace = 10 + rng.below(20)
+  waits = night.arrivals.map(((_, kind, _)) => if kind == :dragon { rng.below(25) } else { 0 })
+  played(night, pace, (edit evening, id) => {
+    aloft = evening.sky.tick - evening.guests[id].booking.due
+    if aloft >= waits[id] * ticks.per_second { plan_carefully(edit evening, id) }
+  })
 }
 
 fn played_straight_in(night: Night) -> Evening {
-  played(night, (edit evening, id) => { evening = with_sweep(evening, id, Sweep {}) })
+  played(night, easy_pace, (edit evening, id) => { evening = with_sweep(evening, id, Sweep {}) })
 }
 
 test "care fills the stable on every evening, and rates better than flying straight in" {
@@ -75,4 +93,49 @@ test "care fills the stable on every evening, and rates better than flying strai
   careless = played_straight_in(night)
   expect careful.stalls_taken == night.stalls
   expect (rating_of(careful.guests) else 0) > (rating_of(careless.guests) else 0)
+}
+
+fn winning_go(night: Night, first: Int = 0) -> Int? {
+  for go in first..first + 100 {
+    if played_again(night, go).stalls_taken == night.stalls { return go }
+  }
+
+  none
+}
+
+fn can_be_filled(night: Night) -> Bool {
+  played_carefully(night).stalls_taken == night.stalls or winning_go(night) is not none
+}
+
+fn date_of(text: Str) -> Date { Date.parse(text) else panic("that's a date") }
+
+test "the stable can be filled on a daily evening from each month" {
+  set_time_limit(120s)
+  expect can_be_filled(night_of(date_of("2027-{each(1..=12).zero_pad(2)}-08")))
+}
+
+// On these days the careful player loses a goose that comes in behind two or three dragons, with
+// little wind to clear the air. To save time, each search starts at a go that's known to win.
+test "the stable can be filled on the hardest daily evenings" {
+  set_time_limit(120s)
+  (day, go) = each(
+    ("2027-09-02", 0),
+    ("2029-01-09", 1),
+    ("2032-06-23", 0),
+    ("2033-04-03", 0),
+    ("2033-06-07", 7),
+    ("2034-10-30", 0),
+  )
+  expect winning_go(night_of(date_of(day)), first: go) is not none
+}
+
+// slow/daily-evenings.sh calls this for each year.
+fn unfilled_days(year: Int) -> List<Text> {
+  var unfilled = List<Text>(), day = date_of("{year}-01-01")
+  while day.year == year {
+    if not can_be_filled(night_of(day)) { unfilled.push("{day}") }
+    day = day.plus_days(1) else panic("that's a date")
+  }
+
+  unfilled
 }

@@ -26,7 +26,6 @@ pub var is_help_open = false
 // The share of the next tick that has already passed.
 pub var lead = 0.0
 
-// A selected guest is always a flying one.
 pub var selected: Int? = none
 
 // A route for the selected guest that hasn't been given to it yet. Time stands still meanwhile.
@@ -37,6 +36,13 @@ pub var outlooks: List<Outlook> = forecast(@evening)
 
 // The guest whose ribbon stands out in the report.
 pub var picked: Int? = none
+
+// A selected guest is always a flying one, so a draft never holds a route that's been flown out.
+tested claim if @selected is some(id) { @evening.guests[id].is_flying() }
+tested claim if @draft is some(draft) { @selected is not none and not draft.route.is_spent() }
+
+// The visitors' book isn't opened while anyone is aloft or still to come.
+tested claim if @screen == :report { @evening.is_over() }
 
 const hurried_pace = 3.0
 

@@ -1,6 +1,7 @@
-import test_tabs { wait }
+import test_tabs { becomes_true, wait }
 import ./player {
-  color_at, draw, east_of_meadow, first_lanterns, is_like, meadow, north_of_meadow, thistledown,
+  color_at, draw, east_of_meadow, first_lanterns, is_like, meadow, north_of_meadow, text_of,
+  thistledown,
 }
 
 with test_tabs
@@ -31,6 +32,24 @@ test "a housed horse stands in the first stall" {
   expect color_at(tab, (452.0, 521.0)).b < 80
   wait(16s)
   expect color_at(tab, (451.0, 528.0)).b > 100 and color_at(tab, (509.0, 528.0)).b < 80
+}
+
+// The second of the three stalls is at (480, 524), and a lamp lights each one that's taken.
+test "a dragon that lands after a horse stands in the next stall, and the third stays empty" {
+  set_time_limit(120s)
+  tab = first_lanterns()
+  draw(tab, [thistledown, east_of_meadow, meadow])
+  wait(16s)
+  expect color_at(tab, (480.0, 524.0)).r < 110
+  horse = color_at(tab, (451.0, 528.0))
+  tab.click("Select Old Cinder")
+  tab.press("left")
+  tab.press("enter")
+  tab.click("Hurry")
+  expect becomes_true(10s, () => text_of(tab, "#stalls") == "2 of 3 taken")
+  wait(8s)
+  expect color_at(tab, (480.0, 524.0)).r > 180 and color_at(tab, (508.0, 521.0)).r < 110
+  expect color_at(tab, (451.0, 528.0)) == horse
 }
 
 test "a cross marks where a route will be aborted" {

@@ -99,6 +99,20 @@ test "the meadow's edge is green where the selected mount may cross it" {
   expect not is_like(color_at(tab, (480.0, 321.0)), 141, 255, 176)
 }
 
+// In 8 knots from the west a goose can be up to 34 degrees off the wind, and a dragon any way
+// round.
+test "the green goes by the selected mount's own limit" {
+  tab = first_lanterns()
+  wait(20s)
+  tab.click("Select Puddle")
+  wait(250ms)
+  expect [90.0, 120.0, 130.0, 0.0].map(bearing => is_green_at(tab, bearing))
+    == [true, true, false, false]
+  tab.click("Select Old Cinder")
+  wait(250ms)
+  expect [90.0, 120.0, 130.0, 0.0].all(bearing => is_green_at(tab, bearing))
+}
+
 // The gale is from 202 degrees now. Straight in, Thistledown would land near second 10, when it's
 // from 215, and the green reaches some 25 degrees to either side of that.
 test "the meadow's edge is green for the wind on arrival, and not for the wind now" {

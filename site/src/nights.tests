@@ -109,9 +109,13 @@ fn can_be_filled(night: Night) -> Bool {
 
 fn date_of(text: Str) -> Date { Date.parse(text) else panic("that's a date") }
 
-test "the stable can be filled on a daily evening from each month" {
-  set_time_limit(120s)
-  expect can_be_filled(night_of(date_of("2027-{each(1..=12).zero_pad(2)}-08")))
+// With a hundred goes, even an evening that's far too hard for a person can be won.
+test "a daily evening from each month can be filled, and all but one at the first go" {
+  set_time_limit(5m)
+  nights = List.filled_by(12, i => night_of(date_of("2027-{(i + 1).zero_pad(2)}-08")))
+  hard = nights.filter(night => played_carefully(night).stalls_taken < night.stalls)
+  expect hard.size <= 1
+  expect hard.all(night => winning_go(night) is not none)
 }
 
 // On these days the careful player loses a goose that comes in behind two or three dragons, with

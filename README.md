@@ -48,31 +48,58 @@ The brief left these open, and they were decided so:
 
 ## What's proved
 
-These hold for any guests, weather and routes.
+These hold for any guests, weather and routes, however long the evening. They're about the rules in
+evening.stet and the files under it, and not about the page. They say nothing of a step that panics.
 
-- **Aborts.** At every tick, each mount aloft feels the air where it is. None is still landing after
-  that if the air is over its limits, and none is ever housed in such air. Feeling the air aborts a
-  landing in just those cases. The wake that's felt is the roughest from anyone else's swirls.
-- **Wakes.** The sky starts with no marks, and gains one only where a mount aloft is at that tick.
-  Giving a route changes nothing in the sky. Every swirl comes from a mark, moved by the air's drift
-  since, and every mark has its swirl until it fades. A swirl never grows stronger with age, and is
-  gone in 22 seconds.
+- **Aborts.** At every tick, each mount aloft flies on by one tick and feels the air where it then
+  is. It aborts if it's landing and the wake is over its limit, or if it's on the last run and the
+  crosswind is, and never otherwise. Each abort records its true cause and place. None is ever
+  housed in air that's over its limits. The wake that's felt is the roughest from anyone else's
+  swirls, and is blamed on the mount that left it. Working out the two readings is only tested, and
+  so is where the last run begins.
+- **Wakes.** The sky starts with no marks. Four times a second every mount aloft leaves one where it
+  is, even after an abort, and no other mark is ever made. Each has the sky's tick and drift, and
+  never changes. Giving a route changes nothing in the sky. Every swirl comes from a mark, moved by
+  the air's drift since, and every mark has its swirl until it fades.
+- **Fading.** A swirl starts at its kind's full strength, is weaker with each second, and is gone in
+  22 seconds. Any wake that's felt is from another mount that has been aloft in the last 22 seconds,
+  and is no stronger than that one's fresh wake.
 - **Stalls.** No two guests have the same stall, every stall that's given out exists, and nobody is
-  diverted for lack of room while one is empty.
-- **Everyone is settled.** Each step moves the clock on, each guest is housed or diverted by the
-  time that it would tire, and after that nothing about it changes.
+  diverted for lack of room while one is empty. A housed mount has come down to the ground in the
+  middle of the meadow, and one that comes to the end of its approach there without aborting is
+  housed unless the stable is full. That it glides down, and doesn't jump there, is only tested.
+- **Everyone is settled.** Each step moves the clock on. A guest appears when it's due, tires only
+  once its time is up, and is sent on only when the player says so. Once the stable is full, anyone
+  aloft is diverted by the next tick. Each guest is housed or diverted by the time that it would
+  tire, and after that nothing about it changes. So an evening is over within a minute of its last
+  arrival.
+- **The player's moves.** Giving a route or sending on works on any mount aloft, and on no other.
+  Neither moves it, or touches another guest.
 - A housed guest gives at least two stars, and a diverted one at most two.
+
+One rule is checked as the page runs: a route that has been flown to the ground can't be given out
+again. Only a bug in the page could try that.
 
 ## What's only tested
 
-- The geometry that feeds those rules: how much of the wind is crosswind, how a swirl drifts, sinks,
-  spreads and weakens toward its edge, that flying leaves marks at all, how a drawn line becomes a
-  route, how it's flown, and where the last run begins.
+- The figures in the table above.
+- The readings: how much of the wind is crosswind, and how a swirl drifts, sinks, spreads and
+  weakens toward its edge. On generated evenings, each is compared with a plain model at every tick.
+- How a drawn line becomes a route, and how it's flown. Generated approaches are flown with no jump,
+  and end in a straight run from the meadow's edge.
 - That forecasts come true, on generated evenings.
-- That all the stalls can be filled on each of the five evenings. The daily one isn't checked so.
+- That the meadow's edge is green just where the mount won't abort for crosswind, and thick just
+  where it won't complain of it. That goes by the path as it's drawn so far, so the green can shift
+  as the path grows.
+- That all the stalls can be filled, on each of the five evenings and on eighteen daily ones.
+  `slow/daily-evenings.sh` takes about ten minutes on four cores, and shows it for every day from
+  2027 to 2036. Its player needs more than one go on a few days in a hundred. Later years aren't
+  checked.
 - The rest of the stars, and the reviews.
-- The page: mouse, touch and keys, interrupted drags, the figures and limits on the cards, sample
-  pixels of the map and the ribbons, and saving.
+- The page: mouse, touch and keys, interrupted drags, each kind's figures and limits on the cards
+  and in the help, sample pixels of the green edge, the wakes, the stalls and the ribbons, and
+  saving. After every event in those tests, the selected mount has to be aloft, and the report may
+  show only once everyone is settled.
 
 ## The code
 

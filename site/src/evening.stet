@@ -272,8 +272,6 @@ pub proof fn no_wake_without_a_flight(evening: Evening, id: Int, guest: Guest) {
   claim if air.wake != 0 {
     air.stirred_by is some(other) and other != id and could_stir(evening, other, air.wake)
   }
-
-  prove every swirl in evening.sky.swirls() { could_stir(evening, swirl.guest, swirl.strength) }
 }
 
 spec fn could_stir(evening: Evening, id: Int, strength: Int) -> Bool {

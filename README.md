@@ -89,8 +89,8 @@ again. Only a bug in the page could try that.
   and end in a straight run from the meadow's edge.
 - That forecasts come true, on generated evenings.
 - That the meadow's edge is green just where the mount won't abort for crosswind, and thick just
-  where it won't complain of it. That goes by the path as it's drawn so far, so the green can shift
-  as the path grows.
+  where it won't complain of it. It's painted in pieces of two degrees, and goes by the path as it's
+  drawn so far, so the green can shift as the path grows.
 - That all the stalls can be filled, on each of the five evenings and on eighteen daily ones.
   `slow/daily-evenings.sh` takes about ten minutes on four cores, and shows it for every day from
   2027 to 2036. Its player needs more than one go on a few days in a hundred. Later years aren't

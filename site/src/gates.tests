@@ -38,6 +38,22 @@ test "each gate foretells just what happens to a mount that crosses there, in a 
   expect kind == :dragon or seen.has(:shut)
 }
 
+// In 15 knots from the west a goose can be up to 17 degrees off the wind. This line crosses the
+// edge 14 degrees off it, going north-west.
+test "a goose that's drawn slantwise across the green lands" {
+  var evening = Evening([booking(:goose, 1, 100.0)], Weather { from: 270.0, knots: 15.0 }, 1)
+  run_to(edit evening, 1)
+  crossing = meadow + toward(104.0) * 62.0
+  way = toward(344.0)
+  route = route_through(evening, 0, [crossing - way * 125.0, crossing + way * 20.0])
+  expect Gates(evening.sky, :goose, evening.guests[0].flight.place.position, route).at(104.0)
+    == :rough
+
+  evening.assign(0, route)
+  run_to(edit evening, 20)
+  expect evening.guests[0].status == :housed(0)
+}
+
 // The horse is 480 units off, so it's over the meadow from second 8.7 to 10. By then the wind has
 // veered from 200 degrees to about 214, and 12 knots shut the gates 38 degrees off it.
 test "a mount with no route gets the gates of a flight straight in" {

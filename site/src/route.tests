@@ -35,3 +35,35 @@ test "any scribble stays on the map, and has an end" (corners: List<(i16, i16)>)
   expect route.points.size <= most_points + 1
   expect route.points.all(point => 0.0 < point.x < field.width and 0.0 < point.y < field.height)
 }
+
+// These are on the meadow or near it, so that lines cross its edge often and at every slant.
+type Corners = List<(i8, i8)> where 1 <= it.size <= 5
+
+// Where a pointer last came onto the meadow, found by creeping along its way.
+fn last_crossing(corners: [Vector]) -> Vector? {
+  var crossing: Vector? = none, was_outside = false
+  for i in 1..corners.size {
+    for step in 0..=4000 {
+      spot = corners[i - 1].blend(corners[i], F64(step) / 4000.0)
+      is_outside = (spot.x - 480.0).hypot(spot.y - 390.0) > 62.0
+      if was_outside and not is_outside { crossing = spot }
+      was_outside = is_outside
+    }
+  }
+
+  if was_outside { none } else { crossing }
+}
+
+test "any line that ends on the meadow makes its last run from where the pointer crossed the edge" (
+  corners: Corners,
+  end: (i8, i8),
+) {
+  points = corners.map(((x, y)) => (480.1 + F64(x), 390.1 + F64(y)))
+    + [(480.1 + F64(end.0) / 2.0, 390.1 + F64(end.1) / 2.0)]
+  route = sketch_through(points).route()
+  crossing = last_crossing(points.map(((x, y)) => Vector { x, y }))
+  expect route.lands == (crossing is not none)
+  if crossing is some(spot) {
+    expect route.points.size >= 2 and route.points[route.points.size - 2].distance_to(spot) < 0.1
+  }
+}

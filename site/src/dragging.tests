@@ -91,12 +91,12 @@ test "a touch that's canceled gives no route, and lets the clock run" {
 // In 8 knots a horse can be up to 69 degrees off the wind.
 test "the meadow's edge is green where the selected mount may cross it" {
   tab = first_lanterns()
-  expect not is_like(color_at(tab, (549.0, 390.0)), 141, 255, 176)
+  expect not is_like(color_at(tab, (542.0, 390.0)), 141, 255, 176)
   draw(tab, [thistledown])
   wait(250ms)
-  expect is_like(color_at(tab, (549.0, 390.0)), 141, 255, 176)
-  expect is_like(color_at(tab, (411.0, 390.0)), 141, 255, 176)
-  expect not is_like(color_at(tab, (480.0, 321.0)), 141, 255, 176)
+  expect is_like(color_at(tab, (542.0, 390.0)), 141, 255, 176)
+  expect is_like(color_at(tab, (418.0, 390.0)), 141, 255, 176)
+  expect not is_like(color_at(tab, (480.0, 328.0)), 141, 255, 176)
 }
 
 // In 8 knots from the west a goose can be up to 34 degrees off the wind, and a dragon any way
@@ -130,6 +130,6 @@ test "the meadow's edge is green for the wind on arrival, and not for the wind n
 }
 
 fn is_green_at(tab: BrowserTab, bearing: F64) -> Bool {
-  spot = toward(bearing) * 69.0
+  spot = toward(bearing) * 62.0
   is_like(color_at(tab, (meadow.0 + spot.x, meadow.1 + spot.y)), 141, 255, 176)
 }

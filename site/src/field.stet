@@ -11,6 +11,16 @@ const margin = 14.0
 
 pub fn is_over_meadow(position: Vector) -> Bool { position.distance_to(meadow) <= meadow_radius }
 
+// Where a straight line from outside the meadow to a spot on it crosses its edge.
+pub fn way_onto_meadow(outside: Vector, inside: Vector) -> Vector {
+  way = (inside - outside).with_length(1.0)
+  miss = way.sideways_part(meadow - outside)
+  nearest_to_middle = meadow - way.to_right() * miss
+
+  // A line that only grazes the meadow can round to one that just misses it.
+  nearest_to_middle - way * max(meadow_radius * meadow_radius - miss * miss, 0.0).sqrt()
+}
+
 pub fn kept_inside(position: Vector) -> Vector {
   Vector {
     x: position.x.clamp(margin, width - margin),

@@ -71,5 +71,5 @@ test "any approach is flown without a jump, and ends in a straight run from the 
   }
 
   expect flown > length - 0.001
-  expect 62.0 - stride < (run_began_at else 0.0) < 74.001
+  expect 62.0 - stride < (run_began_at else 0.0) < 62.001
 }

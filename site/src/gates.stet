@@ -16,18 +16,13 @@ pub type Gates { kind: Kind, on_the_run: List<Wind>, at_touchdown: Wind }
 // A route that stops short is taken to go straight on to the meadow.
 pub fn Gates.new(sky: Sky, kind: Kind, start: Vector, route: Route) -> Gates {
   distance = route.length_from(start) + (route.points.last() else start).distance_to(meadow)
-  first = sky.tick + ticks_to_fly(kind, distance - last_run_of(route, start))
+  first = sky.tick + ticks_to_fly(kind, distance - meadow_radius)
   last = sky.tick + ticks_to_fly(kind, distance)
   Gates {
     kind,
     on_the_run: List.filled_by(last - first + 1, i => sky.weather.wind_at(first + i)),
     at_touchdown: sky.weather.wind_at(last),
   }
-}
-
-fn last_run_of(route: Route, start: Vector) -> F64 {
-  if not route.lands { return meadow_radius }
-  (route.points.get(route.points.size - 2) else start).distance_to(meadow)
 }
 
 fn ticks_to_fly(kind: Kind, distance: F64) -> Int {

@@ -21,15 +21,33 @@ pub fn Route.pass_point(edit self) { _ = @points.remove(0) }
 // It has been flown all the way to the meadow, and can't be flown again.
 pub fn Route.is_spent(self) -> Bool { @lands and @points.is_empty() }
 
-// A line being drawn. Its points are evenly spaced, and its tip is under the pointer.
-pub type Sketch { points: List<Vector>, pub readonly tip: Vector }
+// Where the pointer came onto the meadow, and how many points had been drawn by then.
+data Crossing { spot: Vector, points_before: Size }
+
+// A line being drawn. Its points are evenly spaced, and its tip is under the pointer. A mount
+// that's already over the meadow has no crossing, and so has to leave it before it can make an
+// approach.
+pub type Sketch { points: List<Vector>, pub readonly tip: Vector, crossing: Crossing? = none }
 
 pub fn Sketch.new(start: Vector) -> Sketch { Sketch { points: [start], tip: start } }
 
 pub fn Sketch.is_blank(self) -> Bool { @points.size < 2 }
 
 pub fn Sketch.extend_to(edit self, pointer: Vector) {
-  @tip = field.kept_inside(pointer)
+  target = field.kept_inside(pointer)
+  if not field.is_over_meadow(target) {
+    @crossing = none
+  } else if not field.is_over_meadow(@tip) {
+    spot = field.way_onto_meadow(@tip, target)
+    @pull_tip_to(spot)
+    @crossing = Crossing { spot, points_before: @points.size }
+  }
+
+  @pull_tip_to(target)
+}
+
+fn Sketch.pull_tip_to(edit self, target: Vector) {
+  @tip = target
   loop {
     last = @points[@points.size - 1]
     if last.distance_to(@tip) < spacing { return }
@@ -45,15 +63,13 @@ pub fn Sketch.extend_to(edit self, pointer: Vector) {
 pub fn Sketch.route(self) -> Route {
   claim not result.is_spent()
 
-  line = smoothed(@points + [@tip])
-
-  // A mount that's already over the meadow has to leave it before it can make an approach.
-  last_outside = line.find_last_where(point => not field.is_over_meadow(point))
-  if field.is_over_meadow(@tip) and last_outside is some(last) {
-    return Route { points: line[1..last + 1] + [field.meadow], lands: true }
+  // A line that has run out of points stops short of the pointer.
+  if @crossing is some(crossing) and field.is_over_meadow(@tip) {
+    approach = smoothed(@points[..crossing.points_before] + [crossing.spot])
+    return Route { points: approach[1..] + [field.meadow], lands: true }
   }
 
-  Route { points: line[1..] }
+  Route { points: smoothed(@points + [@tip])[1..] }
 }
 
 // Takes the tremble out of a line, and leaves its ends where they are.

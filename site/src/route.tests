@@ -7,7 +7,7 @@ fn sketch_through(corners: [(F64, F64)]) -> Sketch {
 test "a line that ends anywhere on the meadow runs from its edge to its middle" {
   route = sketch_through([(100.0, 390.0), (430.0, 390.0), (470.0, 440.0)]).route()
   expect route.lands and route.points.last() == field.meadow
-  expect route.points[route.points.size - 2].distance_to(Vector { x: 412.0, y: 390.0 }) < 6.0
+  expect route.points[route.points.size - 2].distance_to(Vector { x: 418.0, y: 390.0 }) < 0.001
 }
 
 test "a line that passes over the meadow doesn't land" {
@@ -18,7 +18,7 @@ test "a line that passes over the meadow doesn't land" {
 
 test "a line that crosses the meadow and comes back lands from the far side" {
   route = sketch_through([(100.0, 390.0), (700.0, 390.0), (480.0, 390.0)]).route()
-  expect route.lands and route.points[route.points.size - 2].x > 542.0
+  expect route.lands and route.points[route.points.size - 2].x.is_near(542.0, 0.001)
 }
 
 test "a line that never leaves the meadow isn't an approach" {

@@ -59,15 +59,7 @@ fn paint_gates(pen: Pen, scene: Scene, id: Int) {
     if gate == :shut { continue }
     width = scene.zoom.sqrt() * if gate == :smooth { 11.0 } else { 4.0 }
     reach = F64(degrees_per_gate_piece) * 0.65
-    arc(
-      pen,
-      meadow,
-      meadow_radius + 5.0 + width / 2.0,
-      bearing - reach,
-      bearing + reach,
-      safe,
-      width,
-    )
+    arc(pen, meadow, meadow_radius, bearing - reach, bearing + reach, safe, width)
   }
 
   pen.line_cap = :round

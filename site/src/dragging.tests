@@ -113,6 +113,16 @@ test "the green goes by the selected mount's own limit" {
   expect [90.0, 120.0, 130.0, 0.0].all(bearing => is_green_at(tab, bearing))
 }
 
+// The goose's crosswind rounds up to 5 knots from 124.2 degrees on.
+test "the green stops short of where a mount would abort" {
+  tab = first_lanterns()
+  wait(20s)
+  tab.click("Select Puddle")
+  tab.resize(1000, 700, pixel_ratio: 4.0)
+  wait(250ms)
+  expect is_green_at(tab, 122.5) and not is_green_at(tab, 124.7)
+}
+
 // The gale is from 202 degrees now. Straight in, Thistledown would land near second 10, when it's
 // from 215, and the green reaches some 25 degrees to either side of that.
 test "the meadow's edge is green for the wind on arrival, and not for the wind now" {

@@ -35,3 +35,14 @@ pub fn Gates.at(self, bearing: F64) -> Gate {
   if @on_the_run.any(wind => wind.across(way) > @kind.crosswind_limit) { return :shut }
   if @at_touchdown.across(way) > @kind.crosswind_limit / 2 { :rough } else { :smooth }
 }
+
+// A piece of the meadow's edge, clockwise from one bearing to another.
+pub data Piece { from: F64, to: F64, gate: Gate }
+
+// The whole edge, in pieces that overlap so that no hairline shows between them.
+pub fn Gates.pieces(self) -> List<Piece> {
+  List.filled_by(180, i => {
+    bearing = F64(i) * 2.0
+    Piece { from: bearing - 1.3, to: bearing + 1.3, gate: @at(bearing) }
+  })
+}

@@ -66,3 +66,31 @@ test "a mount with no route gets the gates of a flight straight in" {
   expect [170.0, 185.0, 214.0, 245.0, 258.0].map(bearing => gates.at(bearing))
     == [:shut, :rough, :smooth, :rough, :shut]
 }
+
+// Gates are in order from the worst to the best.
+test "no piece of the edge promises more than any gate in it, and little green is left out" (
+  kind: Kind,
+  from: u8,
+  knots: u8,
+  distance: u8,
+) {
+  weather = Weather { ..turning_gale, from: F64(from) * 1.41, knots: 4.0 + F64(knots) / 17.0 }
+  start = meadow + toward(90.0) * (62.0 + F64(distance) * 2.0)
+  gates = Gates(Sky(weather), kind, start, Route.empty())
+  pieces = gates.pieces()
+  var reached = 0.0
+  for piece in pieces {
+    expect piece.from <= reached
+    reached = piece.to
+    for share in [0.001, 0.25, 0.5, 0.75, 0.999] {
+      expect Int(piece.gate) <= Int(gates.at(piece.from + (piece.to - piece.from) * share))
+    }
+  }
+
+  expect reached >= 360.0
+  each_degree = List.filled_by(360, degrees => gates.at(F64(degrees)))
+  for least in [Gate.rough, Gate.smooth] {
+    painted = pieces.count(piece => Int(piece.gate) >= Int(least)) * 360 / pieces.size
+    expect painted >= each_degree.count(gate => Int(gate) >= Int(least)) - 8
+  }
+}

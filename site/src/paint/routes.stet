@@ -14,8 +14,6 @@ import ./brushes {
 import ./figures { color_of }
 import ./scene { Scene }
 
-const degrees_per_gate_piece = 2
-
 pub fn paint(pen: Pen, scene: Scene) {
   if scene.selected is some(id) { paint_gates(pen, scene, id) }
   for outlook in scene.outlooks {
@@ -53,13 +51,10 @@ fn paint_gates(pen: Pen, scene: Scene, id: Int) {
   start = guest.flight.place.position
   gates = Gates(scene.evening.sky, guest.booking.kind, start, scene.route_of(id))
   pen.line_cap = :butt
-  for degrees in 0..360 by degrees_per_gate_piece {
-    bearing = F64(degrees)
-    gate = gates.at(bearing)
-    if gate == :shut { continue }
-    width = scene.zoom.sqrt() * if gate == :smooth { 11.0 } else { 4.0 }
-    reach = F64(degrees_per_gate_piece) * 0.65
-    arc(pen, meadow, meadow_radius, bearing - reach, bearing + reach, safe, width)
+  for piece in gates.pieces() {
+    if piece.gate == :shut { continue }
+    width = scene.zoom.sqrt() * if piece.gate == :smooth { 11.0 } else { 4.0 }
+    arc(pen, meadow, meadow_radius, piece.from, piece.to, safe, width)
   }
 
   pen.line_cap = :round

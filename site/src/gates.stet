@@ -7,6 +7,9 @@ import ./vector { Vector, toward }
 import ./wake { Sky }
 import ./wind { Wind }
 
+// How many degrees a piece of the edge reaches to either side of its middle.
+const piece_reach = 0.8
+
 // A mount aborts at a `shut` gate, loses a star at a `rough` one, and lands well at a `smooth` one.
 pub type Gate = shut | rough | smooth
 
@@ -29,20 +32,30 @@ fn ticks_to_fly(kind: Kind, distance: F64) -> Int {
   max((distance / kind.speed * F64(ticks.per_second)).ceil().to_int_clamped(), 1)
 }
 
-// The gate on a bearing from the meadow's middle.
-pub fn Gates.at(self, bearing: F64) -> Gate {
-  way = toward(bearing)
-  if @on_the_run.any(wind => wind.across(way) > @kind.crosswind_limit) { return :shut }
-  if @at_touchdown.across(way) > @kind.crosswind_limit / 2 { :rough } else { :smooth }
+// The gate on a bearing from the meadow's middle, or the worst within `reach` degrees of that.
+pub fn Gates.at(self, bearing: F64, reach: F64 = 0.0) -> Gate {
+  limit = @kind.crosswind_limit
+  if @on_the_run.any(wind => most_across(wind, bearing, reach) > limit) { return :shut }
+  if most_across(@at_touchdown, bearing, reach) > limit / 2 { :rough } else { :smooth }
 }
 
-// A piece of the meadow's edge, clockwise from one bearing to another.
+// A crosswind is strongest on the bearing that's nearest to square with the wind.
+fn most_across(wind: Wind, bearing: F64, reach: F64) -> Int {
+  to_square = (wind.from - bearing).floor_mod(180.0) - 90.0
+  wind.across(toward(bearing + to_square.clamp(-reach, reach)))
+}
+
+// A piece of the meadow's edge, clockwise from one bearing to another, with its worst gate.
 pub data Piece { from: F64, to: F64, gate: Gate }
 
 // The whole edge, in pieces that overlap so that no hairline shows between them.
 pub fn Gates.pieces(self) -> List<Piece> {
-  List.filled_by(180, i => {
-    bearing = F64(i) * 2.0
-    Piece { from: bearing - 1.3, to: bearing + 1.3, gate: @at(bearing) }
+  List.filled_by(360, degrees => {
+    bearing = F64(degrees)
+    Piece {
+      from: bearing - piece_reach,
+      to: bearing + piece_reach,
+      gate: @at(bearing, reach: piece_reach),
+    }
   })
 }

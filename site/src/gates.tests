@@ -87,7 +87,7 @@ test "no piece of the edge promises more than any gate in it, and little green i
     }
   }
 
-  expect reached >= 360.0
+  expect reached >= pieces[0].from + 360.0
   each_degree = List.filled_by(360, degrees => gates.at(F64(degrees)))
   for least in [Gate.rough, Gate.smooth] {
     painted = pieces.count(piece => Int(piece.gate) >= Int(least)) * 360 / pieces.size

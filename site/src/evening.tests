@@ -1,5 +1,6 @@
 import ./field
 import ./helpers { booking, bring_in, calm, route_through, run_to }
+import ./reviews { complaints_of }
 import ./vector { Vector }
 
 // Brings everyone straight in as they appear, and plays for 40 seconds.
@@ -34,6 +35,16 @@ test "a goose aborts close behind a dragon, and lands after a long gap" {
 
   late = straight_in([booking(:dragon, 1, 270.0), booking(:goose, 19, 270.0)]).guests[1]
   expect late.is_housed() and late.aborts.is_empty()
+}
+
+test "a goose that aborts the moment that it meets a wake complains of the wake too" {
+  var evening = Evening([booking(:dragon, 1, 270.0), booking(:goose, 3, 270.0)], calm, 2)
+  bring_in(edit evening, 0)
+  bring_in(edit evening, 1)
+  evening.step()
+  goose = evening.guests[1]
+  expect goose.aborts.size == 1 and goose.air.wake > 60
+  expect complaints_of(goose) == [:went_round, :bumpy]
 }
 
 test "a dragon doesn't mind a goose" {

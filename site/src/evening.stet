@@ -125,6 +125,13 @@ pub fn Evening.step(edit self) {
     }
   }
 
+  // A review goes by the roughest wake on any approach, whether or not that one was aborted.
+  claim every id, was in old @guests {
+    if @guests[id].status != :expected and not was.is_settled() {
+      @guests[id].remembers_roughest(was.next_flight(), was.roughest)
+    }
+  }
+
   // Nobody appears, is housed or is diverted without cause, and no cause is ignored.
   claim every id, was in old @guests {
     was.is_settled() or has_cause(@guests[id], was, @sky.tick, @stalls_taken == @stall_count)
@@ -151,6 +158,7 @@ fn fly_all(edit guests: List<Guest>, tick: Int) {
     (guests[id].status == :expected) == (was.status == :expected and tick < was.booking.due)
       and identical(guests[id].flight, was.next_flight())
       and identical(guests[id].aborts, was.aborts)
+      and guests[id].roughest == was.roughest
   }
 
   claim guests.count(guest => guest.is_housed()) == (old guests).count(guest => guest.is_housed())
@@ -193,6 +201,7 @@ fn feel_the_air(edit guests: List<Guest>, sky: Sky) {
   claim every id, was in old guests {
     if was.is_flying() {
       guests[id].has_heeded_air(was.flight, was.aborts, sky.tick)
+        and guests[id].remembers_roughest(was.flight, was.roughest)
     } else {
       identical(guests[id], was)
     }

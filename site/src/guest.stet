@@ -80,6 +80,12 @@ pub spec fn Guest.has_heeded_air(self, flown: Flight, earlier: [Abort], tick: In
     and @flight.route.points.is_empty()
 }
 
+// Whether this guest remembers the roughest wake of all its approaches, now that it has felt the
+// air at the end of `flown`.
+pub spec fn Guest.remembers_roughest(self, flown: Flight, earlier: Air) -> Bool {
+  @roughest == if flown.is_landing() and @air.wake > earlier.wake { @air } else { earlier }
+}
+
 // Has the guest feel the air where it is. A wake can spoil any part of an approach, but a
 // crosswind only the touchdown.
 pub fn Guest.meet(edit self, air: Air, tick: Int) {
@@ -93,6 +99,7 @@ pub fn Guest.meet(edit self, air: Air, tick: Int) {
   }
 
   claim @has_heeded_air(old @flight, old @aborts, tick)
+  claim @remembers_roughest(old @flight, old @roughest)
 
   @air = air
   if not @flight.is_landing() { return }

@@ -20,7 +20,7 @@ pub data Guest {
   // The air where it is now, or where its flight ended.
   air: Air = Air {},
 
-  // The roughest air that it has put up with on any approach.
+  // The roughest air that it has met on any approach, even one that it aborted.
   roughest: Air = Air {},
   aborts: List<Abort> = [],
 
@@ -103,12 +103,11 @@ pub fn Guest.meet(edit self, air: Air, tick: Int) {
 
   @air = air
   if not @flight.is_landing() { return }
+  if air.wake > @roughest.wake { @roughest = air }
   felt = if @flight.is_touching_down() { air } else { Air { ..air, crosswind: 0 } }
   if @booking.kind.hazard_in(felt) is some(hazard) {
     @aborts.push(Abort { hazard, air, place: @flight.place, tick })
     @flight.take_route(Route.empty())
-  } else if air.wake > @roughest.wake {
-    @roughest = air
   }
 }
 

@@ -33,7 +33,7 @@ pub view Help() {
     <p>
       <b>"Earn five stars."</b>
       " A guest takes one off for each of these: an abort, a wake over half its limit, "
-      "a crosswind over half its limit, and using more than half its time aloft. "
+      "a crosswind over half its limit as it touches down, and using more than half its time aloft. "
       "A stall always earns at least two."
     </p>
     <details>

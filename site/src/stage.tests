@@ -1,4 +1,4 @@
-import test_tabs { becomes_true, wait }
+import test_tabs { becomes_true, open_blank_tab, wait }
 import ./player {
   color_at, draw, east_of_meadow, first_lanterns, is_like, meadow, north_of_meadow, text_of,
   thistledown,
@@ -50,6 +50,17 @@ test "a dragon that lands after a horse stands in the next stall, and the third 
   wait(8s)
   expect color_at(tab, (480.0, 524.0)).r > 180 and color_at(tab, (508.0, 521.0)).r < 110
   expect color_at(tab, (451.0, 528.0)) == horse
+}
+
+// A canvas is 300 by 150 until it's given a size.
+test "the stalls are in their places on a map that's 300 pixels wide" {
+  tab = open_blank_tab()
+  tab.resize(300, 600)
+  tab.visit("/")
+  tab.set_frame_rate(4)
+  tab.click("Play First Lanterns")
+  wait(1s)
+  expect is_like(color_at(tab, (480.0, 524.0)), 92, 86, 52)
 }
 
 test "a cross marks where a route will be aborted" {

@@ -1,4 +1,4 @@
-import test_tabs { becomes_true, open_blank_tab, wait }
+import test_tabs { BrowserTab, becomes_true, open_blank_tab, wait }
 import ./player {
   color_at, draw, east_of_meadow, first_lanterns, is_like, meadow, north_of_meadow, text_of,
   thistledown,
@@ -52,15 +52,28 @@ test "a dragon that lands after a horse stands in the next stall, and the third 
   expect color_at(tab, (451.0, 528.0)) == horse
 }
 
-// A canvas is 300 by 150 until it's given a size.
-test "the stalls are in their places on a map that's 300 pixels wide" {
+// Each screen is a width, a height and a pixel ratio. The first two make the map 300 pixels wide,
+// which a canvas already is before it's given a size, and the last is past the most that it gets.
+test "the sky lines up with the ground on any screen, and again once that's turned" {
+  set_time_limit(120s)
+  (width, height, ratio) =
+    each((300, 600, 1.0), (644, 400, 1.0), (301, 600, 1.0), (390, 800, 3.0), (1900, 1200, 2.0))
   tab = open_blank_tab()
-  tab.resize(300, 600)
+  tab.resize(width, height, pixel_ratio: ratio)
   tab.visit("/")
   tab.set_frame_rate(4)
   tab.click("Play First Lanterns")
-  wait(1s)
-  expect is_like(color_at(tab, (480.0, 524.0)), 92, 86, 52)
+  wait(500ms)
+  expect has_stalls_in_place(tab)
+  tab.resize(height, width, pixel_ratio: ratio)
+  wait(500ms)
+  expect has_stalls_in_place(tab)
+}
+
+fn has_stalls_in_place(tab: BrowserTab) -> Bool {
+  [(452.0, 521.0), (480.0, 524.0), (508.0, 521.0)].all(
+    spot => is_like(color_at(tab, spot), 92, 86, 52)
+  )
 }
 
 test "a cross marks where a route will be aborted" {

@@ -18,9 +18,10 @@ pub fn prepare(canvas: HTMLCanvasElement, pixels: F64) -> Pen? {
   pen = try canvas.get_context("2d")
   width = pixels.round().to_int_clamped(100, 2400)
   scale = F64(width) / field.width
-  if canvas.width != width {
+  height = (field.height * scale).round().to_int_clamped()
+  if canvas.width != width or canvas.height != height {
     canvas.width = width
-    canvas.height = (field.height * scale).round()
+    canvas.height = height
   }
 
   pen.set_transform(scale, 0.0, 0.0, scale, 0.0, 0.0)

@@ -75,6 +75,13 @@ test "leaving keeps the rating of a finished evening, but not of an unfinished o
   expect text_of(tab, ".night .best") == "2.0 ★"
 }
 
+test "a reload just after the last guest has gone keeps the rating" {
+  tab = first_lanterns()
+  send_everyone_on(tab)
+  tab.reload()
+  expect text_of(tab, ".night .best") == "2.0 ★"
+}
+
 test "the report comes even if the rating can't be saved" {
   tab = first_lanterns()
   tab.set_storage_full(true)

@@ -75,11 +75,31 @@ test "leaving keeps the rating of a finished evening, but not of an unfinished o
   expect text_of(tab, ".night .best") == "2.0 ★"
 }
 
-test "a reload just after the last guest has gone keeps the rating" {
+// The first two guests are sent on for two stars each, and the goose gives five, two or one.
+test "the rating is kept from the moment that the last guest is settled, however that happens" {
+  set_time_limit(120s)
   tab = first_lanterns()
-  send_everyone_on(tab)
+  tab.click("Hurry")
+  for name in ["Thistledown", "Old Cinder"] {
+    expect becomes_true(5s, () => tab.is_visible("Select {name}"))
+    tab.click("Select {name}")
+    tab.click("Send on to the next inn")
+  }
+
+  expect becomes_true(5s, () => tab.is_visible("Select Puddle"))
+  tab.click("Select Puddle")
+  (ending, best) = each(("lands", "3.0 ★"), ("is sent on", "2.0 ★"), ("tires", "1.6 ★"))
+  if ending == "lands" {
+    tab.press("left")
+    tab.press("enter")
+  }
+
+  expect tab.stored_keys(:local).is_empty()
+  if ending == "is sent on" { tab.click("Send on to the next inn") }
+  expect becomes_true(20s, () => tab.count(css(".mount")) == 0)
+  expect tab.is_visible("Leave")
   tab.reload()
-  expect text_of(tab, ".night .best") == "2.0 ★"
+  expect text_of(tab, ".night .best") == best
 }
 
 test "the report comes even if the rating can't be saved" {

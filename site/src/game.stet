@@ -61,7 +61,6 @@ pub fn begin(chosen: Night) {
 }
 
 pub fn leave() {
-  if @screen == :playing and @evening.is_over() { note_rating() }
   @screen = :menu
   begin_demo()
 }
@@ -97,15 +96,13 @@ pub fn pass_time(seconds: F64) {
 }
 
 fn close_evening() {
-  if @screen == :menu {
-    begin_demo()
-  } else {
-    note_rating()
-    @screen = :report
-  }
+  if @screen == :menu { begin_demo() } else { @screen = :report }
 }
 
-fn note_rating() {
+// This doesn't wait for the report, since the page may be closed before that comes.
+task keep_rating {
+  run while @screen != :menu and @evening.is_over()
+
   if rating_of(@evening.guests) is some(rating) { records.note(@night.id, rating) }
 }
 

@@ -4,14 +4,18 @@ import ./player { draw, east_of_meadow, first_lanterns, meadow, open_page, text_
 with test_tabs
 
 // The horse lands perfectly, the dragon is sent on, and the goose is left to tire at second 65.
-fn mixed_evening() -> BrowserTab {
-  tab = first_lanterns()
+fn play_mixed_evening(tab: BrowserTab) {
   draw(tab, [thistledown, (760.0, 390.0), east_of_meadow, meadow])
   tab.click("Hurry")
   wait(5s)
   tab.click("Select Old Cinder")
   tab.click("Send on to the next inn")
   wait(18s)
+}
+
+fn mixed_evening() -> BrowserTab {
+  tab = first_lanterns()
+  play_mixed_evening(tab)
   tab
 }
 
@@ -47,6 +51,18 @@ test "the best rating outlasts a worse evening and a reload" {
   expect text_of(tab, ".night .best") == "2.6 ★"
   tab.click("Open the inn")
   expect text_of(tab, "h1") == "The Goose Post"
+}
+
+test "a better evening straight after a worse one raises the best rating" {
+  set_time_limit(120s)
+  tab = first_lanterns()
+  send_everyone_on(tab)
+  wait(2s)
+  expect text_of(tab, "#best") == "Your best is 2.0"
+  tab.click("Again")
+  wait(1s)
+  play_mixed_evening(tab)
+  expect text_of(tab, "#best") == "Your best is 2.6"
 }
 
 test "an evening that ends during a pause still gets its report" {

@@ -50,6 +50,15 @@ test "the menu's last evening is today's" {
   expect text_of(tab, "#stalls") == "0 of 12 taken"
 }
 
+test "a menu that's left open overnight offers the new day's evening" {
+  tab = open_page()
+  tab.hide()
+  wait(24h)
+  tab.show()
+  wait(2s)
+  expect text_of(tab, ".nights li:last-child strong") == "The Sky of 2027-03-02"
+}
+
 test "on a phone nothing overflows, and the map and its controls share the first screen" {
   tab = open_page()
   tab.resize(360, 640)

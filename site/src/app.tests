@@ -1,4 +1,4 @@
-import test_tabs { BrowserTab, css, wait }
+import test_tabs { BrowserTab, css, open_blank_tab, wait }
 import time
 import ./player {
   draw, east_of_meadow, first_lanterns, meadow, open_page, play, text_of, thistledown,
@@ -50,13 +50,29 @@ test "the menu's last evening is today's" {
   expect text_of(tab, "#stalls") == "0 of 12 taken"
 }
 
-test "a menu that's left open overnight offers the new day's evening" {
-  tab = open_page()
-  tab.hide()
-  wait(24h)
-  tab.show()
-  wait(2s)
-  expect text_of(tab, ".nights li:last-child strong") == "The Sky of 2027-03-02"
+// The clock starts just after 09:00 UTC on 1 March, which is 18:00 in Tokyo and 23:00 the day
+// before in Honolulu.
+test "the daily evening follows the player's own date, however long the menu has been open" {
+  set_time_limit(120s)
+  (zone, days) = each(
+    ("UTC", ["03-01", "03-01", "03-01", "03-02"]),
+    ("Asia/Tokyo", ["03-01", "03-01", "03-02", "03-03"]),
+    ("Pacific/Honolulu", ["02-28", "03-01", "03-01", "03-02"]),
+  )
+  tab = open_blank_tab()
+  tab.set_time_zone(zone)
+  tab.visit("/")
+  tab.set_frame_rate(4)
+  for i, time_away in [0s, 2h, 5h, 24h] {
+    tab.hide()
+    wait(time_away)
+    tab.show()
+    wait(2s)
+    expect text_of(tab, ".nights li:last-child strong") == "The Sky of 2027-{days[i]}"
+  }
+
+  tab.click(css(".nights li:last-child button"))
+  expect text_of(tab, "h1") == "The Sky of 2027-{days[3]}"
 }
 
 test "on a phone nothing overflows, and the map and its controls share the first screen" {

@@ -9,6 +9,15 @@ import ./tonight
 pub view Menu() {
   var today = locale.local_date(Clock.now())
 
+  // The menu may be left open overnight. A hidden tab gets no frames, and catches up when it's shown.
+  task follow_the_date {
+    loop {
+      await sleep(1s)
+      _ = await Window.next_frame()
+      @today = locale.local_date(Clock.now())
+    }
+  }
+
   <header class="welcome">
     <h1>"Landing the Winged Horses"</h1>
     <p>

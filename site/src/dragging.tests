@@ -58,6 +58,14 @@ test "Escape drops a path in mid-drag, and the old route stands" {
   expect lands_soon(tab)
 }
 
+test "an arrow key in mid-drag leaves the path alone" {
+  tab = first_lanterns()
+  sketch(tab, [thistledown, east_of_meadow, meadow])
+  tab.press("down")
+  tab.pointer_up()
+  expect lands_soon(tab)
+}
+
 fn touch(tab: BrowserTab, points: [(F64, F64)], finger: Int = 1) {
   for i, point in points {
     (x, y) = on_screen(tab, point)

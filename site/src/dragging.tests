@@ -1,4 +1,5 @@
 import test_tabs { BrowserTab, css, wait }
+import ./keys { commands }
 import ./player {
   color_at, draw, east_of_meadow, first_lanterns, is_like, meadow, move_to, north_of_meadow,
   on_screen, play, sketch, text_of, thistledown,
@@ -58,10 +59,17 @@ test "Escape drops a path in mid-drag, and the old route stands" {
   expect lands_soon(tab)
 }
 
-test "an arrow key in mid-drag leaves the path alone" {
+// Each key is pressed twice, which puts Pause and Hurry back as they were.
+test "no key but Escape takes a path from under the pointer" {
+  set_time_limit(120s)
   tab = first_lanterns()
   sketch(tab, [thistledown, east_of_meadow, meadow])
-  tab.press("down")
+  for command in commands.filter(command => command.keys != "escape") {
+    for _ in 0..2 { tab.press(command.keys) }
+    expect (command.keys, text_of(tab, ".plan")) == (command.keys, "Lands in 13 s ★★★★★")
+    expect tab.count(css("#sky.dragging")) == 1
+  }
+
   tab.pointer_up()
   expect lands_soon(tab)
 }

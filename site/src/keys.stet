@@ -1,5 +1,6 @@
 // Playing from the keyboard, where the arrows shape an approach in place of a drag.
 import widgets/shortcuts { Command, Listener }
+import ./dragging
 import ./game
 import ./sweep { Sweep, along_wind }
 
@@ -27,8 +28,9 @@ pub live sweep: Sweep? = if game.draft?.hand is some(:keys(sweep)) { sweep } els
 // A key that has nothing to do is left to the browser, so that Enter still presses a button.
 fn applies(key: Key) -> Bool {
   game.screen == :playing and match key {
-    :next | :pause | :hurry => true
-    :left | :right | :wider | :tighter => game.selected is not none
+    :pause | :hurry => true
+    :next => not dragging.is_dragging
+    :left | :right | :wider | :tighter => game.selected is not none and not dragging.is_dragging
     :fly => @sweep is not none
     :drop => game.draft is not none
   }

@@ -40,6 +40,14 @@ test "N goes round the mounts in the sky, and a draft doesn't pass from one to t
   expect text_of(tab, ".selected strong") == "Thistledown"
 }
 
+test "holding P pauses, and doesn't resume" {
+  tab = first_lanterns()
+  tab.key_down("p")
+  tab.key_repeat("p")
+  tab.key_up("p")
+  expect tab.is_visible("Resume")
+}
+
 test "the help gives each kind's figures, and stops the clock" {
   tab = first_lanterns()
   tab.click("How to play")

@@ -1,4 +1,4 @@
-import test_tabs { css, wait }
+import test_tabs { BrowserTab, css, wait }
 import ./player { first_lanterns, text_of }
 
 with test_tabs
@@ -40,12 +40,35 @@ test "N goes round the mounts in the sky, and a draft doesn't pass from one to t
   expect text_of(tab, ".selected strong") == "Thistledown"
 }
 
-test "holding P pauses, and doesn't resume" {
+test "a held key goes on moving the selection or the approach, and does anything else just once" {
+  set_time_limit(120s)
   tab = first_lanterns()
-  tab.key_down("p")
-  tab.key_repeat("p")
-  tab.key_up("p")
-  expect tab.is_visible("Resume")
+  wait(13s)
+  for command in commands {
+    tab.click("Select Thistledown")
+    tab.press("up")
+    tab.key_down(command.keys)
+    before = what_shows(tab)
+    tab.key_repeat(command.keys)
+    tab.key_up(command.keys)
+    should_repeat = command.keys is "n" | "left" | "right" | "up" | "down"
+    expect (command.keys, what_shows(tab) != before) == (command.keys, should_repeat)
+  }
+}
+
+fn what_shows(tab: BrowserTab) -> List<Text> {
+  approach = if tab.count(css(".side-view")) == 1 {
+    tab.attribute(css(".side-view polyline"), "points")
+  } else {
+    none
+  }
+
+  [
+    text_of(tab, ".selected strong"),
+    text_of(tab, ".controls [aria-pressed=true]"),
+    text_of(tab, ".controls"),
+    approach else "",
+  ]
 }
 
 test "the help gives each kind's figures, and stops the clock" {

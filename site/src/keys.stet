@@ -46,8 +46,8 @@ pub fn press(event: KeyEvent) {
     :tighter => reshape(0.0, -bulge_per_press)
     :fly => game.fly_draft()
     :drop => game.drop_draft()
-    :pause => game.toggle_pause()
-    :hurry => game.toggle_hurry()
+    :pause => if not event.repeat { game.toggle_pause() }
+    :hurry => if not event.repeat { game.toggle_hurry() }
   }
 }
 

@@ -40,6 +40,12 @@ test "N goes round the mounts in the sky, and a draft doesn't pass from one to t
   expect text_of(tab, ".selected strong") == "Thistledown"
 }
 
+test "an approach can be called off with the keyboard" {
+  tab = first_lanterns()
+  for key in ["n", "right", "enter", "c"] { tab.press(key) }
+  expect text_of(tab, ".plan") == "Circling, and needs a path"
+}
+
 test "a held key goes on moving the selection or the approach, and does anything else just once" {
   set_time_limit(120s)
   tab = first_lanterns()

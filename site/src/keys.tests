@@ -1,5 +1,7 @@
 import test_tabs { BrowserTab, css, wait }
-import ./player { first_lanterns, text_of }
+import ./player {
+  Point, draw, east_of_meadow, first_lanterns, meadow, north_of_meadow, text_of, thistledown,
+}
 
 with test_tabs
 
@@ -40,10 +42,29 @@ test "N goes round the mounts in the sky, and a draft doesn't pass from one to t
   expect text_of(tab, ".selected strong") == "Thistledown"
 }
 
-test "an approach can be called off with the keyboard" {
+// Thistledown is on a good approach when the player changes their mind.
+test "however the mouse can end an approach, the keyboard can too" {
+  set_time_limit(120s)
+  (path, keys, fate): (List<Point>, List<Text>, Text) = each(
+    ([east_of_meadow, meadow], ["up", "up", "enter"], "housed"),
+    (
+      [north_of_meadow, meadow],
+      List.filled(16, "left") + ["enter"],
+      "Aborted: crosswind 8 kn, limit 7",
+    ),
+    ([(860.0, 80.0)], ["c"], "Circling, and needs a path"),
+  )
   tab = first_lanterns()
-  for key in ["n", "right", "enter", "c"] { tab.press(key) }
-  expect text_of(tab, ".plan") == "Circling, and needs a path"
+  draw(tab, [thistledown, east_of_meadow, meadow])
+  if each("mouse", "keys") == "mouse" {
+    draw(tab, [thistledown] + path)
+  } else {
+    for key in keys { tab.press(key) }
+  }
+
+  wait(17s)
+  is_housed = text_of(tab, "#stalls") == "1 of 3 taken"
+  expect fate == if is_housed { "housed" } else { text_of(tab, ".mount:first-child .plan") }
 }
 
 test "a held key goes on moving the selection or the approach, and does anything else just once" {

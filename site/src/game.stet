@@ -147,6 +147,12 @@ pub fn drop_draft() {
   look_ahead()
 }
 
+// Sends the selected guest back to circling.
+pub fn call_off() {
+  if @selected is some(id) { @evening.assign(id, Route.empty()) }
+  drop_draft()
+}
+
 pub fn send_on(id: Int) {
   @evening.send_on(id)
   select(none)

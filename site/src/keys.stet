@@ -7,7 +7,7 @@ import ./sweep { Sweep, along_wind }
 const degrees_per_press = 6.0
 const bulge_per_press = 30.0
 
-pub type Key = next | left | right | wider | tighter | fly | drop | pause | hurry
+pub type Key = next | left | right | wider | tighter | fly | drop | call_off | pause | hurry
 
 pub const commands: List<Command<Key>> = [
   Command { id: :next, label: "Select the next mount", keys: "n" },
@@ -17,6 +17,7 @@ pub const commands: List<Command<Key>> = [
   Command { id: :tighter, label: "Take a tighter way in", keys: "down" },
   Command { id: :fly, label: "Fly that approach", keys: "enter" },
   Command { id: :drop, label: "Drop the path being drawn", keys: "escape" },
+  Command { id: :call_off, label: "Call off its approach, and circle", keys: "c" },
   Command { id: :pause, label: "Pause or resume", keys: "p" },
   Command { id: :hurry, label: "Hurry or slow down", keys: "h" },
 ]
@@ -30,7 +31,8 @@ fn applies(key: Key) -> Bool {
   game.screen == :playing and match key {
     :pause | :hurry => true
     :next => not dragging.is_dragging
-    :left | :right | :wider | :tighter => game.selected is not none and not dragging.is_dragging
+    :left | :right | :wider | :tighter | :call_off =>
+      game.selected is not none and not dragging.is_dragging
     :fly => @sweep is not none
     :drop => game.draft is not none
   }
@@ -46,6 +48,7 @@ pub fn press(event: KeyEvent) {
     :tighter => reshape(0.0, -bulge_per_press)
     :fly => game.fly_draft()
     :drop => game.drop_draft()
+    :call_off => game.call_off()
     :pause => if not event.repeat { game.toggle_pause() }
     :hurry => if not event.repeat { game.toggle_hurry() }
   }

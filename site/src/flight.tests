@@ -1,4 +1,5 @@
 import ./route { Sketch }
+import ./vector { toward }
 
 fn flying_to(bearing: F64, target: Vector) -> Flight {
   flight = arriving_from(bearing)
@@ -72,4 +73,34 @@ test "any approach is flown without a jump, and ends in a straight run from the 
 
   expect flown > length - 0.001
   expect 62.0 - stride < (run_began_at else 0.0) < 62.001
+}
+
+// The steepest dive there can be is from cruising height at the meadow's edge.
+test "an approach that's given late, from any height, comes down no faster than a dive from the edge" (
+  kind: Kind,
+  bearing: u8,
+  was_landing: Bool,
+  late: u8,
+  way_in: u8,
+) {
+  stop_short = field.meadow + toward(F64(bearing) * 1.41) * 62.5
+  var flight = flying_to(F64(bearing) * 1.41, if was_landing { field.meadow } else { stop_short })
+  while flight.route.length_from(flight.place.position) > 3.0 + F64(late) { flight.advance(kind) }
+
+  var sketch = Sketch(flight.place.position)
+  sketch.extend_to(field.meadow + toward(F64(bearing) * 1.41 + F64(way_in)) * 62.5)
+  sketch.extend_to(field.meadow)
+  flight.take_route(sketch.route())
+  stride = kind.speed / 20.0
+  var run = 0.0
+  expect flight.is_landing()
+  while not flight.has_landed() {
+    before = flight.place
+    flight.advance(kind)
+    if flight.is_touching_down() { run += stride }
+    expect before.position.distance_to(flight.place.position) < stride + 0.001
+    expect before.height - flight.place.height < 100.0 * stride / 62.0 + 0.001
+  }
+
+  expect run > 62.0 - 0.001
 }

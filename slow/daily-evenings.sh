@@ -1,10 +1,10 @@
 #!/bin/sh
 # Checks that the stable can be filled on every daily evening from the first year given to the last.
-# Each year takes about three minutes of one core. The tests are added to a scratch copy of the
+# Each year takes two or three minutes of one core. The tests are added to a scratch copy of the
 # project, so that the gate doesn't run them.
 set -eu
 first=${1:-2027}
-last=${2:-2036}
+last=${2:-2042}
 
 cd "$(dirname "$0")/.."
 scratch=$(mktemp -d)

@@ -11,13 +11,28 @@ It's a web page written in Stet, whose pages are experimental. It has been tried
     stet test           # the page tests need Chromium
     stet prove
 
+## Questions for the owner
+
+1. **Should a wake spoil a path that stops short of the meadow?** Today it doesn't, since there's no
+   landing to abort. So a player can draw to just outside the meadow, through any wake, and then
+   draw the rest. In Dragon Moot a horse that bears 35 can cross a wake of 99 that way and give five
+   stars. It needn't glide either, and dives from full height in under two seconds. A wake could
+   count on any drawn path, or an approach could need a least length.
+2. **Should a crosswind count before the meadow's edge?** The brief says "at touchdown" in one place
+   and "at its position" in another. Today it counts only over the meadow, so a card can show a gray
+   gauge over its limit. If it counted everywhere, a goose could hardly turn.
+3. **Should an evening outlast the page?** Today Leave or a reload drops it without asking, and only
+   the best rating is kept. The ribbon drawing is gone unless it was saved.
+4. **Does the keyboard need free-hand paths?** Today it can spiral a mount in, call it off or send it
+   on, but can't weave round a wake or send a mount to wait somewhere else.
+
 ## Playing
 
 - **Drag from a mount to the meadow,** and cross the meadow's edge where it's green. Time stands
   still while you draw, and a forecast says how the path will end. Escape drops it.
 - A mount with no path circles until it tires. To be rid of one sooner, select it and send it on.
-- With the keyboard, N selects a mount, the arrows shape its approach, and Enter flies it. P pauses
-  and H hurries.
+- With the keyboard, N selects a mount, the arrows shape its approach, and Enter flies it. C calls
+  it off, P pauses and H hurries.
 
 ## The rules
 
@@ -35,16 +50,18 @@ It's a web page written in Stet, whose pages are experimental. It has been tried
 The brief left these open, and they were decided so:
 
 - A wake counts all along a path that ends on the meadow. A crosswind counts only on the last
-  straight run, from the meadow's edge to its middle. A circling mount has no landing to abort.
+  straight run, from where the pointer last crossed the meadow's edge to its middle. A circling
+  mount has no landing to abort.
 - Readings are whole numbers, and one that equals its limit is borne. A tailwind does no harm.
 - A mount feels the roughest swirl that it's in, and never its own. Mounts don't collide.
 - A mount that aborts climbs and circles, and can be given a new path.
 - A mount is diverted when it tires, even on its approach, when it's sent on, or when the last stall
-  is taken.
-- A housed guest gives five stars, less one each for any abort, a wake over half its limit, a
-  crosswind over half its limit, and using over half its time, but never fewer than two. A guest who
-  was sent on gives two, a tired one gives one, and one who found no room gives no rating. The
-  evening's rating is the mean, rounded down to a tenth, and the browser keeps the best.
+  is taken. If two land or tire on the same tick, the one that arrived first is settled first.
+- A housed guest gives five stars, less one each for any abort, a wake over half its limit on any
+  approach, a crosswind over half its limit at touchdown, and using over half its time, but never
+  fewer than two. So an abort for wake costs two. A guest who was sent on gives two, a tired one
+  gives one, and one who found no room gives no rating. The evening's rating is the mean, rounded
+  down to a tenth, and the browser keeps the best as soon as the last guest is settled.
 
 ## What's proved
 
@@ -56,7 +73,7 @@ evening.stet and the files under it, and not about the page. They say nothing of
   crosswind is, and never otherwise. Each abort records its true cause and place. None is ever
   housed in air that's over its limits. The wake that's felt is the roughest from anyone else's
   swirls, and is blamed on the mount that left it. Working out the two readings is only tested, and
-  so is where the last run begins.
+  so is which paths count as landings and where the last run begins.
 - **Wakes.** The sky starts with no marks. Four times a second every mount aloft leaves one where it
   is, even after an abort, and no other mark is ever made. Each has the sky's tick and drift, and
   never changes. Giving a route changes nothing in the sky. Every swirl comes from a mark, moved by
@@ -75,7 +92,8 @@ evening.stet and the files under it, and not about the page. They say nothing of
   arrival.
 - **The player's moves.** Giving a route or sending on works on any mount aloft, and on no other.
   Neither moves it, or touches another guest.
-- A housed guest gives at least two stars, and a diverted one at most two.
+- **Reviews.** At every tick, a landing guest notes the wake if it's the roughest that it has met,
+  even if it aborts. A housed guest gives at least two stars, and a diverted one at most two.
 
 One rule is checked as the page runs: a route that has been flown to the ground can't be given out
 again. Only a bug in the page could try that.
@@ -85,21 +103,21 @@ again. Only a bug in the page could try that.
 - The figures in the table above.
 - The readings: how much of the wind is crosswind, and how a swirl drifts, sinks, spreads and
   weakens toward its edge. On generated evenings, each is compared with a plain model at every tick.
-- How a drawn line becomes a route, and how it's flown. Generated approaches are flown with no jump,
-  and end in a straight run from the meadow's edge.
+- How a drawn line becomes a route, and how it's flown. Generated approaches, given early or late,
+  are flown with no jump, and end in a straight run from where the pointer crossed the edge.
 - That forecasts come true, on generated evenings.
-- That the meadow's edge is green just where the mount won't abort for crosswind, and thick just
-  where it won't complain of it. It's painted in pieces of two degrees, and goes by the path as it's
-  drawn so far, so the green can shift as the path grows.
+- That the meadow's edge is green only where the mount won't abort for crosswind, and thick only
+  where it won't complain of it. The green stops about a degree short at each end. It goes by the
+  path as it's drawn so far, so it can shift as the path grows.
 - That all the stalls can be filled, on each of the five evenings and on eighteen daily ones.
   `slow/daily-evenings.sh` takes about ten minutes on four cores, and shows it for every day from
-  2027 to 2036. Its player needs more than one go on a few days in a hundred. Later years aren't
+  2027 to 2042. Its player needs more than one go on a few days in a hundred. Later years aren't
   checked.
 - The rest of the stars, and the reviews.
-- The page: mouse, touch and keys, interrupted drags, each kind's figures and limits on the cards
-  and in the help, sample pixels of the green edge, the wakes, the stalls and the ribbons, and
-  saving. After every event in those tests, the selected mount has to be aloft, and the report may
-  show only once everyone is settled.
+- The page: mouse, touch and keys, held keys, interrupted drags, screens of several sizes, the change
+  of date, each kind's figures and limits on the cards and in the help, sample pixels of the green
+  edge, the wakes, the stalls and the ribbons, and saving. After every event in those tests, the
+  selected mount has to be aloft, and the report may show only once everyone is settled.
 
 ## The code
 

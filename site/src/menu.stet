@@ -9,7 +9,8 @@ import ./tonight
 pub view Menu() {
   var today = locale.local_date(Clock.now())
 
-  // The menu may be left open overnight. A hidden tab gets no frames, and catches up when it's shown.
+  // The menu may be left open overnight. A hidden tab gets no frames, and catches up when it's
+  // shown.
   task follow_the_date {
     loop {
       await sleep(1s)

@@ -11,21 +11,6 @@ It's a web page written in Stet, whose pages are experimental. It has been tried
     stet test           # the page tests need Chromium
     stet prove
 
-## Questions for the owner
-
-1. **Should a wake spoil a path that stops short of the meadow?** Today it doesn't, since there's no
-   landing to abort. So a player can draw to just outside the meadow, through any wake, and then
-   draw the rest. In Dragon Moot a horse that bears 35 can cross a wake of 99 that way and give five
-   stars. It needn't glide either, and dives from full height in under two seconds. A wake could
-   count on any drawn path, or an approach could need a least length.
-2. **Should a crosswind count before the meadow's edge?** The brief says "at touchdown" in one place
-   and "at its position" in another. Today it counts only over the meadow, so a card can show a gray
-   gauge over its limit. If it counted everywhere, a goose could hardly turn.
-3. **Should an evening outlast the page?** Today Leave or a reload drops it without asking, and only
-   the best rating is kept. The ribbon drawing is gone unless it was saved.
-4. **Does the keyboard need free-hand paths?** Today it can spiral a mount in, call it off or send it
-   on, but can't weave round a wake or send a mount to wait somewhere else.
-
 ## Playing
 
 - **Drag from a mount to the meadow,** and cross the meadow's edge where it's green. Time stands
@@ -49,19 +34,33 @@ It's a web page written in Stet, whose pages are experimental. It has been tried
 
 The brief left these open, and they were decided so:
 
-- A wake counts all along a path that ends on the meadow. A crosswind counts only on the last
-  straight run, from where the pointer last crossed the meadow's edge to its middle. A circling
-  mount has no landing to abort.
+- A path that ends on the meadow is an approach only if its length, as it will be flown to the
+  middle, is at least twice the mount's height when it's given. Mounts circle at 100, and the
+  meadow's radius is 62. An approach under way stays one, also when its mount is tapped.
+- A mount flies a shorter path without descending, and then circles, which is no abort. The forecast
+  says that it's too high to land. The keyboard's first offer and the coach's example are always
+  long enough.
+- Only an approach can abort. A wake can abort any part of it. A crosswind counts only on the last
+  straight run, from where the pointer last crossed the meadow's edge to its middle.
+- A wake counts in the review on any drawn path, up to and including the tick that ends it. One
+  that's met with no path costs nothing. The forecast of a path that ends in circling says whose
+  wake will cost a star, unless that star is already lost.
 - Readings are whole numbers, and one that equals its limit is borne. A tailwind does no harm.
 - A mount feels the roughest swirl that it's in, and never its own. Mounts don't collide.
 - A mount that aborts climbs and circles, and can be given a new path.
 - A mount is diverted when it tires, even on its approach, when it's sent on, or when the last stall
   is taken. If two land or tire on the same tick, the one that arrived first is settled first.
 - A housed guest gives five stars, less one each for any abort, a wake over half its limit on any
-  approach, a crosswind over half its limit at touchdown, and using over half its time, but never
+  drawn path, a crosswind over half its limit at touchdown, and using over half its time, but never
   fewer than two. So an abort for wake costs two. A guest who was sent on gives two, a tired one
   gives one, and one who found no room gives no rating. The evening's rating is the mean, rounded
-  down to a tenth, and the browser keeps the best as soon as the last guest is settled.
+  down to a tenth, and the browser keeps the best as soon as the last guest is settled. Bests that
+  were earned under earlier rules are kept.
+- Selecting a mount brings its whole card into view, and it stays whole while the path is drawn. The
+  map never moves for this.
+- Leave asks first while any guest is aloft or still to come. Time stands still meanwhile, and the
+  game's keys do nothing. A reload drops the evening, and the report's buttons don't ask.
+- The keyboard has no free-hand paths.
 
 ## What's proved
 

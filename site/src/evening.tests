@@ -1,5 +1,5 @@
 import ./field
-import ./helpers { booking, bring_in, calm, route_through, run_to }
+import ./helpers { alone_at, booking, bring_in, calm, east_by, route_through, run_to }
 import ./reviews { complaints_of }
 import ./vector { Vector }
 
@@ -113,4 +113,19 @@ test "only a flying guest can be sent on" {
   run_to(edit evening, 2)
   evening.send_on(0)
   expect evening.guests[0].status == :diverted(:sent_on)
+}
+
+test "a horse that's drawn straight in from 70 out stays at 100, and then circles" {
+  var evening = alone_at(:horse, east_by(70.0))
+  bring_in(edit evening, 0)
+  while evening.guests[0].has_route() {
+    evening.step()
+    expect evening.guests[0].flight.place.height == 100.0
+  }
+
+  expect evening.guests[0].flight.place.position == field.meadow
+  run_to(edit evening, 30)
+  horse = evening.guests[0]
+  expect horse.is_flying() and horse.aborts.is_empty() and evening.stalls_taken == 0
+  expect horse.flight.place.position.distance_to(field.meadow).is_near(295.0, 8.0)
 }

@@ -28,3 +28,19 @@ pub fn bring_in(edit evening: Evening, id: Int) {
   while evening.guests[id].status is :expected { evening.step() }
   evening.assign(id, route_through(evening, id, [field.meadow]))
 }
+
+pub fn east_by(distance: F64) -> Vector { field.meadow + Vector { x: distance } }
+
+// Waits for a guest to appear, leads it straight to a spot, and stops as it gets there.
+pub fn lead_to(edit evening: Evening, id: Int, spot: Vector) {
+  while evening.guests[id].status is :expected { evening.step() }
+  evening.assign(id, route_through(evening, id, [spot]))
+  while evening.guests[id].has_route() { evening.step() }
+}
+
+// A lone mount in still air, at full height over a spot.
+pub fn alone_at(kind: Kind, spot: Vector) -> Evening {
+  var evening = Evening([booking(kind, 0, 90.0)], calm, 1)
+  lead_to(edit evening, 0, spot)
+  evening
+}

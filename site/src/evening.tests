@@ -1,5 +1,6 @@
 import ./field
 import ./helpers { alone_at, booking, bring_in, calm, east_by, route_through, run_to }
+import ./kinds { Kind }
 import ./reviews { complaints_of }
 import ./vector { Vector }
 
@@ -128,4 +129,40 @@ test "a horse that's drawn straight in from 70 out stays at 100, and then circle
   horse = evening.guests[0]
   expect horse.is_flying() and horse.aborts.is_empty() and evening.stalls_taken == 0
   expect horse.flight.place.position.distance_to(field.meadow).is_near(295.0, 8.0)
+}
+
+// What a player can do with a mount. A spot is on the meadow or near it, where paths are short.
+type Spot = (i8, i8)
+type Move = lead(to: Spot) | land(by: Spot) | land_straight | tap | call_off
+
+fn make_move(edit evening: Evening, id: Int, move: Move) {
+  evening.assign(id, match move {
+    :lead(to) => route_through(evening, id, [on_map(to)])
+    :land(by) => route_through(evening, id, [on_map(by), field.meadow])
+    :land_straight => route_through(evening, id, [field.meadow])
+    :tap => evening.guests[id].flight.route
+    :call_off => Route.empty()
+  })
+}
+
+fn on_map(spot: Spot) -> Vector { field.meadow + Vector { x: F64(spot.0), y: F64(spot.1) } }
+
+test "no mount loses more height in a tick than half of what it flies, whatever paths it's given" (
+  kind: Kind,
+  start: u8,
+  moves: List<(Move, u8)>,
+) {
+  var evening = alone_at(kind, east_by(63.0 + F64(start)))
+  for (move, ticks_after) in moves {
+    if evening.is_over() { return }
+    make_move(edit evening, 0, move)
+    for _ in 0..ticks_after {
+      before = evening.guests[0].flight
+      evening.step()
+
+      // The last tick of an approach is less than a whole stride.
+      along_route = min(kind.speed / 20.0, before.route.length_from(before.place.position))
+      expect before.place.height - evening.guests[0].flight.place.height <= along_route / 2.0 + 1e-9
+    }
+  }
 }

@@ -31,7 +31,7 @@ pub view Card(id: Int, guest: Guest) {
       <p
         class="plan"
         class.good={outlook.ending == :lands}
-        class.bad={outlook.ending is :aborts(_) | :diverts(_)}
+        class.bad={outlook.ending is :aborts(_) | :diverts(_) or outlook.is_too_high()}
       >
         {verdict_on(outlook, game.evening)}
       </p>

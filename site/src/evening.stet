@@ -66,9 +66,22 @@ pub fn Evening.assign(edit self, id: Int, take route: Route) {
     identical(@guests[id], Guest { ..was, flight: @guests[id].flight })
       and identical(@guests[id].flight.place, was.flight.place)
       and identical(@guests[id].flight.heading, was.flight.heading)
-      and identical(@guests[id].flight.route, old route)
+      and identical(@guests[id].flight.route.points, old route.points)
   } else {
     identical(@guests[id], was)
+  }
+
+  // A new way in that's shorter than twice the mount's height is no approach. Any other route is
+  // taken as it is.
+  spec is_too_short = old route.lands
+    and old route != was.flight.route
+    and (old route).length_from(was.flight.place.position) < 2.0 * was.flight.place.height - 1e-10
+  claim if was.is_flying() {
+    if is_too_short {
+      not @guests[id].is_landing()
+    } else {
+      identical(@guests[id].flight.route, old route)
+    }
   }
 
   if @guests[id].is_flying() { @guests[id].flight.take_route(route) }

@@ -2,7 +2,7 @@ import ./field
 import ./helpers { alone_at, booking, bring_in, calm, east_by, route_through, run_to }
 import ./kinds { Kind }
 import ./reviews { complaints_of }
-import ./vector { Vector }
+import ./vector { Vector, toward }
 
 // Brings everyone straight in as they appear, and plays for 40 seconds.
 fn straight_in(bookings: [Booking], weather: Weather = calm, stalls: Size = 9) -> Evening {
@@ -129,6 +129,39 @@ test "a horse that's drawn straight in from 70 out stays at 100, and then circle
   horse = evening.guests[0]
   expect horse.is_flying() and horse.aborts.is_empty() and evening.stalls_taken == 0
   expect horse.flight.place.position.distance_to(field.meadow).is_near(295.0, 8.0)
+}
+
+test "a horse at 100 lands from 200 out or more, on any bearing, though it's tapped at every tick" {
+  (distance, lands) = each((199.0, false), (199.999, false), (200.0, true), (201.0, true))
+  for degrees in 0..360 by 10 {
+    var evening = alone_at(:horse, field.meadow + toward(F64(degrees)) * distance)
+    bring_in(edit evening, 0)
+    while evening.guests[0].has_route() {
+      make_move(edit evening, 0, :tap)
+      evening.step()
+    }
+
+    expect (degrees, evening.guests[0].is_housed()) == (degrees, lands)
+  }
+}
+
+test "a goose lands straight from its circle" {
+  var evening = Evening([booking(:goose, 0, 90.0)], calm, 1)
+  run_to(edit evening, 20)
+  expect evening.guests[0].flight.place.position.distance_to(field.meadow).is_near(250.0, 1.0)
+  bring_in(edit evening, 0)
+  run_to(edit evening, 28)
+  expect evening.guests[0].is_housed()
+}
+
+test "a gliding horse with 120 to go is low enough to be drawn straight in again" {
+  var evening = Evening([booking(:horse, 0, 90.0)], calm, 1)
+  bring_in(edit evening, 0)
+  while evening.guests[0].flight.place.position.distance_to(field.meadow) > 120.5 { evening.step() }
+  expect evening.guests[0].flight.place.height.is_near(40.0, 1.0)
+  bring_in(edit evening, 0)
+  run_to(edit evening, 10)
+  expect evening.guests[0].is_housed()
 }
 
 // What a player can do with a mount. A spot is on the meadow or near it, where paths are short.

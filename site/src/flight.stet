@@ -11,6 +11,12 @@ pub const cruising_height = 100.0
 // A landing mount starts down when it has this far to go.
 const glide_length = 300.0
 
+// An approach is at least this many times as long as its mount is high.
+const least_glide_ratio = 2.0
+
+// The pieces of a route that's just long enough can add up to a hair less.
+const rounding = 1e-10
+
 const climb_per_tick = 1.2
 const degrees_per_tick = 4.0
 const facing_degrees_per_tick = 16.0
@@ -51,10 +57,17 @@ pub spec fn Flight.is_on_the_meadow(self) -> Bool {
   identical(@place.position, field.meadow) and @place.height == 0.0
 }
 
+// An approach that's under way isn't measured again.
+pub fn Flight.is_too_high_for(self, route: Route) -> Bool {
+  route.lands
+    and route != @route
+    and route.length_from(@place.position) < least_glide_ratio * @place.height - rounding
+}
+
 pub fn Flight.take_route(edit self, take route: Route) {
   require not route.is_spent()
 
-  @route = route
+  @route = if @is_too_high_for(route) { route.as_overflight() } else { route }
 }
 
 // Flies on for one tick.

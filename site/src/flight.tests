@@ -75,8 +75,7 @@ test "any approach is flown without a jump, and ends in a straight run from the 
   expect 62.0 - stride < (run_began_at else 0.0) < 62.001
 }
 
-// The steepest dive there can be is from cruising height at the meadow's edge.
-test "an approach that's given late, from any height, comes down no faster than a dive from the edge" (
+test "a way in that's given late is glided down if it's twice the height, and else isn't descended" (
   kind: Kind,
   bearing: u8,
   was_landing: Bool,
@@ -93,14 +92,17 @@ test "an approach that's given late, from any height, comes down no faster than 
   flight.take_route(sketch.route())
   stride = kind.speed / 20.0
   var run = 0.0
-  expect flight.is_landing()
-  while not flight.has_landed() {
+  is_long_enough = sketch.route().length_from(flight.place.position) >= 2.0 * flight.place.height
+  expect flight.is_landing() == is_long_enough
+  while not flight.route.points.is_empty() {
     before = flight.place
     flight.advance(kind)
     if flight.is_touching_down() { run += stride }
     expect before.position.distance_to(flight.place.position) < stride + 0.001
-    expect before.height - flight.place.height < 100.0 * stride / 62.0 + 0.001
+    expect before.height - flight.place.height
+      <= if is_long_enough { stride / 2.0 + 1e-9 } else { 0.0 }
   }
 
-  expect run > 62.0 - 0.001
+  expect flight.place.position == field.meadow and flight.has_landed() == is_long_enough
+  expect if is_long_enough { run > 62.0 - 0.001 } else { run == 0.0 }
 }

@@ -25,6 +25,8 @@ pub data Outlook {
   spoiling_wake: List<Swirl>,
 }
 
+pub fn Outlook.is_too_high(self) -> Bool { @guest.flight.route.is_overflight }
+
 // Has an outlook for each guest who has a route, in the order that the routes will end. Layers
 // are costly, so only the guest who's `in_focus` gets them.
 pub fn forecast(take future: Evening, in_focus: Int? = none) -> List<Outlook> {

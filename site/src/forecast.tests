@@ -1,7 +1,8 @@
 import ./field
-import ./helpers { booking, bring_in, calm, route_through, run_to }
+import ./helpers { alone_at, booking, bring_in, calm, east_by, lead_to, route_through, run_to }
 import ./kinds { Kind }
 import ./vector { Vector }
+import ./verdicts { verdict_on }
 import ./wind { Weather }
 
 test "a goose's outlook turns bad when a dragon is sent in ahead of it" {
@@ -25,6 +26,29 @@ test "a route that stops short ends in circling, and one that's too long in a di
   expect forecast(evening)[0].ending == :circles
   evening.assign(0, route_through(evening, 0, [corner, Vector { y: 50.0 }, field.meadow]))
   expect forecast(evening)[0].ending == :diverts(:tired)
+}
+
+fn verdicts_in(evening: Evening) -> List<Text> {
+  forecast(evening).map(outlook => verdict_on(outlook, evening))
+}
+
+test "a horse at 100 is told that it's too high from under 200 out" {
+  (distance, verdict) = each(
+    (70.0, "Too high to land: draw a longer way in"),
+    (199.0, "Too high to land: draw a longer way in"),
+    (201.0, "Lands in 5 s ★★★★★"),
+  )
+  var evening = alone_at(:horse, east_by(distance))
+  bring_in(edit evening, 0)
+  expect verdicts_in(evening) == [verdict]
+}
+
+test "a mount that's too high is still told that it will tire" {
+  var evening = Evening([booking(:horse, 0, 90.0)], calm, 1)
+  run_to(edit evening, 46)
+  lead_to(edit evening, 0, evening.guests[0].flight.place.position.blend(field.meadow, 0.5))
+  bring_in(edit evening, 0)
+  expect verdicts_in(evening) == ["Too high to land: draw a longer way in. Will tire on the way"]
 }
 
 // The dragon passes at a height of 100, and by second 13 its wake has sunk to about 60.

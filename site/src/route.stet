@@ -10,11 +10,19 @@ const most_points = 400
 
 // The points that are still to be flown through. A route that lands ends with a straight run from
 // the meadow's edge to its middle, so where it crosses that edge decides the crosswind.
-pub type Route { pub readonly points: List<Vector> = [], pub readonly lands: Bool = false }
+pub type Route {
+  pub readonly points: List<Vector> = [],
+  pub readonly lands: Bool = false,
+
+  // It was drawn to land, but its mount was too high for that.
+  pub readonly is_overflight: Bool = false,
+}
   claim if @lands and @points.last() is some(end) { identical(end, field.meadow) }
 
 // No route at all, which leaves a mount to circle.
 pub fn Route.empty() -> Route { Route {} }
+
+pub fn Route.as_overflight(self) -> Route { Route { points: @points, is_overflight: true } }
 
 pub fn Route.pass_point(edit self) { _ = @points.remove(0) }
 

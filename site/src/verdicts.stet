@@ -5,6 +5,8 @@ import ./guest { Abort, Guest }
 import ./reviews { star_row, stars_from, stirrer }
 import ./ticks
 
+const too_high = "Too high to land: draw a longer way in"
+
 pub fn cause_of(abort: Abort, guest: Guest, guests: [Guest]) -> Text {
   kind = guest.booking.kind
   match abort.hazard {
@@ -20,9 +22,11 @@ pub fn verdict_on(outlook: Outlook, evening: Evening) -> Text {
       "Lands in {ticks.whole_seconds(outlook.ends_at - evening.sky.tick)} s {stars}"
     }
     :aborts(abort) => "Will abort: {cause_of(abort, outlook.guest, evening.guests)}"
-    :diverts(:no_room) => "The last stall will be gone"
-    :diverts(_) => "Will tire on the way"
-    :circles => "Path doesn't end on the meadow"
+    :diverts(why) => {
+      fate = if why == :no_room { "The last stall will be gone" } else { "Will tire on the way" }
+      if outlook.is_too_high() { "{too_high}. {fate}" } else { fate }
+    }
+    :circles => if outlook.is_too_high() { too_high } else { "Path doesn't end on the meadow" }
   }
 }
 

@@ -34,7 +34,7 @@ pub fn paint_verdicts(pen: Pen, scene: Scene) {
 fn paint_verdict(pen: Pen, scene: Scene, outlook: Outlook, spot: Vector) {
   color = match outlook.ending {
     :lands => safe
-    :circles => "#f6ecd6"
+    :circles => if outlook.is_too_high() { danger } else { "#f6ecd6" }
     :aborts(_) | :diverts(_) => danger
   }
 

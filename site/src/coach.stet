@@ -1,14 +1,13 @@
 // The advice that goes with the first evening.
 import ./evening { Evening }
 import ./route { Route }
-import ./sweep { along_wind }
+import ./sweep { offer_for }
 
 // A route to show the player, until the first guest has been given one that lands.
 pub fn example_route(evening: Evening) -> Route? {
   guest = evening.guests[0]
   if not guest.is_flying() or guest.is_landing() { return none }
-  start = guest.flight.place.position
-  along_wind(start, evening.sky.wind()).sketch_from(start).route()
+  offer_for(guest.flight, evening.sky.wind()).sketch_from(guest.flight.place.position).route()
 }
 
 pub fn advice(evening: Evening, is_drawing: Bool) -> Text? {

@@ -2,7 +2,7 @@
 import widgets/shortcuts { Command, Listener }
 import ./dragging
 import ./game
-import ./sweep { Sweep, along_wind }
+import ./sweep { Sweep, offer_for }
 
 const degrees_per_press = 6.0
 const bulge_per_press = 30.0
@@ -69,6 +69,6 @@ fn reshape(turn: F64, bulge: F64) {
       turn: (sweep.turn + turn).clamp(-360.0, 360.0),
       bulge: (sweep.bulge + bulge).clamp(-60.0, 300.0),
     }
-    none => along_wind(game.evening.guests[id].flight.place.position, game.evening.sky.wind())
+    none => offer_for(game.evening.guests[id].flight, game.evening.sky.wind())
   }))
 }

@@ -15,6 +15,23 @@ test "a mount can be landed with the keyboard alone" {
   expect text_of(tab, "#stalls") == "1 of 3 taken"
 }
 
+// The spot is 490 units off, which takes the horse 205 ticks.
+test "a horse that's too high to be drawn straight in is offered a way in that lands" {
+  set_time_limit(120s)
+  tab = first_lanterns()
+  spot = (550.0, 390.0)
+  draw(tab, [thistledown, spot])
+  wait(10250ms)
+  draw(tab, [spot, meadow])
+  expect text_of(tab, ".plan.bad") == "Too high to land: draw a longer way in"
+  tab.press("c")
+  tab.press("left")
+  expect text_of(tab, ".plan") == "Lands in 5 s ★★★★★"
+  tab.press("enter")
+  wait(5s)
+  expect text_of(tab, "#stalls") == "1 of 3 taken"
+}
+
 // Fifteen presses swing the approach through a right angle.
 test "the arrows swing an approach across the wind, and Escape drops it" {
   tab = first_lanterns()

@@ -1,12 +1,14 @@
 // An approach that's described by two numbers, for when there's no hand to draw it.
 import math { pi }
 import ./field { meadow, meadow_radius }
+import ./flight { Flight }
 import ./route { Sketch }
 import ./vector { Vector, toward }
 import ./wind { Wind }
 
 const steps = 40
 const gate_distance = meadow_radius + 36.0
+const widening = 15.0
 
 // It spirals in by `turn` degrees clockwise round the meadow, and swings wide by `bulge` on the
 // way.
@@ -29,6 +31,14 @@ pub fn Sweep.sketch_from(self, start: Vector) -> Sketch {
 // The shortest sweep that ends in line with the wind, whether into it or with it.
 pub fn along_wind(start: Vector, wind: Wind) -> Sweep {
   Sweep { turn: (wind.from - (start - meadow).bearing() + 90.0).floor_mod(180.0) - 90.0 }
+}
+
+// The sweep along the wind, swung as wide as the mount needs to come down.
+pub fn offer_for(flight: Flight, wind: Wind) -> Sweep {
+  start = flight.place.position
+  var sweep = along_wind(start, wind)
+  while flight.is_too_high_for(sweep.sketch_from(start).route()) { sweep.bulge += widening }
+  sweep
 }
 
 test "a sweep along the wind lands with next to no crosswind, from anywhere" {

@@ -1,7 +1,9 @@
 import ./field
-import ./helpers { alone_at, booking, bring_in, calm, east_by, route_through, run_to }
+import ./helpers {
+  alone_at, booking, bring_in, calm, east_by, horse_behind_dragon, lead_to, route_through, run_to,
+}
 import ./kinds { Kind }
-import ./reviews { complaints_of }
+import ./reviews { complaints_of, review_by, stars_from }
 import ./vector { Vector, toward }
 
 // Brings everyone straight in as they appear, and plays for 40 seconds.
@@ -162,6 +164,18 @@ test "a gliding horse with 120 to go is low enough to be drawn straight in again
   bring_in(edit evening, 0)
   run_to(edit evening, 10)
   expect evening.guests[0].is_housed()
+}
+
+test "a horse that's led through a dragon's wake and then drawn in gives four stars" {
+  var evening = horse_behind_dragon()
+  lead_to(edit evening, 1, east_by(210.0))
+  bring_in(edit evening, 1)
+  run_to(edit evening, 20)
+  horse = evening.guests[1]
+  expect horse.is_housed() and horse.aborts.is_empty()
+  expect stars_from(horse) == 4
+  expect horse.roughest.wake == 83
+  expect review_by(evening.guests, 1) == "Lost my hat in Ember's wake."
 }
 
 // What a player can do with a mount. A spot is on the meadow or near it, where paths are short.

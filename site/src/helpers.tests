@@ -44,3 +44,11 @@ pub fn alone_at(kind: Kind, spot: Vector) -> Evening {
   lead_to(edit evening, 0, spot)
   evening
 }
+
+// A horse has just appeared due east, three seconds behind a dragon that has no path.
+pub fn horse_behind_dragon() -> Evening {
+  var evening =
+    Evening([booking(:dragon, 0, 90.0, name: "Ember"), booking(:horse, 3, 90.0)], calm, 2)
+  run_to(edit evening, 3)
+  evening
+}

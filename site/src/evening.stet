@@ -145,6 +145,12 @@ pub fn Evening.step(edit self) {
     }
   }
 
+  // No wake that's met along a drawn path is overlooked, or later forgotten.
+  claim every id, was in old @guests {
+    @guests[id].roughest.wake >= was.roughest.wake
+      and (not was.has_route() or @guests[id].roughest.wake >= @guests[id].air.wake)
+  }
+
   // Nobody appears, is housed or is diverted without cause, and no cause is ignored.
   claim every id, was in old @guests {
     was.is_settled() or has_cause(@guests[id], was, @sky.tick, @stalls_taken == @stall_count)

@@ -213,3 +213,24 @@ test "no mount loses more height in a tick than half of what it flies, whatever 
     }
   }
 }
+
+test "a guest complains of a wake just when it met one over half its limit on a drawn path" (
+  kind: Kind,
+  gap: u8,
+  moves: List<(Move, u8)>,
+) {
+  due = 1 + Int(gap) % 16
+  var evening = Evening([booking(:dragon, 0, 90.0), booking(kind, due, 90.0)], calm, 2)
+  run_to(edit evening, due)
+  var was_shaken = false
+  for (move, ticks_after) in moves {
+    if evening.guests[1].is_settled() { return }
+    make_move(edit evening, 1, move)
+    for _ in 0..ticks_after {
+      had_path = evening.guests[1].has_route()
+      evening.step()
+      if had_path and 2 * evening.guests[1].air.wake > kind.wake_limit { was_shaken = true }
+      expect complaints_of(evening.guests[1]).has(:bumpy) == was_shaken
+    }
+  }
+}

@@ -31,6 +31,9 @@ pub fn stars_from(guest: Guest) -> Stars? {
     if guest.is_housed() { stars >= 2 } else { stars <= 2 }
   }
 
+  // Nobody gives five stars who remembers a wake over half their limit.
+  claim if 2 * guest.roughest.wake > guest.booking.kind.wake_limit { result != 5 }
+
   match guest.status {
     :housed(_) => Stars.of(max(5 - complaints_of(guest).size, 2))
     :diverted(:sent_on) => 2

@@ -138,10 +138,10 @@ pub fn Evening.step(edit self) {
     }
   }
 
-  // A review goes by the roughest wake on any approach, whether or not that one was aborted.
+  // A review goes by the roughest wake on any drawn path, even an aborted one, and by no other.
   claim every id, was in old @guests {
     if @guests[id].status != :expected and not was.is_settled() {
-      @guests[id].remembers_roughest(was.next_flight(), was.roughest)
+      @guests[id].remembers_roughest(was.flight.is_led(), was.roughest)
     }
   }
 
@@ -163,10 +163,12 @@ pub fn Evening.step(edit self) {
     }
   }
 
+  // The tick that ends a path is still flown along it, so this is noted before anyone moves.
+  were_led = @guests.map(guest => guest.flight.is_led())
   @sky.advance()
   fly_all(edit @guests, @sky.tick)
   if @sky.tick % ticks_between_marks == 0 { leave_marks(edit @sky, @guests) }
-  feel_the_air(edit @guests, @sky)
+  feel_the_air(edit @guests, @sky, were_led)
   stable.settle_all(edit @guests, edit @stalls_taken, @stall_count, @sky.tick)
 }
 
@@ -211,7 +213,8 @@ fn leave_marks(edit sky: Sky, guests: [Guest]) {
   }
 }
 
-fn feel_the_air(edit guests: List<Guest>, sky: Sky) {
+fn feel_the_air(edit guests: List<Guest>, sky: Sky, were_led: [Bool]) {
+  proved require were_led.size == guests.size
   claim follows_from(guests, old guests)
   claim every id, was in old guests {
     guests[id].status == was.status and identical(guests[id].flight.place, was.flight.place)
@@ -220,7 +223,7 @@ fn feel_the_air(edit guests: List<Guest>, sky: Sky) {
   claim every id, was in old guests {
     if was.is_flying() {
       guests[id].has_heeded_air(was.flight, was.aborts, sky.tick)
-        and guests[id].remembers_roughest(was.flight, was.roughest)
+        and guests[id].remembers_roughest(were_led[id], was.roughest)
     } else {
       identical(guests[id], was)
     }
@@ -238,7 +241,7 @@ fn feel_the_air(edit guests: List<Guest>, sky: Sky) {
   for id, edit guest in guests {
     if not guest.is_flying() { continue }
     air = air_at(swirls, sky.wind(), id, guest.flight.place, guest.flight.heading)
-    guest.meet(air, sky.tick)
+    guest.meet(air, were_led[id], sky.tick)
   }
 }
 

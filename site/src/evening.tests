@@ -178,6 +178,31 @@ test "a horse that's led through a dragon's wake and then drawn in gives four st
   expect review_by(evening.guests, 1) == "Lost my hat in Ember's wake."
 }
 
+test "drawn straight in instead, that horse aborts on the next tick" {
+  var evening = horse_behind_dragon()
+  bring_in(edit evening, 1)
+  evening.step()
+  expect evening.guests[1].aborts.map(abort => (abort.hazard, abort.air.wake)) == [(:wake, 80)]
+}
+
+test "a wake that's met with no path costs nothing" {
+  var evening = horse_behind_dragon(), roughest = 0
+  while evening.sky.tick < 10 * ticks.per_second {
+    evening.step()
+    roughest = max(roughest, evening.guests[1].air.wake)
+  }
+
+  bring_in(edit evening, 1)
+  run_to(edit evening, 20)
+  expect roughest == 83 and stars_from(evening.guests[1]) == 5
+}
+
+test "a wake counts on the tick that ends a path" {
+  var evening = horse_behind_dragon()
+  lead_to(edit evening, 1, east_by(464.0))
+  expect evening.sky.tick == 61 and complaints_of(evening.guests[1]) == [:bumpy]
+}
+
 // What a player can do with a mount. A spot is on the meadow or near it, where paths are short.
 type Spot = (i8, i8)
 type Move = lead(to: Spot) | land(by: Spot) | land_straight | tap | call_off

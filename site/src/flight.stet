@@ -45,6 +45,9 @@ pub fn arriving_from(bearing: F64) -> Flight {
   Flight { place: Place { position, height: cruising_height }, heading, facing: heading }
 }
 
+// Its next tick is along a drawn path, whether or not that lands.
+pub fn Flight.is_led(self) -> Bool { @route.lands or not @route.points.is_empty() }
+
 pub fn Flight.is_landing(self) -> Bool { @route.lands }
 
 // The last straight run over the meadow, which is where a crosswind matters.
@@ -76,7 +79,7 @@ pub fn Flight.advance(edit self, kind: Kind) {
 
   stride = kind.speed / F64(ticks.per_second)
   @place.height = @height_after(stride)
-  if @route.lands or not @route.points.is_empty() {
+  if @is_led() {
     @follow_route(stride)
   } else {
     @circle(kind, stride)

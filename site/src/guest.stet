@@ -20,7 +20,7 @@ pub data Guest {
   // The air where it is now, or where its flight ended.
   air: Air = Air {},
 
-  // The roughest air that it has met on any approach, even one that it aborted.
+  // The roughest air that it has met on any drawn path, even one that it aborted.
   roughest: Air = Air {},
   aborts: List<Abort> = [],
 
@@ -80,15 +80,15 @@ pub spec fn Guest.has_heeded_air(self, flown: Flight, earlier: [Abort], tick: In
     and @flight.route.points.is_empty()
 }
 
-// Whether this guest remembers the roughest wake of all its approaches, now that it has felt the
-// air at the end of `flown`.
-pub spec fn Guest.remembers_roughest(self, flown: Flight, earlier: Air) -> Bool {
-  @roughest == if flown.is_landing() and @air.wake > earlier.wake { @air } else { earlier }
+// Whether this guest remembers the roughest wake of all its paths, now that it has felt the air at
+// the end of a tick.
+pub spec fn Guest.remembers_roughest(self, was_led: Bool, earlier: Air) -> Bool {
+  @roughest == if was_led and @air.wake > earlier.wake { @air } else { earlier }
 }
 
 // Has the guest feel the air where it is. A wake can spoil any part of an approach, but a
-// crosswind only the touchdown.
-pub fn Guest.meet(edit self, air: Air, tick: Int) {
+// crosswind only the touchdown. `was_led` is whether it came here along a drawn path.
+pub fn Guest.meet(edit self, air: Air, was_led: Bool, tick: Int) {
   spec kind = (old @booking).kind
   spec is_too_rough = old @flight.is_landing() and air.wake > kind.wake_limit
   spec is_too_windy = old @flight.is_touching_down() and air.crosswind > kind.crosswind_limit
@@ -99,11 +99,11 @@ pub fn Guest.meet(edit self, air: Air, tick: Int) {
   }
 
   claim @has_heeded_air(old @flight, old @aborts, tick)
-  claim @remembers_roughest(old @flight, old @roughest)
+  claim @remembers_roughest(was_led, old @roughest)
 
   @air = air
+  if was_led and air.wake > @roughest.wake { @roughest = air }
   if not @flight.is_landing() { return }
-  if air.wake > @roughest.wake { @roughest = air }
   felt = if @flight.is_touching_down() { air } else { Air { ..air, crosswind: 0 } }
   if @booking.kind.hazard_in(felt) is some(hazard) {
     @aborts.push(Abort { hazard, air, place: @flight.place, tick })

@@ -33,7 +33,7 @@ pub view Card(id: Int, guest: Guest) {
         class.good={outlook.ending == :lands}
         class.bad={outlook.ending is :aborts(_) | :diverts(_) or outlook.is_too_high()}
       >
-        {verdict_on(outlook, game.evening)}
+        {verdict_on(outlook, game.evening).join(". ")}
       </p>
     } else if guest.aborts.last() is some(abort) {
       <p class="plan bad">"Aborted: {cause_of(abort, guest, game.evening.guests)}"</p>
@@ -45,7 +45,7 @@ pub view Card(id: Int, guest: Guest) {
         label="Wake"
         reading={guest.air.wake}
         limit={@kind.wake_limit}
-        counts={guest.is_landing()}
+        counts={guest.has_route()}
       />
       <Gauge
         label="Crosswind"
@@ -61,7 +61,7 @@ pub view Card(id: Int, guest: Guest) {
   </li>
 }
 
-// The bar is full at the limit. It's gray while the reading can't cause an abort.
+// The bar is full at the limit. It's gray while the reading can cost neither a star nor an abort.
 view Gauge(label: Str, reading: Int, limit: Int, counts: Bool) {
   <div class="gauge" class.near={reading > limit / 2} class.counts={counts}>
     <span>"{label} " <b>"{reading}"</b> " / {limit}"</span>

@@ -52,3 +52,16 @@ test "the wake gauge counts all along an approach, and the crosswind only over t
   wait(1500ms)
   expect text_of(tab, ".mount:first-child .counts") == "Wake 0 / 35 | Crosswind 0 / 7"
 }
+
+test "the wake gauge counts on a path that stops short, whose forecast warns of a wake" {
+  set_time_limit(120s)
+  tab = first_lanterns()
+  wait(13s)
+  draw(tab, [old_cinder, (800.0, 600.0), (800.0, 300.0)])
+  expect text_of(tab, ".selected .plan") == "Path doesn't end on the meadow"
+  wait(7s)
+  draw(tab, [puddle, (700.0, 520.0)])
+  expect text_of(tab, ".selected .plan")
+    == "Path doesn't end on the meadow. Old Cinder's wake will cost a star"
+  expect text_of(tab, ".selected .counts") == "Wake 0 / 15"
+}

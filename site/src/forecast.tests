@@ -1,6 +1,9 @@
 import ./field
-import ./helpers { alone_at, booking, bring_in, calm, east_by, lead_to, route_through, run_to }
+import ./helpers {
+  alone_at, booking, bring_in, calm, east_by, horse_behind_dragon, lead_to, route_through, run_to,
+}
 import ./kinds { Kind }
+import ./reviews { complaints_of }
 import ./vector { Vector }
 import ./verdicts { verdict_on }
 import ./wind { Weather }
@@ -29,7 +32,7 @@ test "a route that stops short ends in circling, and one that's too long in a di
 }
 
 fn verdicts_in(evening: Evening) -> List<Text> {
-  forecast(evening).map(outlook => verdict_on(outlook, evening))
+  forecast(evening).map(outlook => verdict_on(outlook, evening).join(". "))
 }
 
 test "a horse at 100 is told that it's too high from under 200 out" {
@@ -49,6 +52,26 @@ test "a mount that's too high is still told that it will tire" {
   lead_to(edit evening, 0, evening.guests[0].flight.place.position.blend(field.meadow, 0.5))
   bring_in(edit evening, 0)
   expect verdicts_in(evening) == ["Too high to land: draw a longer way in. Will tire on the way"]
+}
+
+test "a path that stops short is warned of a wake, until that has cost its star" {
+  var evening = horse_behind_dragon()
+  evening.assign(1, route_through(evening, 1, [east_by(210.0)]))
+  expect verdicts_in(evening) == ["Path doesn't end on the meadow. Ember's wake will cost a star"]
+  evening.step()
+  expect verdicts_in(evening) == ["Path doesn't end on the meadow"]
+}
+
+// The dragon is over the meadow at second 9, and the horse is 70 short of it just after 11.
+test "a path that's too high is warned of a wake too" {
+  var evening =
+    Evening([booking(:dragon, 0, 0.0, name: "Ember"), booking(:horse, 3, 90.0)], calm, 2)
+  evening.step()
+  evening.assign(0, route_through(evening, 0, [field.edge_at(180.0)]))
+  lead_to(edit evening, 1, east_by(70.0))
+  bring_in(edit evening, 1)
+  expect verdicts_in(evening)[0]
+    == "Too high to land: draw a longer way in. Ember's wake will cost a star"
 }
 
 // The dragon passes at a height of 100, and by second 13 its wake has sunk to about 60.
@@ -86,5 +109,43 @@ test "every forecast comes true" (first: Plan, second: Plan, third: Plan, wind: 
     expect (outlook.ending == :lands) == guest.is_housed()
     expect (outlook.ending is :aborts(_)) == (guest.aborts.size == 1)
     expect outlook.track.last()?.place == guest.flight.place
+  }
+}
+
+type Change { kind: Kind, bearing: u8, x: i8, y: i8 }
+
+// Everyone is led toward the meadow, and then given a path that may be too high or stop short.
+test "every forecast of a late change of path comes true, and so do its warnings" (
+  first: Change,
+  second: Change,
+  third: Change,
+  late: Second,
+) {
+  changes = [first, second, third]
+  var evening = Evening(changes.map(it => booking(it.kind, 0, F64(it.bearing) * 1.4)), calm, 3)
+  evening.step()
+  for id in 0..3 {
+    evening.assign(id, route_through(evening, id, [east_by(70.0)]))
+  }
+
+  run_to(edit evening, 4 + late)
+  for id, change in changes {
+    end = field.meadow + Vector { x: F64(change.x), y: F64(change.y) }
+    evening.assign(id, route_through(evening, id, [end]))
+  }
+
+  before = copy evening
+  for outlook in forecast(before) {
+    while evening.sky.tick < outlook.ends_at { evening.step() }
+    guest = evening.guests[outlook.id]
+    expect guest == outlook.guest
+
+    verdict = verdict_on(outlook, before).join(". ")
+    circles = guest.is_flying() and guest.aborts.is_empty() and not guest.has_route()
+    lost_star =
+      complaints_of(guest).has(:bumpy) and not complaints_of(before.guests[outlook.id]).has(:bumpy)
+    expect verdict.starts_with("Lands") == guest.is_housed()
+    expect (verdict.starts_with("Too high") or verdict.starts_with("Path doesn't")) == circles
+    expect verdict.ends_with("wake will cost a star") == (circles and lost_star)
   }
 }

@@ -16,11 +16,13 @@ fn has_complaint(guest: Guest, complaint: Complaint) -> Bool {
   kind = guest.booking.kind
   match complaint {
     :went_round => not guest.aborts.is_empty()
-    :bumpy => guest.roughest.wake > kind.wake_limit / 2
+    :bumpy => is_shaken(guest)
     :sideways => guest.air.crosswind > kind.crosswind_limit / 2
     :weary => guest.settled_at - guest.booking.due > kind.stamina_ticks() / 2
   }
 }
+
+pub fn is_shaken(guest: Guest) -> Bool { guest.roughest.wake > guest.booking.kind.wake_limit / 2 }
 
 // A full stable is nobody's fault, so a guest who finds one leaves no rating.
 pub fn stars_from(guest: Guest) -> Stars? {

@@ -2,7 +2,7 @@
 import ./evening { Evening }
 import ./forecast { Outlook }
 import ./guest { Abort, Guest }
-import ./reviews { star_row, stars_from, stirrer }
+import ./reviews { is_shaken, star_row, stars_from, stirrer }
 import ./ticks
 
 const too_high = "Too high to land: draw a longer way in"
@@ -15,18 +15,23 @@ pub fn cause_of(abort: Abort, guest: Guest, guests: [Guest]) -> Text {
   }
 }
 
-pub fn verdict_on(outlook: Outlook, evening: Evening) -> Text {
+// One sentence, or two.
+pub fn verdict_on(outlook: Outlook, evening: Evening) -> List<Text> {
   match outlook.ending {
     :lands => {
       stars = stars_from(outlook.guest).map(star_row) else panic("a housed guest gives stars")
-      "Lands in {ticks.whole_seconds(outlook.ends_at - evening.sky.tick)} s {stars}"
+      ["Lands in {ticks.whole_seconds(outlook.ends_at - evening.sky.tick)} s {stars}"]
     }
-    :aborts(abort) => "Will abort: {cause_of(abort, outlook.guest, evening.guests)}"
+    :aborts(abort) => ["Will abort: {cause_of(abort, outlook.guest, evening.guests)}"]
     :diverts(why) => {
       fate = if why == :no_room { "The last stall will be gone" } else { "Will tire on the way" }
-      if outlook.is_too_high() { "{too_high}. {fate}" } else { fate }
+      if outlook.is_too_high() { [too_high, fate] } else { [fate] }
     }
-    :circles => if outlook.is_too_high() { too_high } else { "Path doesn't end on the meadow" }
+    :circles => {
+      why = if outlook.is_too_high() { too_high } else { "Path doesn't end on the meadow" }
+      if is_shaken(evening.guests[outlook.id]) or not is_shaken(outlook.guest) { return [why] }
+      [why, "{stirrer(outlook.guest.roughest, evening.guests)}'s wake will cost a star"]
+    }
   }
 }
 

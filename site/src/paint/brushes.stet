@@ -131,11 +131,16 @@ pub fn label(pen: Pen, words: Str, at: Vector, color: Str, zoom: F64) -> Vector 
   spot
 }
 
-// Writes words on a dark plate.
-pub fn placard(pen: Pen, words: Str, at: Vector, color: Str, zoom: F64) {
-  (spot, width) = fit(pen, words, at, 15.0 * zoom)
-  half = Vector { x: width / 2.0 }
-  line(pen, [spot - half, spot + half], "rgb(14 18 38 / 0.88)", 28.0 * zoom)
-  pen.fill_style = color
-  pen.fill_text(words, spot.x, spot.y)
+// Writes each row on a dark plate. The last is at `at`, if that leaves room for the rest above it.
+pub fn placard(pen: Pen, rows: [Text], at: Vector, color: Str, zoom: F64) {
+  row_height = 28.0 * zoom
+  var y = at.y - row_height * F64(rows.size - 1)
+  for words in rows {
+    (spot, width) = fit(pen, words, Vector { x: at.x, y }, 15.0 * zoom)
+    half = Vector { x: width / 2.0 }
+    line(pen, [spot - half, spot + half], "rgb(14 18 38 / 0.88)", row_height)
+    pen.fill_style = color
+    pen.fill_text(words, spot.x, spot.y)
+    y = spot.y + row_height
+  }
 }

@@ -69,12 +69,14 @@ fn paint_route(pen: Pen, scene: Scene, outlook: Outlook) {
   pen.set_line_dash([0.1, width * 2.4])
   line(pen, scene.route_of(outlook.id).points.reversed() + [start], color_of(kind), width * 0.8)
   pen.set_line_dash(List<F64>())
-  if outlook.ending == :circles { return }
 
   ahead = outlook.track.filter(sample => sample.tick > scene.evening.sky.tick + 1)
-  points = [start] + ahead.map(sample => sample.place.position)
-  line(pen, points, "rgb(10 14 32 / 0.45)", width + 3.0)
-  line(pen, points, color_of(kind), width)
+  if outlook.ending != :circles {
+    points = [start] + ahead.map(sample => sample.place.position)
+    line(pen, points, "rgb(10 14 32 / 0.45)", width + 3.0)
+    line(pen, points, color_of(kind), width)
+  }
+
   for sample in ahead {
     if sample.wake > kind.wake_limit / 2 { disc(pen, sample.place.position, width + 1.0, caution) }
   }

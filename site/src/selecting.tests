@@ -1,5 +1,5 @@
 import test_tabs { BrowserTab, css, wait }
-import ./player { play, text_of }
+import ./player { meadow, move_to, on_screen, play, text_of }
 
 with test_tabs
 
@@ -28,4 +28,44 @@ test "N brings the last card of a crowded sky into view, and then the first" {
   tab.press("n")
   expect text_of(tab, ".selected strong") == "Old Cinder"
   expect is_card_in_sight(tab, height) and tab.bounding_box(css("#sky")) == map
+}
+
+// Bramble is the eighth to arrive at the Fair, and is here 21.75 seconds in.
+const bramble = (480.0, 750.0)
+
+// Before each step, the panel is scrolled away from the card.
+test "a card comes into view however its mount is selected, and stays whole as its path is drawn" {
+  set_time_limit(120s)
+  (width, height) = each((1280, 600), (390, 800), (320, 568), (844, 390), (700, 700))
+  tab = play("Midsummer Fair")
+  tab.resize(width, height)
+  tab.press("h")
+  wait(7250ms)
+  tab.press("p")
+  map = tab.bounding_box(css("#sky"))
+  (x, y) = on_screen(tab, bramble)
+  for step in ["mouse", "finger", "card", "left", "enter", "n"] {
+    tab.scroll_by(css("aside"), 0.0, if step == "n" { 2000.0 } else { -2000.0 })
+    match step {
+      "mouse" => {
+        move_to(tab, bramble)
+        tab.pointer_down()
+        for point in [bramble, (700.0, 600.0), (300.0, 150.0), meadow] {
+          move_to(tab, point)
+          expect is_card_in_sight(tab, height) and tab.bounding_box(css("#sky")) == map
+        }
+
+        tab.pointer_up()
+      }
+      "finger" => {
+        tab.finger_down(css("#sky"), x, y)
+        tab.finger_up()
+      }
+      "card" => tab.click("Select Bramble")
+      else => tab.press(step)
+    }
+
+    expect text_of(tab, ".selected strong") == if step == "n" { "Old Cinder" } else { "Bramble" }
+    expect (step, is_card_in_sight(tab, height), tab.bounding_box(css("#sky"))) == (step, true, map)
+  }
 }

@@ -114,6 +114,7 @@ aside { display: flex; flex-direction: column; gap: 0.75rem; height: calc(100dvh
   background: var(--raised);
   font-size: 0.8rem;
   font-variant-numeric: tabular-nums;
+  scroll-margin: 0.35rem;
 }
 .mount:hover, .mount.selected { border-color: var(--kind) }
 .mount.selected { background: #273256 }
@@ -187,12 +188,11 @@ aside { display: flex; flex-direction: column; gap: 0.75rem; height: calc(100dvh
 .layers .bumpy { fill: #ff9d4d; opacity: 0.55 }
 .layers .too-rough { fill: #ff7088; opacity: 0.8 }
 
-/* On an upright screen, the map stays in view while the panel scrolls under it. */
+/* On an upright screen, the panel scrolls by itself below the map, so the map never moves. */
 @media (max-aspect-ratio: 1 / 1) {
-  .inn { grid-template-columns: minmax(0, 1fr); align-content: start; gap: 0; padding: 0 }
-  .stage { position: sticky; top: 0; z-index: 1; justify-self: center; width: min(100%, 72dvh) }
+  .inn { grid-template: auto minmax(0, 1fr) / minmax(0, 1fr); height: 100dvh; gap: 0; padding: 0 }
+  .stage { justify-self: center; width: min(100%, 72dvh) }
   .stage canvas { border-radius: 0 }
   .caption { bottom: 0.25rem; padding: 0.15rem 0.6rem; font-size: 0.75rem }
-  aside { justify-self: center; width: min(100%, 72dvh); height: auto; padding: 0.75rem; overflow: visible }
-  aside * { scroll-margin-top: min(100vw, 72dvh) }
+  aside { justify-self: center; width: min(100%, 72dvh); height: auto; padding: 0.75rem }
 }

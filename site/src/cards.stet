@@ -14,7 +14,7 @@ pub view Card(id: Int, guest: Guest) {
   live ticks_left = guest.deadline() - game.evening.sky.tick
   live is_selected = game.selected == id
 
-  <li class="mount" class.selected={@is_selected} style.--kind={color_of(@kind)}>
+  <li id="card-{id}" class="mount" class.selected={@is_selected} style.--kind={color_of(@kind)}>
     <button
       class="plain"
       aria-label="Select {@name}"

@@ -135,6 +135,7 @@ pub fn propose(hand: Hand) {
   is_new_route = @draft?.route != route
   @draft = Draft { hand, route }
   if is_new_route { look_ahead() }
+  show_selected_card()
 }
 
 pub fn fly_draft() {
@@ -145,6 +146,13 @@ pub fn fly_draft() {
 pub fn drop_draft() {
   @draft = none
   look_ahead()
+  show_selected_card()
+}
+
+// A new forecast can change the height of any card, so this follows each change to a draft. At
+// other times the player is free to scroll away.
+fn show_selected_card() {
+  if @selected is some(id) { Window.scroll_into_view("card-{id}") }
 }
 
 // Sends the selected guest back to circling.

@@ -3,15 +3,14 @@ import ./player { meadow, move_to, on_screen, play, text_of }
 
 with test_tabs
 
-// All of the selected card is in the window and the panel, and none of it is under the map. A
-// browser scrolls by whole pixels, which can leave a fraction of one over.
+// All of the selected card is in the window and the panel, and none of it is under the map.
 fn is_card_in_sight(tab: BrowserTab, window_height: Int) -> Bool {
   card = tab.bounding_box(css(".selected"))
   panel = tab.bounding_box(css("aside"))
   map = tab.bounding_box(css("#sky"))
   top = if card.x < map.x + map.width { map.y + map.height } else { max(panel.y, 0.0) }
   bottom = min(panel.y + panel.height, F64(window_height))
-  card.y > top - 1.0 and card.y + card.height < bottom + 1.0
+  card.y >= top and card.y + card.height <= bottom
 }
 
 test "N brings the last card of a crowded sky into view, and then the first" {

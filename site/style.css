@@ -116,8 +116,9 @@ aside { display: flex; flex-direction: column; gap: 0.75rem; height: calc(100dvh
   font-variant-numeric: tabular-nums;
   scroll-margin: 0.35rem;
 }
-.mount:hover, .mount.selected { border-color: var(--kind) }
-.mount.selected { background: #273256 }
+/* Only the selected card has its mount's color round it. */
+.mount:hover { border-color: #5a6694 }
+.mount.selected { border-color: var(--kind); box-shadow: inset 0 0 0 2px var(--kind); background: #273256 }
 .mount > .plain { position: static; text-align: start; color: var(--kind); font: 1rem var(--font-heading) }
 .mount > .plain::after { content: ""; position: absolute; inset: 0; border-radius: var(--radius) }
 .mount > .plain:focus-visible { outline: none }

@@ -155,6 +155,15 @@ fn show_selected_card() {
   if @selected is some(id) { Window.scroll_into_view("card-{id}") }
 }
 
+task show_card_after_resize {
+  run while @draft is not none
+
+  loop {
+    await Window.wait_for(["resize"])
+    show_selected_card()
+  }
+}
+
 // Sends the selected guest back to circling.
 pub fn call_off() {
   if @selected is some(id) { @evening.assign(id, Route.empty()) }

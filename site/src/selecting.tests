@@ -36,11 +36,7 @@ const bramble = (480.0, 750.0)
 test "a card comes into view however its mount is selected, and stays whole as its path is drawn" {
   set_time_limit(120s)
   (width, height) = each((1280, 600), (390, 800), (320, 568), (844, 390), (700, 700))
-  tab = play("Midsummer Fair")
-  tab.resize(width, height)
-  tab.press("h")
-  wait(7250ms)
-  tab.press("p")
+  tab = paused_fair(width, height)
   map = tab.bounding_box(css("#sky"))
   (x, y) = on_screen(tab, bramble)
   for step in ["mouse", "finger", "card", "left", "enter", "n"] {
@@ -67,4 +63,23 @@ test "a card comes into view however its mount is selected, and stays whole as i
     expect text_of(tab, ".selected strong") == if step == "n" { "Old Cinder" } else { "Bramble" }
     expect (step, is_card_in_sight(tab, height), tab.bounding_box(css("#sky"))) == (step, true, map)
   }
+}
+
+fn paused_fair(width: Int, height: Int) -> BrowserTab {
+  tab = play("Midsummer Fair")
+  tab.resize(width, height)
+  tab.press("h")
+  wait(7250ms)
+  tab.press("p")
+  tab
+}
+
+test "a card stays whole if the phone is turned while its path is drawn" {
+  set_time_limit(120s)
+  tab = paused_fair(390, 800)
+  tab.click("Select Bramble")
+  tab.press("left")
+  tab.resize(800, 390)
+  wait(250ms)
+  expect is_card_in_sight(tab, 390)
 }

@@ -1,4 +1,5 @@
-import test_tabs { BrowserTab, css, wait }
+import test_tabs { css, wait }
+import ./keys { commands }
 import ./player { color_at, first_lanterns, text_of, thistledown }
 
 with test_tabs
@@ -19,4 +20,39 @@ test "Leave asks first, and the evening waits for the answer" {
   tab.click("Leave")
   tab.click(css("dialog button", text: "Leave"))
   expect tab.is_visible("Play First Lanterns") and tab.stored_keys(:local).is_empty()
+}
+
+// The sky is left alone, paused, hurried with a mount on approach, held for a draft, or empty with
+// guests still to come.
+test "any unfinished evening is as it was after the question, whatever keys were pressed" {
+  set_time_limit(120s)
+  (steps, is_running): (List<Text>, Bool) = each(
+    ([], true),
+    (["p"], false),
+    (["h", "n", "left", "enter"], true),
+    (["n", "left"], false),
+    (["n", "send on"], true),
+  )
+  tab = first_lanterns()
+  for step in steps {
+    if step == "send on" { tab.click("Send on to the next inn") } else { tab.press(step) }
+  }
+
+  before = tab.screen()
+  for answer in ["escape", "enter"] {
+    tab.click("Leave")
+    expect tab.is_visible("Leave this evening?")
+    for command in commands {
+      if command.keys is not "escape" | "enter" { tab.press(command.keys) }
+    }
+
+    wait(2s)
+    tab.key_down(answer)
+    if answer == "escape" { tab.key_repeat(answer) }
+    tab.key_up(answer)
+    expect tab.screen() == before
+  }
+
+  wait(13s)
+  expect (tab.screen() != before) == is_running
 }

@@ -59,7 +59,8 @@ The brief left these open, and they were decided so:
 - Selecting a mount brings its whole card into view, and it stays whole while the path is drawn. The
   map never moves for this.
 - Leave asks first while any guest is aloft or still to come. Time stands still meanwhile, and the
-  game's keys do nothing. A reload drops the evening, and the report's buttons don't ask.
+  game's keys do nothing. A path that's being shaped with the keys waits, and one that's still being
+  dragged is dropped. A reload drops the evening, and the report's buttons don't ask.
 - The keyboard has no free-hand paths.
 
 ## What's proved

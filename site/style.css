@@ -160,10 +160,12 @@ aside { display: flex; flex-direction: column; gap: 0.75rem; height: calc(100dvh
 .book small { color: var(--dim) }
 .book q { grid-column: 1 / -1; font: italic 0.98rem/1.3 var(--font-heading) }
 
-.help { width: 38rem; max-width: calc(100vw - 1.5rem); background: var(--raised); color: var(--cream) }
-.help h2 { color: var(--lamp); font: 600 1.6rem var(--font-heading); outline: none }
+.help { width: 38rem }
+.help, .leaving { max-width: calc(100vw - 1.5rem); background: var(--raised); color: var(--cream) }
+.help h2, .leaving h2 { color: var(--lamp); font: 600 1.6rem var(--font-heading); outline: none }
 .help p { color: inherit }
 .help b { color: var(--lamp) }
+.leaving button:not(.primary) { background: var(--edge) }
 .kinds { display: grid; grid-template-columns: repeat(3, 1fr); gap: 0.5rem; padding: 0; list-style: none }
 .kinds li {
   display: grid;

@@ -4,6 +4,7 @@ import ./drawing { Drawing }
 import ./game
 import ./help { Help }
 import ./keys
+import ./leaving { Leaving }
 import ./menu { Menu }
 import ./report { Report }
 import ./stage { Stage }
@@ -19,6 +20,7 @@ view Page() {
       }
     </aside>
     if game.is_help_open { <Help/> }
+    if game.is_asking_to_leave { <Leaving/> }
     <toasts.ToastList/>
   </main>
 }

@@ -1,7 +1,7 @@
 import test_tabs { BrowserTab, css, open_blank_tab, wait }
 import time
 import ./player {
-  draw, east_of_meadow, first_lanterns, meadow, open_page, play, text_of, thistledown,
+  draw, east_of_meadow, first_lanterns, leave_early, meadow, open_page, play, text_of, thistledown,
 }
 
 with test_tabs
@@ -30,7 +30,7 @@ test "the first evening advises on whoever needs a path, and later evenings don'
   expect text_of(tab, ".caption") == ""
   wait(13s)
   expect text_of(tab, ".caption").starts_with("Old Cinder leaves a huge wake.")
-  tab.click("Leave")
+  leave_early(tab)
   tab.click("Play The Goose Post")
   wait(1s)
   expect text_of(tab, ".caption") == ""

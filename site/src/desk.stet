@@ -32,7 +32,7 @@ pub view Desk() {
       <button class="ghost" aria-label="How to play" on.click={game.show_help(true)}>
         <Icon name={icons.circle_question_mark}/>
       </button>
-      <button class="ghost" on.click={game.leave()}>"Leave"</button>
+      <button class="ghost" on.click={game.ask_to_leave()}>"Leave"</button>
     </div>
   </header>
   <p class="news" role="status">{news_of(game.evening) else "The lanterns are lit."}</p>

@@ -1,7 +1,7 @@
 import test_tabs { becomes_true, css, wait }
 import ./player {
-  draw, east_of_meadow, first_lanterns, meadow, move_to, north_of_meadow, play, sketch, text_of,
-  thistledown,
+  draw, east_of_meadow, first_lanterns, leave_early, meadow, move_to, north_of_meadow, play, sketch,
+  text_of, thistledown,
 }
 
 with test_tabs
@@ -82,7 +82,7 @@ test "leaving in the middle of an evening and coming back starts it afresh" {
   tab = first_lanterns()
   draw(tab, [thistledown, east_of_meadow, meadow])
   tab.click("Pause")
-  tab.click("Leave")
+  leave_early(tab)
   tab.click("Play First Lanterns")
   wait(1s)
   expect text_of(tab, ".plan") == "Circling, and needs a path"

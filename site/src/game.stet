@@ -22,6 +22,7 @@ pub var evening: Evening = demo.begin()
 pub var is_paused = false
 pub var is_hurried = false
 pub var is_help_open = false
+pub var is_asking_to_leave = false
 
 // The share of the next tick that has already passed.
 pub var lead = 0.0
@@ -60,7 +61,16 @@ pub fn begin(chosen: Night) {
   select(none)
 }
 
+pub fn ask_to_leave() {
+  // A drag can't go on behind the question, and its end might never be heard.
+  if @draft?.hand is some(:pointer(_)) { drop_draft() }
+  if @evening.is_over() { leave() } else { @is_asking_to_leave = true }
+}
+
+pub fn keep_playing() { @is_asking_to_leave = false }
+
 pub fn leave() {
+  @is_asking_to_leave = false
   @screen = :menu
   begin_demo()
 }
@@ -78,7 +88,7 @@ pub fn toggle_pause() { @is_paused = not @is_paused }
 pub fn toggle_hurry() { @is_hurried = not @is_hurried }
 
 // A pause can't hold back the report, since there's nothing left to plan by then.
-live is_held = @draft is not none or @is_help_open or (@is_paused and not @evening.is_over())
+live is_held = @draft is not none or @is_help_open or @is_asking_to_leave or (@is_paused and not @evening.is_over())
 
 pub fn pass_time(seconds: F64) {
   if @screen == :report or @is_held { return }

@@ -28,7 +28,7 @@ pub live sweep: Sweep? = if game.draft?.hand is some(:keys(sweep)) { sweep } els
 
 // A key that has nothing to do is left to the browser, so that Enter still presses a button.
 fn applies(key: Key) -> Bool {
-  game.screen == :playing and match key {
+  game.screen == :playing and not game.is_asking_to_leave and match key {
     :pause | :hurry => true
     :next => not dragging.is_dragging
     :left | :right | :wider | :tighter | :call_off =>
@@ -47,7 +47,8 @@ pub fn press(event: KeyEvent) {
     :wider => reshape(0.0, bulge_per_press)
     :tighter => reshape(0.0, -bulge_per_press)
     :fly => game.fly_draft()
-    :drop => game.drop_draft()
+    // A repeat is from an Escape that has just closed a dialog.
+    :drop => if not event.repeat { game.drop_draft() }
     :call_off => game.call_off()
     :pause => if not event.repeat { game.toggle_pause() }
     :hurry => if not event.repeat { game.toggle_hurry() }

@@ -1,6 +1,8 @@
 import test_tabs { css, wait }
 import ./keys { commands }
-import ./player { color_at, first_lanterns, text_of, thistledown }
+import ./player {
+  color_at, east_of_meadow, first_lanterns, leave_early, meadow, sketch, text_of, thistledown,
+}
 
 with test_tabs
 
@@ -17,8 +19,7 @@ test "Leave asks first, and the evening waits for the answer" {
   wait(2s)
   expect text_of(tab, ".strength") == "tires in 47 s" and color_at(tab, thistledown).a < 200
 
-  tab.click("Leave")
-  tab.click(css("dialog button", text: "Leave"))
+  leave_early(tab)
   expect tab.is_visible("Play First Lanterns") and tab.stored_keys(:local).is_empty()
 }
 
@@ -55,4 +56,15 @@ test "any unfinished evening is as it was after the question, whatever keys were
 
   wait(13s)
   expect (tab.screen() != before) == is_running
+}
+
+test "Leave in mid-drag gives no route, and the clock runs again afterward" {
+  tab = first_lanterns()
+  sketch(tab, [thistledown, east_of_meadow, meadow])
+  tab.press_in("Leave", "enter")
+  tab.pointer_up()
+  tab.click("Keep playing")
+  wait(2s)
+  expect text_of(tab, ".plan") == "Circling, and needs a path"
+  expect text_of(tab, ".strength") == "tires in 47 s"
 }

@@ -30,6 +30,11 @@ pub fn first_lanterns() -> BrowserTab {
   tab
 }
 
+pub fn leave_early(tab: BrowserTab) {
+  tab.click("Leave")
+  tab.click(css("dialog button", text: "Leave"))
+}
+
 pub fn text_of(tab: BrowserTab, selector: Str) -> Text { tab.texts(css(selector)).join(" | ") }
 
 pub fn on_screen(tab: BrowserTab, point: Point) -> Point {

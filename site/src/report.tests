@@ -1,5 +1,7 @@
 import test_tabs { BrowserTab, becomes_true, css, wait }
-import ./player { draw, east_of_meadow, first_lanterns, meadow, open_page, text_of, thistledown }
+import ./player {
+  draw, east_of_meadow, first_lanterns, leave_early, meadow, open_page, text_of, thistledown,
+}
 
 with test_tabs
 
@@ -83,7 +85,7 @@ test "leaving keeps the rating of a finished evening, but not of an unfinished o
   tab = first_lanterns()
   tab.click("Select Thistledown")
   tab.click("Send on to the next inn")
-  tab.click("Leave")
+  leave_early(tab)
   expect text_of(tab, ".night .best") == ""
   tab.click("Play First Lanterns")
   send_everyone_on(tab)

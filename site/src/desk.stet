@@ -42,6 +42,8 @@ pub view Desk() {
     }
   </ul>
   <p class="footnote">
-    "Each gauge ends at the mount's limit. Wake counts all along an approach, and crosswind only over the meadow."
+    "Each gauge ends at the mount's limit. Wake counts on any drawn path, and crosswind only on "
+    "the last run over the meadow. Only an approach can abort, and it has to be at least twice as "
+    "long as the mount is high."
   </p>
 }

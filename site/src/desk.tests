@@ -88,3 +88,16 @@ test "leaving in the middle of an evening and coming back starts it afresh" {
   expect text_of(tab, ".plan") == "Circling, and needs a path"
   expect tab.count(css(".selected")) == 0
 }
+
+test "the note under the cards and the help both give the rules of paths and wakes" {
+  tab = first_lanterns()
+  note = text_of(tab, ".footnote")
+  expect note.contains("Wake counts on any drawn path")
+  tab.click("How to play")
+  help = text_of(tab, ".help p")
+  expect help.contains("They count on any path that you draw")
+  for words in [note, help] {
+    expect words.contains("at least twice as long as the mount is high")
+    expect words.lower_ascii().contains("only an approach can abort")
+  }
+}

@@ -18,21 +18,27 @@ pub view Help() {
       "A mount with no path circles until it tires, and then goes to another inn."
     </p>
     <p>
+      <b>"Leave room to come down."</b>
+      " A way in has to be at least twice as long as the mount is high. "
+      "On a shorter one it flies over the meadow, and then circles."
+    </p>
+    <p>
       <b>"Line up with the wind."</b>
       " Crosswind counts on the last run over the meadow. Cross its edge where it's green, "
       "and best of all where the green is thick."
     </p>
     <p>
       <b>"Keep out of wakes."</b>
-      " They count all along an approach. They slide downwind, spread, turn blue as they sink, "
-      "and fade. Land the small fliers first, or bring the big ones in downwind of them."
+      " They count on any path that you draw, though only an approach can abort. With no path, "
+      "they cost nothing. They slide downwind, spread, turn blue as they sink, and fade. "
+      "Land the small fliers first, or bring the big ones in downwind of them."
     </p>
     <ul class="kinds">
       for kind in Kind.all { <KindFacts kind={kind}/> }
     </ul>
     <p>
       <b>"Earn five stars."</b>
-      " A guest takes one off for each of these: an abort, a wake over half its limit, "
+      " A guest takes one off for each of these: an abort, a wake over half its limit on a path, "
       "a crosswind over half its limit as it touches down, and using more than half its time aloft. "
       "A stall always earns at least two."
     </p>

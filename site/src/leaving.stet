@@ -7,7 +7,11 @@ pub view Leaving() {
     <h2 id="leaving">"Leave this evening?"</h2>
     <footer>
       <button class="primary" autofocus on.click={game.keep_playing()}>"Keep playing"</button>
-      <button on.click={game.leave()}>"Leave"</button>
+
+      // On a phone this appears just where the first Leave was, in the way of a double tap.
+      <button on.click={if event.click_count < 2 { game.leave() }}>
+        "Leave"
+      </button>
     </footer>
   </AlertDialog>
 }

@@ -131,9 +131,11 @@ pub fn label(pen: Pen, words: Str, at: Vector, color: Str, zoom: F64) -> Vector 
   spot
 }
 
+pub const placard_row = 28.0
+
 // Writes each row on a dark plate. The last is at `at`, if that leaves room for the rest above it.
 pub fn placard(pen: Pen, rows: [Text], at: Vector, color: Str, zoom: F64) {
-  row_height = 28.0 * zoom
+  row_height = placard_row * zoom
   var y = at.y - row_height * F64(rows.size - 1)
   for words in rows {
     (spot, width) = fit(pen, words, Vector { x: at.x, y }, 15.0 * zoom)

@@ -9,7 +9,7 @@ import ../vector { Vector }
 import ../verdicts { verdict_on }
 import ./air { has_curls }
 import ./brushes {
-  Pen, arc, caution, danger, disc, faded, line, placard, placed, ring, safe, stroke,
+  Pen, arc, caution, danger, disc, faded, line, placard, placard_row, placed, ring, safe, stroke,
 }
 import ./figures { color_of }
 import ./scene { Scene }
@@ -41,8 +41,11 @@ fn paint_verdict(pen: Pen, scene: Scene, outlook: Outlook, spot: Vector) {
   // The words are kept clear of the meadow, where the player is aiming.
   clear_of_meadow = meadow_radius + 24.0 + 16.0 * scene.zoom
   above = spot.y - 40.0 * scene.zoom
-  y = if (above - meadow.y).abs() < clear_of_meadow { meadow.y - clear_of_meadow } else { above }
-  placard(pen, verdict_on(outlook, scene.evening), Vector { x: spot.x, y }, color, scene.zoom)
+  rows = verdict_on(outlook, scene.evening)
+  upper_rows = F64(rows.size - 1) * placard_row * scene.zoom
+  is_in_the_way = -clear_of_meadow < above - meadow.y < clear_of_meadow + upper_rows
+  y = if is_in_the_way { meadow.y - clear_of_meadow } else { above }
+  placard(pen, rows, Vector { x: spot.x, y }, color, scene.zoom)
 }
 
 // The meadow's edge turns green where this guest could cross it, in the wind that it will find.

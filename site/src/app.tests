@@ -79,9 +79,11 @@ test "on a phone nothing overflows, and the map and its controls share the first
   tab = open_page()
   tab.resize(360, 640)
   expect not tab.overflows_horizontally(css("html"))
+  expect not tab.overflows_horizontally(css("aside"))
   tab.click("Play Midsummer Fair")
   wait(10s)
   expect not tab.overflows_horizontally(css("html"))
+  expect not tab.overflows_horizontally(css("aside"))
   map = tab.bounding_box(css("#sky"))
   pause = tab.bounding_box("Pause")
   expect map.y == 0.0 and map.height < pause.y and pause.y + pause.height < 640.0

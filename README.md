@@ -73,7 +73,7 @@ evening.stet and the files under it, and not about the page. They say nothing of
   crosswind is, and never otherwise. Each abort records its true cause and place. None is ever
   housed in air that's over its limits. The wake that's felt is the roughest from anyone else's
   swirls, and is blamed on the mount that left it. Working out the two readings is only tested, and
-  so is which paths count as landings and where the last run begins.
+  so is which paths end on the meadow and where the last run begins.
 - **Wakes.** The sky starts with no marks. Four times a second every mount aloft leaves one where it
   is, even after an abort, and no other mark is ever made. Each has the sky's tick and drift, and
   never changes. Giving a route changes nothing in the sky. Every swirl comes from a mark, moved by
@@ -92,8 +92,13 @@ evening.stet and the files under it, and not about the page. They say nothing of
   arrival.
 - **The player's moves.** Giving a route or sending on works on any mount aloft, and on no other.
   Neither moves it, or touches another guest.
-- **Reviews.** At every tick, a landing guest notes the wake if it's the roughest that it has met,
-  even if it aborts. A housed guest gives at least two stars, and a diverted one at most two.
+- **Approaches.** A new path to the meadow is no approach if it's shorter than twice the mount's
+  height, give or take a ten-billionth for rounding. Any other route is taken as it is, including
+  the approach that the mount is already on. Measuring a path is only tested.
+- **Reviews.** At every tick on a drawn path, a guest notes the wake if it's the roughest that it
+  has met on one, even if it aborts. It notes none without a path, and never forgets. Nobody who has
+  noted one over half their limit gives five stars. A housed guest gives at least two stars, and a
+  diverted one at most two.
 
 One rule is checked as the page runs: a route that has been flown to the ground can't be given out
 again. Only a bug in the page could try that.
@@ -105,7 +110,10 @@ again. Only a bug in the page could try that.
   weakens toward its edge. On generated evenings, each is compared with a plain model at every tick.
 - How a drawn line becomes a route, and how it's flown. Generated approaches, given early or late,
   are flown with no jump, and end in a straight run from where the pointer crossed the edge.
-- That forecasts come true, on generated evenings.
+- That no mount loses more height in a tick than half of what it flies, under generated runs of
+  paths, taps and calls off.
+- That the keyboard's first offer and the coach's example are long enough, from generated places.
+- That forecasts come true, and their warnings too, on generated evenings.
 - That the meadow's edge is green only where the mount won't abort for crosswind, and thick only
   where it won't complain of it. The green stops about a degree short at each end. It goes by the
   path as it's drawn so far, so it can shift as the path grows.
@@ -116,8 +124,12 @@ again. Only a bug in the page could try that.
 - The rest of the stars, and the reviews.
 - The page: mouse, touch and keys, held keys, interrupted drags, screens of several sizes, the change
   of date, each kind's figures and limits on the cards and in the help, sample pixels of the green
-  edge, the wakes, the stalls and the ribbons, and saving. After every event in those tests, the
-  selected mount has to be aloft, and the report may show only once everyone is settled.
+  edge, the wakes, the stalls and the ribbons, saving, the selected card's place, and Leave's
+  question. After every event in those tests, the selected mount has to be aloft, and the report may
+  show only once everyone is settled.
+
+Two things have no test: how a card under the pointer looks, and that the second half of a double
+click neither sends a mount on nor confirms Leave.
 
 ## The code
 

@@ -57,8 +57,11 @@ pub view Card(id: Int, guest: Guest) {
     if @is_selected {
       if @outlook is some(outlook) { <SideView outlook={outlook}/> }
 
-      // Selecting a card can scroll this under the pointer, in time for a double click's second half.
-      <button class="link send-on" on.click={if event.click_count < 2 { game.send_on(id) }}>"Send on to the next inn"</button>
+      // Selecting a card can scroll this under the pointer, in time for a double click's second
+      // half.
+      <button class="link send-on" on.click={if event.click_count < 2 { game.send_on(id) }}>
+        "Send on to the next inn"
+      </button>
     }
   </li>
 }

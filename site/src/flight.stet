@@ -79,11 +79,7 @@ pub fn Flight.advance(edit self, kind: Kind) {
 
   stride = kind.speed / F64(ticks.per_second)
   @place.height = @height_after(stride)
-  if @is_led() {
-    @follow_route(stride)
-  } else {
-    @circle(kind, stride)
-  }
+  if @is_led() { @follow_route(stride) } else { @circle(kind, stride) }
 
   @facing = @facing.turned_toward(@heading, facing_degrees_per_tick)
 }

@@ -88,7 +88,10 @@ pub fn toggle_pause() { @is_paused = not @is_paused }
 pub fn toggle_hurry() { @is_hurried = not @is_hurried }
 
 // A pause can't hold back the report, since there's nothing left to plan by then.
-live is_held = @draft is not none or @is_help_open or @is_asking_to_leave or (@is_paused and not @evening.is_over())
+live is_held = @draft is not none
+  or @is_help_open
+  or @is_asking_to_leave
+  or (@is_paused and not @evening.is_over())
 
 pub fn pass_time(seconds: F64) {
   if @screen == :report or @is_held { return }

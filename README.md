@@ -15,9 +15,11 @@ It's a web page written in Stet, whose pages are experimental. It has been tried
 
 - **Drag from a mount to the meadow,** and cross the meadow's edge where it's green. Time stands
   still while you draw, and a forecast says how the path will end. Escape drops it.
+- **Give the selected mount a level and a pace** with the six buttons on its card. If a path or an
+  order hurts someone else's landing, the map and the card say whose.
 - A mount with no path circles until it tires. To be rid of one sooner, select it and send it on.
 - With the keyboard, N selects a mount, the arrows shape its approach, and Enter flies it. C calls
-  it off, P pauses and H hurries.
+  it off, 1 to 3 set its level, 4 to 6 set its pace, P pauses and H hurries.
 
 ## The rules
 
@@ -31,15 +33,50 @@ It's a web page written in Stet, whose pages are experimental. It has been tried
 2. Wakes come only from paths that were really flown, and always fade.
 3. Each stall holds one animal.
 4. Every arrival is eventually housed or diverted.
+5. No order gives strength back, and no mount stays aloft longer than the table says.
+6. No mount loses more height in a tick than half of what it flies in that tick.
+7. Forecasts, with their warnings, come true at every level and pace.
 
-The brief left these open, and they were decided so:
+### Orders
+
+| Level | Key | Sign | Height | | Pace | Key | Sign | Speed | Uses strength |
+|-|-|-|-|-|-|-|-|-|-|
+| Low | 1 | ▼ | 60 | | Slow | 4 | « | three quarters | as usual |
+| Middle | 2 | | 100 | | Steady | 5 | | the kind's own | as usual |
+| High | 3 | ▲ | 140 | | Swift | 6 | » | five quarters | twice as fast |
+
+- A mount arrives at Middle and Steady. An order is given at once, even while paused or drawing. It
+  keeps the mount's path and any that's being drawn, and lasts through Escape, new paths, calls off
+  and aborts. Repeating the order that a mount already has does nothing.
+- Except on its glide, a mount makes for its level, climbing 24 a second and sinking 12. The last
+  tick of a path can be less than a whole stride, and then rule 6 may make it sink less.
+- The glide starts with 300 to go, from whatever height the mount has, and ignores the level.
+- Pace changes neither a mount's limits nor its wake's strength. "Tires in" is the time left at the
+  present pace, the bar under its name is the strength left, and the star for time goes by the clock.
+- A wake is left at the height that was flown. It's gold while it's above Middle, white at Middle,
+  and bluer as it sinks.
+
+### Whom it hurts
+
+- While a path is drawn, everyone else's forecast is compared with what it would be if that path
+  were dropped. It "Spoils Puddle's landing" if Puddle would have landed and now won't, for any
+  reason, and "Costs Puddle a star" if Puddle lands with fewer stars, however many fewer.
+- The warning names the first to have arrived of those spoiled, or else of those who lose a star,
+  and counts all the others who are hurt, as in " (+2 more)". The path can still be given.
+- An order gets the same warning, compared with just before it. That shows for three seconds on the
+  evening's clock, or until the next order, path, call off or selection.
+- An order that's given while a path is drawn is judged with that path, and its warning shows beside
+  the path's own if they differ. If the path is then dropped, the order is judged without it.
+
+### What the brief left open
 
 - A path that ends on the meadow is an approach only if its length, as it will be flown to the
-  middle, is at least twice the mount's height when it's given. Mounts circle at 100, and the
-  meadow's radius is 62. An approach under way stays one, also when its mount is tapped.
-- A mount flies a shorter path without descending, and then circles, which is no abort. The forecast
-  says that it's too high to land. The keyboard's first offer and the coach's example are always
-  long enough.
+  middle, is at least twice the mount's height when it's given. That's its real height, whatever
+  its level, and the meadow's radius is 62. An approach under way stays one, also when its mount is
+  tapped.
+- A mount flies a shorter path making for its level, and then circles, which is no abort. The
+  forecast says that it's too high to land. The keyboard's first offer and the coach's example are
+  always long enough.
 - Only an approach can abort. A wake can abort any part of it. A crosswind counts only on the last
   straight run, from where the pointer last crossed the meadow's edge to its middle.
 - A wake counts in the review on any drawn path, up to and including the tick that ends it. One
@@ -47,7 +84,7 @@ The brief left these open, and they were decided so:
   wake will cost a star, unless that star is already lost.
 - Readings are whole numbers, and one that equals its limit is borne. A tailwind does no harm.
 - A mount feels the roughest swirl that it's in, and never its own. Mounts don't collide.
-- A mount that aborts climbs and circles, and can be given a new path.
+- A mount that aborts makes for its level and circles, and can be given a new path.
 - A mount is diverted when it tires, even on its approach, when it's sent on, or when the last stall
   is taken. If two land or tire on the same tick, the one that arrived first is settled first.
 - A housed guest gives five stars, less one each for any abort, a wake over half its limit on any
@@ -57,7 +94,9 @@ The brief left these open, and they were decided so:
   down to a tenth, and the browser keeps the best as soon as the last guest is settled. Bests that
   were earned under earlier rules are kept.
 - Selecting a mount brings its whole card into view, and it stays whole while the path is drawn. The
-  map never moves for this.
+  map never moves for this, and Pause is always in sight.
+- A name on the map carries the signs of its mount's orders, and a line joins it to the mount. It
+  moves aside for other names, and for mounts where there's room.
 - Leave asks first while any guest is aloft or still to come. Time stands still meanwhile, and the
   game's keys do nothing. A path that's being shaped with the keys waits, and one that's still being
   dragged is dropped. A reload drops the evening, and the report's buttons don't ask.

@@ -143,3 +143,23 @@ fn unfilled_days(year: Int) -> List<Text> {
 
   unfilled
 }
+
+// These were noted before mounts had orders. Each is the rating, the aborts, and the sums of the
+// ticks when guests were settled and of the roughest wakes that they met.
+test "an evening that's played with no orders ends as it always has" {
+  set_time_limit(120s)
+  expect season.map(night => summary_of(played_straight_in(night))) == [
+    (33, 1, 2095, 16), (20, 12, 5859, 111), (27, 14, 9019, 298), (23, 15, 11696, 200),
+    (25, 24, 17481, 323),
+  ]
+}
+
+fn summary_of(evening: Evening) -> (Int?, Int, Int, Int) {
+  guests = evening.guests
+  (
+    rating_of(guests),
+    guests.sum(guest => guest.aborts.size),
+    guests.sum(guest => guest.settled_at),
+    guests.sum(guest => guest.roughest.wake),
+  )
+}

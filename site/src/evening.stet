@@ -2,6 +2,7 @@
 // position in `guests`.
 import ./guest { Booking, Guest }
 import ./kinds { Air }
+import ./orders { Order }
 import ./route { Route }
 import ./stable
 import ./ticks
@@ -85,6 +86,11 @@ pub fn Evening.assign(edit self, id: Int, take route: Route) {
   }
 
   if @guests[id].is_flying() { @guests[id].flight.take_route(route) }
+}
+
+// Changes one of a flying guest's orders, and nothing else about it or its path.
+pub fn Evening.order(edit self, id: Int, order: Order) {
+  if @guests[id].is_flying() { @guests[id].flight.take_order(order) }
 }
 
 pub fn Evening.send_on(edit self, id: Int) {

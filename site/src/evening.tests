@@ -3,6 +3,7 @@ import ./helpers {
   alone_at, booking, bring_in, calm, east_by, horse_behind_dragon, lead_to, route_through, run_to,
 }
 import ./kinds { Kind }
+import ./orders { Level }
 import ./reviews { complaints_of, review_by, stars_from }
 import ./vector { Vector, toward }
 
@@ -205,26 +206,29 @@ test "a wake counts on the tick that ends a path" {
 
 // What a player can do with a mount. A spot is on the meadow or near it, where paths are short.
 type Spot = (i8, i8)
-type Move = lead(to: Spot) | land(by: Spot) | land_straight | tap | call_off
+type Move = lead(to: Spot) | land(by: Spot) | land_straight | tap | call_off | order(Order)
 
 fn make_move(edit evening: Evening, id: Int, move: Move) {
-  evening.assign(id, match move {
-    :lead(to) => route_through(evening, id, [on_map(to)])
-    :land(by) => route_through(evening, id, [on_map(by), field.meadow])
-    :land_straight => route_through(evening, id, [field.meadow])
-    :tap => evening.guests[id].flight.route
-    :call_off => Route.empty()
-  })
+  match move {
+    :lead(to) => evening.assign(id, route_through(evening, id, [on_map(to)]))
+    :land(by) => evening.assign(id, route_through(evening, id, [on_map(by), field.meadow]))
+    :land_straight => evening.assign(id, route_through(evening, id, [field.meadow]))
+    :tap => evening.assign(id, evening.guests[id].flight.route)
+    :call_off => evening.assign(id, Route.empty())
+    :order(order) => evening.order(id, order)
+  }
 }
 
 fn on_map(spot: Spot) -> Vector { field.meadow + Vector { x: F64(spot.0), y: F64(spot.1) } }
 
-test "no mount loses more height in a tick than half of what it flies, whatever paths it's given" (
+test "no mount loses more height in a tick than half of what it flies, whatever it's told" (
   kind: Kind,
   start: u8,
+  levels: (Level, Level),
   moves: List<(Move, u8)>,
 ) {
-  var evening = alone_at(kind, east_by(63.0 + F64(start)))
+  var evening = alone_at(kind, east_by(63.0 + F64(start)), level: levels.0)
+  evening.order(0, :level(levels.1))
   for (move, ticks_after) in moves {
     if evening.is_over() { return }
     make_move(edit evening, 0, move)
@@ -232,9 +236,11 @@ test "no mount loses more height in a tick than half of what it flies, whatever 
       before = evening.guests[0].flight
       evening.step()
 
-      // The last tick of an approach is less than a whole stride.
-      along_route = min(kind.speed / 20.0, before.route.length_from(before.place.position))
-      expect before.place.height - evening.guests[0].flight.place.height <= along_route / 2.0 + 1e-9
+      // The last tick of a path is less than a whole stride.
+      stride = kind.speed / 20.0
+      to_go = before.route.length_from(before.place.position)
+      flown = if before.route.points.is_empty() { stride } else { min(stride, to_go) }
+      expect before.place.height - evening.guests[0].flight.place.height <= flown / 2.0 + 1e-9
     }
   }
 }

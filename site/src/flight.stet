@@ -1,12 +1,11 @@
 // How a mount moves. It follows its route if it has one, and otherwise circles the hill.
 import ./field
 import ./kinds { Kind }
+import ./orders { Level, Order, Orders }
 import ./route { Route }
 import ./ticks
 import ./vector { Vector }
 import ./wake { Place }
-
-pub const cruising_height = 100.0
 
 // A landing mount starts down when it has this far to go.
 const glide_length = 300.0
@@ -18,6 +17,7 @@ const least_glide_ratio = 2.0
 const rounding = 1e-10
 
 const climb_per_tick = 1.2
+const sink_per_tick = 0.6
 const degrees_per_tick = 4.0
 const facing_degrees_per_tick = 16.0
 
@@ -36,13 +36,14 @@ pub type Flight {
   pub readonly heading: Vector,
   pub readonly facing: Vector,
   pub readonly route: Route = Route.empty(),
+  pub readonly orders: Orders = Orders {},
 }
   claim if @has_landed() { @is_on_the_meadow() }
 
 pub fn arriving_from(bearing: F64) -> Flight {
   position = field.edge_at(bearing)
   heading = (field.meadow - position).with_length(1.0)
-  Flight { place: Place { position, height: cruising_height }, heading, facing: heading }
+  Flight { place: Place { position, height: Level.middle.height }, heading, facing: heading }
 }
 
 // Its next tick is along a drawn path, whether or not that lands.
@@ -73,6 +74,8 @@ pub fn Flight.take_route(edit self, take route: Route) {
   @route = if @is_too_high_for(route) { route.as_overflight() } else { route }
 }
 
+pub fn Flight.take_order(edit self, order: Order) { @orders = @orders.after(order) }
+
 // Flies on for one tick.
 pub fn Flight.advance(edit self, kind: Kind) {
   claim @route.lands == old @route.lands
@@ -94,10 +97,17 @@ pub fn Flight.advanced(self, kind: Kind) -> Flight {
 fn Flight.height_after(self, stride: F64) -> F64 {
   to_go = @route.length_from(@place.position)
   if not @route.lands or to_go > glide_length {
-    return min(@place.height + climb_per_tick, cruising_height)
+    // The last tick of a path can be much less than a stride.
+    return @height_toward_level(if @is_led() { min(stride, to_go) } else { stride })
   }
 
   if to_go <= stride { 0.0 } else { @place.height * (1.0 - stride / to_go) }
+}
+
+fn Flight.height_toward_level(self, distance: F64) -> F64 {
+  level = @orders.level.height
+  if @place.height <= level { return min(@place.height + climb_per_tick, level) }
+  max(@place.height - min(sink_per_tick, distance / least_glide_ratio), level)
 }
 
 fn Flight.follow_route(edit self, stride: F64) {

@@ -2,6 +2,7 @@ import ./evening { Evening }
 import ./field
 import ./guest { Booking }
 import ./kinds { Kind }
+import ./orders { Level }
 import ./route { Route, Sketch }
 import ./ticks
 import ./vector { Vector }
@@ -38,9 +39,11 @@ pub fn lead_to(edit evening: Evening, id: Int, spot: Vector) {
   while evening.guests[id].has_route() { evening.step() }
 }
 
-// A lone mount in still air, at full height over a spot.
-pub fn alone_at(kind: Kind, spot: Vector) -> Evening {
+// A lone mount in still air, over a spot. It's at its level if that's far enough from the east edge.
+pub fn alone_at(kind: Kind, spot: Vector, level: Level = :middle) -> Evening {
   var evening = Evening([booking(kind, 0, 90.0)], calm, 1)
+  evening.step()
+  evening.order(0, :level(level))
   lead_to(edit evening, 0, spot)
   evening
 }

@@ -1,7 +1,7 @@
 // The things that make the air visible: wakes, streaks of wind, and the windsock.
 import browser
 import ../field
-import ../flight { cruising_height }
+import ../orders { Level }
 import ../vector { Vector, toward }
 import ../wake { Swirl }
 import ./brushes { Pen, disc, faded, fill, line, placed }
@@ -31,7 +31,7 @@ pub fn has_curls(swirl: Swirl) -> Bool { swirl.born % ticks_between_curls == 0 }
 
 // A wake is white at the height where mounts circle, and turns blue as it sinks.
 fn tint_of(swirl: Swirl) -> Text {
-  high = swirl.place.height / cruising_height
+  high = swirl.place.height / Level.middle.height
   "rgb({(110.0 + 140.0 * high).round()} {(190.0 + 60.0 * high).round()} 255)"
 }
 

@@ -1,8 +1,8 @@
 // The mounts in the sky, those about to arrive, and those who are leaving.
 import browser
 import ../field
-import ../flight { cruising_height }
 import ../guest { Guest }
+import ../orders { Level }
 import ../vector { Vector }
 import ./brushes { Pen, arc, danger, faded, glow, label, line, placed }
 import ./figures { color_of, wing_spread }
@@ -45,7 +45,7 @@ pub fn paint(pen: Pen, scene: Scene) {
 
 // A mount looks larger the higher it is.
 pub fn size_at(scene: Scene, height: F64) -> F64 {
-  (0.6 + 0.25 * height / cruising_height) * scene.zoom.sqrt()
+  (0.6 + 0.25 * height / Level.middle.height) * scene.zoom.sqrt()
 }
 
 fn spread_of(scene: Scene, guest: Guest) -> F64 {

@@ -4,6 +4,7 @@ import ./evening { Evening }
 import ./field
 import ./helpers { booking, route_through }
 import ./kinds { Kind }
+import ./orders { Level, Pace }
 import ./vector { Vector }
 import ./wind { Weather }
 
@@ -33,9 +34,9 @@ fn shaking(puff: Puff, at: Vector, height: F64) -> F64 {
 
 fn is_rounded_from(reading: Int, exact: F64) -> Bool { (F64(reading) - exact).abs() < 0.500001 }
 
-// Plays an evening out, bringing each guest straight in once, and compares every reading with the
-// model's. Returns the roughest wake that anyone felt.
-fn compare_with_model(take evening: Evening, weather: Weather) -> Int {
+// Plays an evening out, giving each guest its orders and bringing it straight in once, and compares
+// every reading with the model's. Returns the roughest wake that anyone felt.
+fn compare_with_model(take evening: Evening, weather: Weather, orders: [(Level, Pace)]) -> Int {
   var puffs = List<Puff>(), roughest = 0
   while not evening.is_over() {
     (east, south) = blowing(weather, evening.sky.tick)
@@ -85,6 +86,8 @@ fn compare_with_model(take evening: Evening, weather: Weather) -> Int {
       )
       roughest = max(roughest, guest.air.wake)
       if tick == guest.booking.due + 20 {
+        evening.order(id, :level(orders[id].0))
+        evening.order(id, :pace(orders[id].1))
         evening.assign(id, route_through(evening, id, [field.meadow]))
       }
     }
@@ -95,7 +98,7 @@ fn compare_with_model(take evening: Evening, weather: Weather) -> Int {
 
 // The guests come close together and from much the same side, so that their wakes meet.
 type Gap = Int where 0 <= it <= 12
-type Arrival { kind: Kind, gap: Gap, off_line: Gap }
+type Arrival { kind: Kind, gap: Gap, off_line: Gap, level: Level, pace: Pace }
 
 test "every reading agrees with a plain model" (
   first: Arrival,
@@ -118,7 +121,8 @@ test "every reading agrees with a plain model" (
     booking(arrival.kind, due, F64(bearing) * 1.4 + F64(arrival.off_line))
   })
 
-  _ = compare_with_model(Evening(bookings, weather, 3), weather)
+  orders = [first, second, third].map(arrival => (arrival.level, arrival.pace))
+  _ = compare_with_model(Evening(bookings, weather, 3), weather, orders)
 }
 
 test "the model agrees in rough air too, five minutes into an evening" {
@@ -126,5 +130,6 @@ test "the model agrees in rough air too, five minutes into an evening" {
   bookings = [
     booking(:dragon, 300, 270.0), booking(:horse, 303, 272.0), booking(:goose, 309, 268.0),
   ]
-  expect compare_with_model(Evening(bookings, weather, 3), weather) > 35
+  orders = List.filled(3, (Level.middle, Pace.steady))
+  expect compare_with_model(Evening(bookings, weather, 3), weather, orders) > 35
 }

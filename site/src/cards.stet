@@ -11,7 +11,7 @@ pub view Card(id: Int, guest: Guest) {
   live kind = guest.booking.kind
   live name = guest.booking.name
   live outlook = game.outlooks.first_where(outlook => outlook.id == id)
-  live ticks_left = guest.deadline() - game.evening.sky.tick
+  live now = game.evening.sky.tick
   live is_selected = game.selected == id
 
   <li id="card-{id}" class="mount" class.selected={@is_selected} style.--kind={color_of(@kind)}>
@@ -24,8 +24,8 @@ pub view Card(id: Int, guest: Guest) {
       <Portrait kind={@kind}/>
       <strong>{@name}</strong>
     </button>
-    <span class="strength" class.bad={@ticks_left * 10 < @kind.stamina_ticks() * 3}>
-      "tires in {ticks.whole_seconds(@ticks_left)} s"
+    <span class="strength" class.bad={guest.strength_share(@now) < 0.3}>
+      "tires in {ticks.whole_seconds(guest.ticks_left(@now))} s"
     </span>
     if @outlook is some(outlook) {
       <p

@@ -273,7 +273,7 @@ spec fn changes_only(id: Int, evening: Evening, earlier: Evening) -> Bool {
 // Whether a guest who wasn't yet settled has good reason for the status that it has now.
 spec fn has_cause(guest: Guest, was: Guest, tick: Int, is_stable_full: Bool) -> Bool {
   is_here = was.is_flying() or tick >= was.booking.due
-  is_spent = tick >= was.booking.due + was.booking.kind.stamina * ticks.per_second
+  is_spent = tick + guest.strain >= was.booking.due + was.booking.kind.stamina * ticks.per_second
   match guest.status {
     :expected =>
       not is_here and identical(guest.flight, was.flight) and identical(guest.aborts, was.aborts)

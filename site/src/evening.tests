@@ -3,7 +3,7 @@ import ./helpers {
   alone_at, booking, bring_in, calm, east_by, horse_behind_dragon, lead_to, route_through, run_to,
 }
 import ./kinds { Kind }
-import ./orders { Level }
+import ./orders { Level, Pace }
 import ./reviews { complaints_of, review_by, stars_from }
 import ./vector { Vector, toward }
 
@@ -225,10 +225,12 @@ test "no mount loses more height in a tick than half of what it flies, whatever 
   kind: Kind,
   start: u8,
   levels: (Level, Level),
+  pace: Pace,
   moves: List<(Move, u8)>,
 ) {
   var evening = alone_at(kind, east_by(63.0 + F64(start)), level: levels.0)
   evening.order(0, :level(levels.1))
+  evening.order(0, :pace(pace))
   for (move, ticks_after) in moves {
     if evening.is_over() { return }
     make_move(edit evening, 0, move)
@@ -237,7 +239,7 @@ test "no mount loses more height in a tick than half of what it flies, whatever 
       evening.step()
 
       // The last tick of a path is less than a whole stride.
-      stride = kind.speed / 20.0
+      stride = kind.speed * before.orders.pace.speed / 20.0
       to_go = before.route.length_from(before.place.position)
       flown = if before.route.points.is_empty() { stride } else { min(stride, to_go) }
       expect before.place.height - evening.guests[0].flight.place.height <= flown / 2.0 + 1e-9
@@ -264,4 +266,26 @@ test "a guest complains of a wake just when it met one over half its limit on a 
       expect complaints_of(evening.guests[1]).has(:bumpy) == was_shaken
     }
   }
+}
+
+test "a mount tires just when a plain count of its strength runs out, whatever it's told" (
+  kind: Kind,
+  moves: List<(Move, u8)>,
+) {
+  var evening = Evening([booking(kind, 1, 90.0)], calm, 1)
+  run_to(edit evening, 1)
+  var strength = kind.stamina * 20, is_swift = false
+  for (move, ticks_after) in moves + List.filled(5, (Move.tap, u8(255))) {
+    if evening.is_over() { break }
+    make_move(edit evening, 0, move)
+    if move is :order(:pace(pace)) { is_swift = pace == :swift }
+    for _ in 0..ticks_after {
+      evening.step()
+      strength -= if is_swift { 2 } else { 1 }
+      if evening.guests[0].is_housed() { return }
+      expect evening.guests[0].is_flying() == (strength > 0)
+    }
+  }
+
+  expect evening.guests[0].status == :diverted(:tired)
 }

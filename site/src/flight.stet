@@ -76,11 +76,14 @@ pub fn Flight.take_route(edit self, take route: Route) {
 
 pub fn Flight.take_order(edit self, order: Order) { @orders = @orders.after(order) }
 
+// In map units a second.
+pub fn Flight.speed(self, kind: Kind) -> F64 { kind.speed * @orders.pace.speed }
+
 // Flies on for one tick.
 pub fn Flight.advance(edit self, kind: Kind) {
   claim @route.lands == old @route.lands
 
-  stride = kind.speed / F64(ticks.per_second)
+  stride = @speed(kind) / F64(ticks.per_second)
   @place.height = @height_after(stride)
   if @is_led() { @follow_route(stride) } else { @circle(kind, stride) }
 

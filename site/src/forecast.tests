@@ -3,6 +3,7 @@ import ./helpers {
   alone_at, booking, bring_in, calm, east_by, horse_behind_dragon, lead_to, route_through, run_to,
 }
 import ./kinds { Kind }
+import ./orders { Level, Pace }
 import ./reviews { complaints_of }
 import ./vector { Vector }
 import ./verdicts { verdict_on }
@@ -88,7 +89,7 @@ test "the side view shows a sunken wake below a mount that passes over it" {
 }
 
 type Second = Int where 0 <= it <= 9
-type Plan { kind: Kind, due: Second, bearing: u8, x: u8, y: u8 }
+type Plan { kind: Kind, due: Second, bearing: u8, x: u8, y: u8, level: Level, pace: Pace }
 
 test "every forecast comes true" (first: Plan, second: Plan, third: Plan, wind: u8) {
   plans = [first, second, third]
@@ -99,6 +100,8 @@ test "every forecast comes true" (first: Plan, second: Plan, third: Plan, wind: 
   for id, plan in plans {
     corner = Vector { x: 220.0 + F64(plan.x) * 2.0, y: 130.0 + F64(plan.y) * 2.0 }
     evening.assign(id, route_through(evening, id, [corner, field.meadow]))
+    evening.order(id, :level(plan.level))
+    evening.order(id, :pace(plan.pace))
   }
 
   outlooks = forecast(evening)
@@ -112,7 +115,7 @@ test "every forecast comes true" (first: Plan, second: Plan, third: Plan, wind: 
   }
 }
 
-type Change { kind: Kind, bearing: u8, x: i8, y: i8 }
+type Change { kind: Kind, bearing: u8, x: i8, y: i8, levels: (Level, Level), pace: Pace }
 
 // Everyone is led toward the meadow, and then given a path that may be too high or stop short.
 test "every forecast of a late change of path comes true, and so do its warnings" (
@@ -126,12 +129,15 @@ test "every forecast of a late change of path comes true, and so do its warnings
   evening.step()
   for id in 0..3 {
     evening.assign(id, route_through(evening, id, [east_by(70.0)]))
+    evening.order(id, :level(changes[id].levels.0))
   }
 
   run_to(edit evening, 4 + late)
   for id, change in changes {
     end = field.meadow + Vector { x: F64(change.x), y: F64(change.y) }
     evening.assign(id, route_through(evening, id, [end]))
+    evening.order(id, :level(change.levels.1))
+    evening.order(id, :pace(change.pace))
   }
 
   before = copy evening

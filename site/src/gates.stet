@@ -1,6 +1,7 @@
 // Where a mount may cross the meadow's edge, in the wind that it will find when it gets there.
 import ./field { meadow, meadow_radius }
 import ./kinds { Kind }
+import ./orders { Pace }
 import ./route { Route }
 import ./ticks
 import ./vector { Vector, toward }
@@ -17,10 +18,11 @@ pub type Gate = shut | rough | smooth
 pub type Gates { kind: Kind, on_the_run: List<Wind>, at_touchdown: Wind }
 
 // A route that stops short is taken to go straight on to the meadow.
-pub fn Gates.new(sky: Sky, kind: Kind, start: Vector, route: Route) -> Gates {
+pub fn Gates.new(sky: Sky, kind: Kind, pace: Pace, start: Vector, route: Route) -> Gates {
   distance = route.length_from(start) + (route.points.last() else start).distance_to(meadow)
-  first = sky.tick + ticks_to_fly(kind, distance - meadow_radius)
-  last = sky.tick + ticks_to_fly(kind, distance)
+  speed = kind.speed * pace.speed
+  first = sky.tick + ticks_to_fly(speed, distance - meadow_radius)
+  last = sky.tick + ticks_to_fly(speed, distance)
   Gates {
     kind,
     on_the_run: List.filled_by(last - first + 1, i => sky.weather.wind_at(first + i)),
@@ -28,8 +30,8 @@ pub fn Gates.new(sky: Sky, kind: Kind, start: Vector, route: Route) -> Gates {
   }
 }
 
-fn ticks_to_fly(kind: Kind, distance: F64) -> Int {
-  max((distance / kind.speed * F64(ticks.per_second)).ceil().to_int_clamped(), 1)
+fn ticks_to_fly(speed: F64, distance: F64) -> Int {
+  max((distance / speed * F64(ticks.per_second)).ceil().to_int_clamped(), 1)
 }
 
 // The gate on a bearing from the meadow's middle, or the worst within `reach` degrees of that.

@@ -8,15 +8,17 @@ const turning_gale = Weather { from: 200.0, veer: 90.0, knots: 15.0, gust: 4.0 }
 
 test "each gate foretells just what happens to a mount that crosses there, in a turning gale" {
   kind = each(Kind.goose, Kind.horse, Kind.dragon)
+  pace = each(Pace.slow, Pace.steady, Pace.swift)
   second = each(1, 7, 13, 19)
   var waiting = Evening([booking(kind, second, 100.0)], turning_gale, 1)
   run_to(edit waiting, second)
+  waiting.order(0, :pace(pace))
   start = waiting.guests[0].flight.place.position
   var seen = Set<Gate>()
   for degrees in 0..360 by 3 {
     route = route_through(waiting, 0, [meadow + toward(F64(degrees)) * 150.0, meadow])
     crossing = (route.points[route.points.size - 2] - meadow).bearing()
-    gate = Gates(waiting.sky, kind, start, route).at(crossing)
+    gate = Gates(waiting.sky, kind, pace, start, route).at(crossing)
     seen.add(gate)
 
     var evening = copy waiting
@@ -46,7 +48,8 @@ test "a goose that's drawn slantwise across the green lands" {
   crossing = meadow + toward(104.0) * 62.0
   way = toward(344.0)
   route = route_through(evening, 0, [crossing - way * 125.0, crossing + way * 20.0])
-  expect Gates(evening.sky, :goose, evening.guests[0].flight.place.position, route).at(104.0)
+  expect Gates(evening.sky, :goose, :steady, evening.guests[0].flight.place.position, route)
+      .at(104.0)
     == :rough
 
   evening.assign(0, route)
@@ -60,6 +63,7 @@ test "a mount with no route gets the gates of a flight straight in" {
   gates = Gates(
     Sky(Weather { ..turning_gale, knots: 12.0, gust: 0.0 }),
     :horse,
+    :steady,
     meadow + toward(90.0) * 480.0,
     Route.empty(),
   )
@@ -76,7 +80,7 @@ test "no piece of the edge promises more than any gate in it, and little green i
 ) {
   weather = Weather { ..turning_gale, from: F64(from) * 1.41, knots: 4.0 + F64(knots) / 17.0 }
   start = meadow + toward(90.0) * (62.0 + F64(distance) * 2.0)
-  gates = Gates(Sky(weather), kind, start, Route.empty())
+  gates = Gates(Sky(weather), kind, :steady, start, Route.empty())
   pieces = gates.pieces()
   var reached = 0.0
   for piece in pieces {

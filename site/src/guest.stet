@@ -24,6 +24,9 @@ pub data Guest {
   roughest: Air = Air {},
   aborts: List<Abort> = [],
 
+  // The ticks of strength that it has used up by hurrying, over and above its time aloft.
+  strain: Size = 0,
+
   // The tick when it was housed or diverted.
   settled_at: Int = 0,
 }
@@ -43,13 +46,25 @@ pub spec fn Guest.is_within_limits(self) -> Bool {
     and (not @flight.is_touching_down() or @air.crosswind <= @booking.kind.crosswind_limit)
 }
 
-// The tick when its wings give out.
-pub fn Guest.deadline(self) -> Int { @booking.due + @booking.kind.stamina_ticks() }
+// The tick when its wings give out, unless it strains them further.
+pub fn Guest.deadline(self) -> Int { @booking.due + @booking.kind.stamina_ticks() - @strain }
+
+pub fn Guest.strength_share(self, tick: Int) -> F64 {
+  F64(@deadline() - tick) / F64(@booking.kind.stamina_ticks())
+}
+
+// How long it can stay aloft at its present pace.
+pub fn Guest.ticks_left(self, tick: Int) -> Int {
+  (@deadline() - tick).ceil_div(@flight.orders.pace.effort)
+}
 
 pub fn Guest.fly(edit self, tick: Int) {
   match @status {
     :expected if tick >= @booking.due => @status = :flying
-    :flying => @flight.advance(@booking.kind)
+    :flying => {
+      @flight.advance(@booking.kind)
+      @strain += @flight.orders.pace.effort - 1
+    }
     else => {}
   }
 }

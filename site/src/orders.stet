@@ -6,13 +6,21 @@ pub table Level | label: Str | height: F64 {
   high          | "High"     | 140.0
 }
 
-// A mount arrives with these, and keeps each until it's given another.
-pub data Orders { level: Level = :middle }
+// `speed` is a share of the kind's own, and `effort` is the strength that a tick uses up.
+pub table Pace | label: Str | speed: F64 | effort: Int {
+  slow         | "Slow"     | 0.75       | 1
+  steady       | "Steady"   | 1.0        | 1
+  swift        | "Swift"    | 1.25       | 2
+}
 
-pub type Order = level(Level)
+// A mount arrives with these, and keeps each until it's given another.
+pub data Orders { level: Level = :middle, pace: Pace = :steady }
+
+pub type Order = level(Level) | pace(Pace)
 
 pub fn Orders.after(self, order: Order) -> Orders {
   match order {
     :level(level) => Orders { ..self, level }
+    :pace(pace) => Orders { ..self, pace }
   }
 }

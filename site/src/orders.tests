@@ -2,7 +2,7 @@ import ./evening { Evening }
 import ./field
 import ./helpers { alone_at, booking, bring_in, calm, east_by, route_through, run_to }
 import ./kinds { Kind }
-import ./reviews { stars_from }
+import ./reviews { complaints_of, stars_from }
 import ./route { Route }
 import ./wind { Weather }
 
@@ -23,10 +23,11 @@ fn heights_at(edit evening: Evening, seconds: [Int]) -> List<Text> {
 
 test "a horse climbs 24 a second to its level, sinks 12 a second, and stays there" {
   var evening = lone(:horse, 10)
+  evening.order(0, :pace(Pace.all[each(0..3)]))
   evening.order(0, :level(:high))
   expect heights_at(edit evening, [10, 11, 12, 15]) == ["100.000", "124.000", "140.000", "140.000"]
   evening.order(0, :level(:low))
-  expect heights_at(edit evening, [16, 21, 22, 40]) == ["128.000", "68.000", "60.000", "60.000"]
+  expect heights_at(edit evening, [16, 21, 22, 29]) == ["128.000", "68.000", "60.000", "60.000"]
 }
 
 test "an approach has to be twice the height that a horse is really at, whatever it's ordered" {
@@ -96,9 +97,63 @@ test "a wake is left at the height that was flown, and not at the level that was
 test "orders last through a new path, a call off and an abort" {
   var evening = lone(:goose, 1, weather: Weather { from: 0.0, knots: 6.0 })
   evening.order(0, :level(:low))
+  evening.order(0, :pace(:slow))
   bring_in(edit evening, 0)
   evening.assign(0, Route.empty())
   bring_in(edit evening, 0)
   run_to(edit evening, 22)
   expect evening.guests[0].aborts.size == 1 and height_of(evening) == 60.0
+  expect evening.guests[0].flight.orders == Orders { level: :low, pace: :slow }
+}
+
+test "a goose that's drawn straight in is housed at 17, 13 or 10.6 seconds, by its pace" {
+  (pace, tick): (Pace, Int) = each((:slow, 340), (:steady, 260), (:swift, 212))
+  var evening = lone(:goose, 1)
+  evening.order(0, :pace(pace))
+  bring_in(edit evening, 0)
+  run_to(edit evening, 20)
+  expect evening.guests[0].settled_at == tick and stars_from(evening.guests[0]) == 5
+}
+
+test "a dragon circles at its pace, and leaves the same wake at each" {
+  (pace, stride): (Pace, F64) = each((:slow, 1.575), (:steady, 2.1), (:swift, 2.625))
+  var evening = lone(:dragon, 1)
+  evening.order(0, :pace(pace))
+  run_to(edit evening, 20)
+  expect evening.sky.swirls().last()?.strength == 100
+  before = evening.guests[0].flight.place.position
+  evening.step()
+  expect before.distance_to(evening.guests[0].flight.place.position).is_near(stride, 1e-9)
+}
+
+// Each order is a second and a pace.
+test "Swift tires a horse twice as fast while it lasts, and Slow saves nothing" {
+  (changes, tires_at): (List<(Int, Pace)>, Int) = each(
+    ([(10, :swift)], 30),
+    ([(10, :swift), (20, :steady)], 40),
+    ([(10, :swift), (10, :steady)], 50),
+    ([(10, :slow)], 50),
+  )
+  var evening = lone(:horse, 10)
+  expect evening.guests[0].ticks_left(200) == 800
+  for (second, pace) in changes {
+    run_to(edit evening, second)
+    evening.order(0, :pace(pace))
+  }
+
+  expect evening.sky.tick + evening.guests[0].ticks_left(evening.sky.tick) == tires_at * 20
+  run_to(edit evening, 60)
+  expect evening.guests[0].status == :diverted(:tired)
+  expect evening.guests[0].settled_at == tires_at * 20
+}
+
+test "a Swift horse that lands within half its time keeps that star, however spent it is" {
+  var evening = lone(:horse, 1)
+  evening.order(0, :pace(:swift))
+  run_to(edit evening, 17)
+  bring_in(edit evening, 0)
+  run_to(edit evening, 25)
+  horse = evening.guests[0]
+  expect horse.is_housed() and complaints_of(horse).is_empty()
+  expect horse.strength_share(horse.settled_at) < 0.2
 }

@@ -92,7 +92,7 @@ fn paint_name(pen: Pen, scene: Scene, guest: Guest) {
   side = if position.y > field.height - 100.0 { -1.0 } else { 1.0 }
   spot =
     label(pen, guest.booking.name, position + Vector { y: drop * side }, color_of(kind), scene.zoom)
-  left = F64(guest.deadline() - scene.evening.sky.tick) / F64(kind.stamina_ticks())
+  left = guest.strength_share(scene.evening.sky.tick)
   start = spot + Vector { x: -20.0, y: 12.0 } * scene.zoom
   color = if left < 0.3 { danger } else { color_of(kind) }
   line(

@@ -52,7 +52,8 @@ fn paint_verdict(pen: Pen, scene: Scene, outlook: Outlook, spot: Vector) {
 fn paint_gates(pen: Pen, scene: Scene, id: Int) {
   guest = scene.evening.guests[id]
   start = guest.flight.place.position
-  gates = Gates(scene.evening.sky, guest.booking.kind, start, scene.route_of(id))
+  pace = guest.flight.orders.pace
+  gates = Gates(scene.evening.sky, guest.booking.kind, pace, start, scene.route_of(id))
   pen.line_cap = :butt
   for piece in gates.pieces() {
     if piece.gate == :shut { continue }

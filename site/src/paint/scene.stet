@@ -35,7 +35,7 @@ pub fn Scene.seconds(self) -> F64 { @seconds_since(0) }
 // Where a guest would be if it had kept its heading since some tick.
 pub fn Scene.carried_on(self, guest: Guest, since: Int) -> Vector {
   guest.flight.place.position
-    + guest.flight.heading * (guest.booking.kind.speed * @seconds_since(since))
+    + guest.flight.heading * (guest.flight.speed(guest.booking.kind) * @seconds_since(since))
 }
 
 pub fn Scene.position_of(self, guest: Guest) -> Vector { @carried_on(guest, @evening.sky.tick) }

@@ -13,6 +13,7 @@
   --bad: #ff8da0;
   --font-heading: "Iowan Old Style", "Palatino Linotype", Palatino, Georgia, "Liberation Serif", serif;
   --radius: 10px;
+  --pinned: 2.75rem;
 }
 
 body { margin: 0; background: var(--night) }
@@ -98,6 +99,23 @@ aside { display: flex; flex-direction: column; gap: 0.75rem; height: calc(100dvh
 .controls > button:hover { filter: brightness(1.15) }
 .controls > [aria-pressed="true"] { background: var(--lamp); color: var(--night) }
 
+/* Pause stays in sight, on one row, and a card that's brought into view stops below it. */
+.pinned {
+  position: sticky;
+  top: 0;
+  z-index: 1;
+  flex: none;
+  flex-wrap: nowrap;
+  align-items: center;
+  height: var(--pinned);
+  margin-block: -0.25rem;
+  background: var(--night);
+  container-type: inline-size;
+}
+@container (width < 18rem) {
+  .pinned > button:not(.ghost) > svg { display: none }
+}
+
 .news { margin: 0; min-height: 1.4em; color: var(--dim); font: italic 0.95rem var(--font-heading) }
 .good { color: var(--good) }
 .bad { color: var(--bad) }
@@ -114,8 +132,8 @@ aside { display: flex; flex-direction: column; gap: 0.75rem; height: calc(100dvh
   background: var(--raised);
   font-size: 0.8rem;
   font-variant-numeric: tabular-nums;
-  scroll-margin: 0.35rem;
 }
+.mount, .mount button { scroll-margin: calc(var(--pinned) + 0.1rem) 0 0.35rem }
 /* Only the selected card has its mount's color round it. */
 .mount:hover { border-color: #5a6694 }
 .mount.selected { border-color: var(--kind); box-shadow: inset 0 0 0 2px var(--kind); background: #273256 }
@@ -198,4 +216,5 @@ aside { display: flex; flex-direction: column; gap: 0.75rem; height: calc(100dvh
   .stage canvas { border-radius: 0 }
   .caption { bottom: 0.25rem; padding: 0.15rem 0.6rem; font-size: 0.75rem }
   aside { justify-self: center; width: min(100%, 72dvh); height: auto; padding: 0.75rem }
+  .pinned { top: -0.75rem }
 }

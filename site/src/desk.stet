@@ -18,23 +18,23 @@ pub view Desk() {
       </div>
       <div><dt>"To come"</dt><dd id="to-come">"{@still_to_come}"</dd></div>
     </dl>
-    <div class="controls">
-      <button on.click={game.toggle_pause()}>
-        if game.is_paused {
-          <Icon name={icons.play}/>"Resume"
-        } else {
-          <Icon name={icons.pause}/>"Pause"
-        }
-      </button>
-      <button aria-pressed={game.is_hurried} on.click={game.toggle_hurry()}>
-        <Icon name={icons.fast_forward}/>"Hurry"
-      </button>
-      <button class="ghost" aria-label="How to play" on.click={game.show_help(true)}>
-        <Icon name={icons.circle_question_mark}/>
-      </button>
-      <button class="ghost" on.click={game.ask_to_leave()}>"Leave"</button>
-    </div>
   </header>
+  <div class="controls pinned">
+    <button on.click={game.toggle_pause()}>
+      if game.is_paused {
+        <Icon name={icons.play}/>"Resume"
+      } else {
+        <Icon name={icons.pause}/>"Pause"
+      }
+    </button>
+    <button aria-pressed={game.is_hurried} on.click={game.toggle_hurry()}>
+      <Icon name={icons.fast_forward}/>"Hurry"
+    </button>
+    <button class="ghost" aria-label="How to play" on.click={game.show_help(true)}>
+      <Icon name={icons.circle_question_mark}/>
+    </button>
+    <button class="ghost" on.click={game.ask_to_leave()}>"Leave"</button>
+  </div>
   <p class="news" role="status">{news_of(game.evening) else "The lanterns are lit."}</p>
   <ul class="mounts" aria-label="Mounts in the sky" tabindex="-1">
     for id, guest in game.evening.guests key id {

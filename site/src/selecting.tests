@@ -3,14 +3,21 @@ import ./player { meadow, move_to, on_screen, play, text_of }
 
 with test_tabs
 
-// All of the selected card is in the window and the panel, and none of it is under the map.
+// Pause and the whole of the selected card are in sight, and neither covers the other.
 fn is_card_in_sight(tab: BrowserTab, window_height: Int) -> Bool {
-  card = tab.bounding_box(css(".selected"))
+  is_in_sight(tab, ".selected", window_height)
+    and is_in_sight(tab, ".controls button:first-child", window_height)
+    and not tab.bounding_box(css(".selected")).overlaps(tab.bounding_box(css(".controls")))
+}
+
+// All of it is in the window and the panel, and none of it is under the map.
+fn is_in_sight(tab: BrowserTab, selector: Str, window_height: Int) -> Bool {
+  box = tab.bounding_box(css(selector))
   panel = tab.bounding_box(css("aside"))
   map = tab.bounding_box(css("#sky"))
-  top = if card.x < map.x + map.width { map.y + map.height } else { max(panel.y, 0.0) }
+  top = if box.x < map.x + map.width { map.y + map.height } else { max(panel.y, 0.0) }
   bottom = min(panel.y + panel.height, F64(window_height))
-  card.y >= top and card.y + card.height <= bottom
+  box.y >= top and box.y + box.height <= bottom
 }
 
 test "N brings the last card of a crowded sky into view, and then the first" {
@@ -82,4 +89,16 @@ test "a card stays whole if the phone is turned while its path is drawn" {
   tab.resize(800, 390)
   wait(250ms)
   expect is_card_in_sight(tab, 390)
+}
+
+test "Resume can be pressed with the panel scrolled to its end, however narrow that is" {
+  set_time_limit(120s)
+  (width, height) = each((320, 568), (568, 320))
+  tab = paused_fair(width, height)
+  tab.scroll_by(css("aside"), 0.0, 2000.0)
+  expect is_in_sight(tab, ".controls", height)
+    and not is_in_sight(tab, ".mount:first-child", height)
+  expect not tab.overflows_horizontally(css("aside"))
+  tab.click("Resume")
+  expect tab.is_visible("Pause") and is_in_sight(tab, ".footnote", height)
 }

@@ -144,8 +144,33 @@ aside { display: flex; flex-direction: column; gap: 0.75rem; height: calc(100dvh
 .mount .portrait { position: absolute; left: 0.4rem; top: 0.75rem }
 .portrait { width: 2.6rem; height: 2.6rem }
 .strength:not(.bad) { color: var(--dim) }
-.plan, .gauges, .side-view, .send-on { grid-column: 1 / -1; margin: 0 }
-.send-on { position: relative; justify-self: start; margin-top: 0.4rem; font-size: inherit }
+.plan, .gauges { grid-column: 1 / -1; margin: 0 }
+
+/* These run under the portrait too, so that six fingers fit across a small phone. */
+.orders, .last-row { grid-column: 1 / -1; margin: 0.4rem 0 0 -2.9rem }
+.last-row { display: flex; align-items: center; gap: 0.6rem }
+.send-on { position: relative; margin-inline-start: auto; font-size: inherit }
+.side-view + .send-on { flex: 0 0 4.6rem; white-space: normal }
+
+/* A press between two buttons mustn't fall through to the card, which would drop a path. */
+.orders { position: relative; display: grid; grid-template-columns: 1fr 1fr; gap: 0.35rem }
+.orders > div { display: grid; grid-template-columns: repeat(3, minmax(0, 1fr)) }
+.orders button {
+  display: grid;
+  place-content: center;
+  height: 2.75rem;
+  border-radius: 0;
+  background: var(--night);
+  font-size: 0.75rem;
+  line-height: 1.2;
+  text-align: center;
+  touch-action: manipulation;
+}
+.orders button::before { content: attr(data-sign) / ""; height: 1.2em }
+.orders button:first-child { border-radius: 6px 0 0 6px }
+.orders button:last-child { border-radius: 0 6px 6px 0 }
+.orders button:hover { background: var(--edge) }
+.orders button[aria-pressed="true"] { background: var(--kind); color: var(--night) }
 
 .gauges { display: grid; grid-template-columns: 1fr 1fr; gap: 0.75rem }
 .gauge { color: var(--dim); font-size: 0.72rem; background: linear-gradient(var(--night) 0 0) bottom / 100% 4px no-repeat }
@@ -199,7 +224,7 @@ aside { display: flex; flex-direction: column; gap: 0.75rem; height: calc(100dvh
 .kinds .portrait { width: 4rem; height: 4rem }
 .kinds strong { color: var(--kind); font: 600 1.05rem var(--font-heading) }
 
-.side-view { width: 100%; margin-top: 0.5rem; border-radius: 6px; background: var(--night) }
+.side-view { flex: 0 1 15rem; min-width: 0; border-radius: 6px; background: var(--night) }
 .side-view polyline { fill: none; stroke: var(--kind); stroke-width: 2; stroke-linecap: round }
 .side-view circle { fill: var(--cream) }
 .side-view text { fill: var(--dim); font-size: 9px }
@@ -209,10 +234,11 @@ aside { display: flex; flex-direction: column; gap: 0.75rem; height: calc(100dvh
 .layers .bumpy { fill: #ff9d4d; opacity: 0.55 }
 .layers .too-rough { fill: #ff7088; opacity: 0.8 }
 
-/* On an upright screen, the panel scrolls by itself below the map, so the map never moves. */
+/* On an upright screen, the panel scrolls by itself below the map, so the map never moves.
+   The map leaves it room for Pause and a whole card. */
 @media (max-aspect-ratio: 1 / 1) {
   .inn { grid-template: auto minmax(0, 1fr) / minmax(0, 1fr); height: 100dvh; gap: 0; padding: 0 }
-  .stage { justify-self: center; width: min(100%, 72dvh) }
+  .stage { justify-self: center; width: min(100%, 72dvh, max((100dvh - 18.5rem) * 1.2, 50dvh)) }
   .stage canvas { border-radius: 0 }
   .caption { bottom: 0.25rem; padding: 0.15rem 0.6rem; font-size: 0.75rem }
   aside { justify-self: center; width: min(100%, 72dvh); height: auto; padding: 0.75rem }

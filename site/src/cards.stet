@@ -1,7 +1,9 @@
 // A card for each mount in the sky, with the air that it feels beside its limits.
+import ./dragging
 import ./game
 import ./guest { Guest }
 import ./kinds { Kind }
+import ./orders { Level, Order, Orders, Pace }
 import ./paint/figures { Shape, color_of, figure_of }
 import ./side_view { SideView }
 import ./ticks
@@ -55,15 +57,47 @@ pub view Card(id: Int, guest: Guest) {
       />
     </div>
     if @is_selected {
-      if @outlook is some(outlook) { <SideView outlook={outlook}/> }
-
-      // Selecting a card can scroll this under the pointer, in time for a double click's second
-      // half.
-      <button class="link send-on" on.click={if event.click_count < 2 { game.send_on(id) }}>
-        "Send on to the next inn"
-      </button>
+      <OrderButtons orders={guest.flight.orders}/>
+      <div class="last-row">
+        if @outlook is some(outlook) { <SideView outlook={outlook}/> }
+        <button class="link send-on" on.click={if is_first_click(event) { game.send_on(id) }}>
+          "Send on to the next inn"
+        </button>
+      </div>
     }
   </li>
+}
+
+// Selecting a card can put any of its buttons under the pointer, in time for a double click's
+// second half.
+fn is_first_click(event: PointerEvent) -> Bool { event.click_count < 2 }
+
+view OrderButtons(orders: Orders) {
+  <div class="orders">
+    <div role="group" aria-label="Level">
+      for level in Level.all {
+        <OrderButton orders={orders} order={:level(level)} label={level.label} sign={level.sign}/>
+      }
+    </div>
+    <div role="group" aria-label="Pace">
+      for pace in Pace.all {
+        <OrderButton orders={orders} order={:pace(pace)} label={pace.label} sign={pace.sign}/>
+      }
+    </div>
+  </div>
+}
+
+// A second finger makes no click while the first is drawing, so then its touch is enough.
+view OrderButton(orders: Orders, order: Order, label: Str, sign: Str) {
+  <button
+    class="plain"
+    aria-pressed={orders.has(order)}
+    data-sign={sign}
+    on.click={if is_first_click(event) { game.give(order) }}
+    on.pointerdown={if dragging.is_dragging { game.give(order) }}
+  >
+    {label}
+  </button>
 }
 
 // The bar is full at the limit. It's gray while the reading can cost neither a star nor an abort.

@@ -65,3 +65,61 @@ test "the wake gauge counts on a path that stops short, whose forecast warns of 
     == "Path doesn't end on the meadow. Old Cinder's wake will cost a star"
   expect text_of(tab, ".selected .counts") == "Wake 0 / 15"
 }
+
+fn orders_shown(tab: BrowserTab) -> Text { text_of(tab, ".orders [aria-pressed=true]") }
+
+test "the six buttons and the six keys set the selected mount's orders, and no other's" {
+  set_time_limit(120s)
+  tab = first_lanterns()
+  wait(13s)
+  tab.press("3")
+  expect tab.count(css(".orders")) == 0
+  tab.click("Select Thistledown")
+  expect text_of(tab, ".orders button") == "Low | Middle | High | Slow | Steady | Swift"
+  expect orders_shown(tab) == "Middle | Steady"
+  uses_keys = each(false, true)
+  for (key, button, shown) in [
+    ("1", "Low", "Low | Steady"), ("4", "Slow", "Low | Slow"), ("2", "Middle", "Middle | Slow"),
+    ("5", "Steady", "Middle | Steady"), ("3", "High", "High | Steady"),
+    ("6", "Swift", "High | Swift"),
+  ] {
+    if uses_keys { tab.press(key) } else { tab.click(button) }
+    expect orders_shown(tab) == shown
+  }
+
+  tab.press("n")
+  expect orders_shown(tab) == "Middle | Steady"
+  tab.press("n")
+  expect orders_shown(tab) == "High | Swift"
+}
+
+test "a card gives the time left at the present pace, and a pause makes a change of mind free" {
+  set_time_limit(120s)
+  tab = first_lanterns()
+  wait(9s)
+  tab.click("Pause")
+  tab.click("Select Thistledown")
+  for (pace, seconds) in [("Swift", 20), ("Steady", 40), ("Slow", 40), ("Swift", 20)] {
+    tab.click(pace)
+    expect text_of(tab, ".selected .strength") == "tires in {seconds} s"
+  }
+
+  tab.click("Resume")
+  wait(10s)
+  expect text_of(tab, ".selected .strength") == "tires in 10 s"
+    and tab.count(css(".strength.bad")) == 0
+  tab.click("Steady")
+  expect text_of(tab, ".selected .strength") == "tires in 20 s"
+}
+
+test "an order keeps the path and any that's being shaped, and Escape doesn't undo it" {
+  tab = first_lanterns()
+  draw(tab, [thistledown, east_of_meadow, meadow])
+  tab.click("Swift")
+  expect text_of(tab, ".plan") == "Lands in 10 s ★★★★★"
+  for _ in 0..=15 { tab.press("left") }
+  tab.click("Slow")
+  expect text_of(tab, ".plan") == "Will abort: crosswind 8 kn, limit 7"
+  tab.press("escape")
+  expect text_of(tab, ".plan") == "Lands in 17 s ★★★★★" and orders_shown(tab) == "Middle | Slow"
+}

@@ -59,14 +59,21 @@ test "Escape drops a path in mid-drag, and the old route stands" {
   expect lands_soon(tab)
 }
 
-// Each key is pressed twice, which puts Pause and Hurry back as they were.
+// Each key is pressed twice, which puts Pause and Hurry back as they were. The path is just under
+// 600 units long, which takes 17 seconds at Slow, and 10 at Swift.
 test "no key but Escape takes a path from under the pointer" {
   set_time_limit(120s)
   tab = first_lanterns()
   sketch(tab, [thistledown, east_of_meadow, meadow])
   for command in commands.filter(command => command.keys != "escape") {
     for _ in 0..2 { tab.press(command.keys) }
-    expect (command.keys, text_of(tab, ".plan")) == (command.keys, "Lands in 13 s ★★★★★")
+    seconds = match command.keys {
+      "4" => 17
+      "6" | "p" | "h" => 10
+      else => 13
+    }
+
+    expect (command.keys, text_of(tab, ".plan")) == (command.keys, "Lands in {seconds} s ★★★★★")
     expect tab.count(css("#sky.dragging")) == 1
   }
 
@@ -158,4 +165,12 @@ test "the meadow's edge is green for the wind on arrival, and not for the wind n
 fn is_green_at(tab: BrowserTab, bearing: F64) -> Bool {
   spot = toward(bearing) * 62.0
   is_like(color_at(tab, (meadow.0 + spot.x, meadow.1 + spot.y)), 141, 255, 176)
+}
+
+test "a second finger can give an order while the first draws" {
+  tab = first_lanterns()
+  touch(tab, [thistledown, east_of_meadow, meadow])
+  tab.finger_down("Slow", 10.0, 10.0, finger: 2)
+  tab.finger_up(finger: 2)
+  expect text_of(tab, ".plan") == "Lands in 17 s ★★★★★" and tab.count(css("#sky.dragging")) == 1
 }

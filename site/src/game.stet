@@ -3,6 +3,7 @@ import ./demo
 import ./evening { Evening }
 import ./forecast { Outlook, forecast }
 import ./nights { Night, season }
+import ./orders { Order }
 import ./records
 import ./reviews { rating_of }
 import ./route { Route, Sketch }
@@ -32,7 +33,7 @@ pub var selected: Int? = none
 // A route for the selected guest that hasn't been given to it yet. Time stands still meanwhile.
 pub var draft: Draft? = none
 
-// These change only when a route does, since all else was foreseen.
+// These change only when a route or an order does, since all else was foreseen.
 pub var outlooks: List<Outlook> = forecast(@evening)
 
 // The guest whose ribbon stands out in the report.
@@ -175,6 +176,14 @@ task show_card_after_resize {
     await Window.wait_for(["resize"])
     show_selected_card()
   }
+}
+
+pub fn give(order: Order) {
+  id = @selected else return
+  if @evening.guests[id].flight.orders.has(order) { return }
+  @evening.order(id, order)
+  look_ahead()
+  show_selected_card()
 }
 
 // Sends the selected guest back to circling.

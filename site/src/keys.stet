@@ -2,12 +2,24 @@
 import widgets/shortcuts { Command, Listener }
 import ./dragging
 import ./game
+import ./orders { Order }
 import ./sweep { Sweep, offer_for }
 
 const degrees_per_press = 6.0
 const bulge_per_press = 30.0
 
-pub type Key = next | left | right | wider | tighter | fly | drop | call_off | pause | hurry
+pub type Key =
+  | next
+  | left
+  | right
+  | wider
+  | tighter
+  | fly
+  | drop
+  | call_off
+  | order(Order)
+  | pause
+  | hurry
 
 pub const commands: List<Command<Key>> = [
   Command { id: :next, label: "Select the next mount", keys: "n" },
@@ -18,6 +30,12 @@ pub const commands: List<Command<Key>> = [
   Command { id: :fly, label: "Fly that approach", keys: "enter" },
   Command { id: :drop, label: "Drop the path being drawn", keys: "escape" },
   Command { id: :call_off, label: "Call off its approach, and circle", keys: "c" },
+  Command { id: :order(:level(:low)), label: "Order it Low", keys: "1" },
+  Command { id: :order(:level(:middle)), label: "Order it Middle", keys: "2" },
+  Command { id: :order(:level(:high)), label: "Order it High", keys: "3" },
+  Command { id: :order(:pace(:slow)), label: "Order it Slow", keys: "4" },
+  Command { id: :order(:pace(:steady)), label: "Order it Steady", keys: "5" },
+  Command { id: :order(:pace(:swift)), label: "Order it Swift", keys: "6" },
   Command { id: :pause, label: "Pause or resume", keys: "p" },
   Command { id: :hurry, label: "Hurry or slow down", keys: "h" },
 ]
@@ -33,6 +51,7 @@ fn applies(key: Key) -> Bool {
     :next => not dragging.is_dragging
     :left | :right | :wider | :tighter | :call_off =>
       game.selected is not none and not dragging.is_dragging
+    :order(_) => game.selected is not none
     :fly => @sweep is not none
     :drop => game.draft is not none
   }
@@ -50,6 +69,7 @@ pub fn press(event: KeyEvent) {
     // A repeat is from an Escape that has just closed a dialog.
     :drop => if not event.repeat { game.drop_draft() }
     :call_off => game.call_off()
+    :order(order) => game.give(order)
     :pause => if not event.repeat { game.toggle_pause() }
     :hurry => if not event.repeat { game.toggle_hurry() }
   }

@@ -28,8 +28,10 @@ test "N brings the last card of a crowded sky into view, and then the first" {
   wait(40s)
   map = tab.bounding_box(css("#sky"))
   for _ in 0..13 { tab.press("n") }
-  tab.press("left")
+  for key in ["left", "3", "4"] { tab.press(key) }
   expect text_of(tab, ".selected strong") == "Pinkfoot"
+  expect text_of(tab, ".caption").ends_with("Enter flies it · Esc drops it")
+  expect text_of(tab, ".orders [aria-pressed=true]") == "High | Slow"
   expect is_card_in_sight(tab, height) and tab.bounding_box(css("#sky")) == map
   tab.press("n")
   expect text_of(tab, ".selected strong") == "Old Cinder"
@@ -46,7 +48,7 @@ test "a card comes into view however its mount is selected, and stays whole as i
   tab = paused_fair(width, height)
   map = tab.bounding_box(css("#sky"))
   (x, y) = on_screen(tab, bramble)
-  for step in ["mouse", "finger", "card", "left", "enter", "n"] {
+  for step in ["mouse", "finger", "card", "left", "3", "enter", "n"] {
     tab.scroll_by(css("aside"), 0.0, if step == "n" { 2000.0 } else { -2000.0 })
     match step {
       "mouse" => {
@@ -101,4 +103,14 @@ test "Resume can be pressed with the panel scrolled to its end, however narrow t
   expect not tab.overflows_horizontally(css("aside"))
   tab.click("Resume")
   expect tab.is_visible("Pause") and is_in_sight(tab, ".footnote", height)
+}
+
+test "each order's button is 44 pixels each way on a small phone, and takes a tap" {
+  set_time_limit(120s)
+  tab = paused_fair(320, 568)
+  tab.click("Select Bramble")
+  buttons = tab.bounding_boxes(css(".orders button"))
+  expect buttons.size == 6 and buttons.all(box => box.width >= 44.0 and box.height >= 44.0)
+  for label in ["Low", "Swift"] { tab.tap(label) }
+  expect text_of(tab, ".orders [aria-pressed=true]") == "Low | Swift"
 }

@@ -2,6 +2,7 @@
 import ./evening { Evening }
 import ./forecast { Outlook }
 import ./guest { Abort, Guest }
+import ./harm { Harm }
 import ./reviews { is_shaken, star_row, stars_from, stirrer }
 import ./ticks
 
@@ -32,6 +33,15 @@ pub fn verdict_on(outlook: Outlook, evening: Evening) -> List<Text> {
       if is_shaken(evening.guests[outlook.id]) or not is_shaken(outlook.guest) { return [why] }
       [why, "{stirrer(outlook.guest.roughest, evening.guests)}'s wake will cost a star"]
     }
+  }
+}
+
+pub fn warning_of(harm: Harm, guests: [Guest]) -> Text {
+  name = guests[harm.victim].booking.name
+  more = if harm.others > 0 { " (+{harm.others} more)" } else { "" }
+  match harm.loss {
+    :landing => "Spoils {name}'s landing{more}"
+    :star => "Costs {name} a star{more}"
   }
 }
 

@@ -147,7 +147,8 @@ aside { display: flex; flex-direction: column; gap: 0.75rem; height: calc(100dvh
 .plan, .gauges { grid-column: 1 / -1; margin: 0 }
 
 /* These run under the portrait too, so that six fingers fit across a small phone. */
-.orders, .last-row { grid-column: 1 / -1; margin: 0.4rem 0 0 -2.9rem }
+.orders, .harm, .last-row { grid-column: 1 / -1; margin: 0.4rem 0 0 -2.9rem }
+.harm { margin-block: 0.2rem -0.2rem; color: #ff9d4d; font-weight: 600 }
 .last-row { display: flex; align-items: center; gap: 0.6rem }
 .send-on { position: relative; margin-inline-start: auto; font-size: inherit }
 .side-view + .send-on { flex: 0 0 4.6rem; white-space: normal }

@@ -58,6 +58,7 @@ pub view Card(id: Int, guest: Guest) {
     </div>
     if @is_selected {
       <OrderButtons orders={guest.flight.orders}/>
+      if not game.warnings.is_empty() { <p class="harm">{game.warnings.join(". ")}</p> }
       <div class="last-row">
         if @outlook is some(outlook) { <SideView outlook={outlook}/> }
         <button class="link send-on" on.click={if is_first_click(event) { game.send_on(id) }}>

@@ -2,6 +2,7 @@
 import ./demo
 import ./evening { Evening }
 import ./forecast { Outlook, forecast }
+import ./harm { Harm, Prospects, harm_between, prospects_in }
 import ./nights { Night, season }
 import ./orders { Order }
 import ./records
@@ -10,12 +11,16 @@ import ./route { Route, Sketch }
 import ./sweep { Sweep }
 import ./ticks
 import ./vector { Vector }
+import ./verdicts { warning_of }
 
 pub type Screen = menu | playing | report
 
 pub data Drag { pointer: Int, pressed_at: Vector, sketch: Sketch }
 pub type Hand = pointer(Drag) | keys(Sweep)
-pub data Draft { hand: Hand, route: Route }
+pub data Draft { hand: Hand, route: Route, if_dropped: Prospects }
+
+// Whom an order hurt. It outlasts any draft that it was given under, so it's judged both ways.
+data OrderWarning { with_draft: Harm?, without_draft: Harm?, ends_at: Int }
 
 pub var screen = Screen.menu
 pub var night: Night = season[0]
@@ -36,6 +41,29 @@ pub var draft: Draft? = none
 // These change only when a route or an order does, since all else was foreseen.
 pub var outlooks: List<Outlook> = forecast(@evening)
 
+var order_warning: OrderWarning? = none
+
+live prospects = prospects_in(@outlooks, @evening.guests.size)
+live given_prospects = @draft?.if_dropped else @prospects
+
+live draft_harm: Harm? = if @selected is some(id) and @draft is some(draft) {
+  harm_between(draft.if_dropped, @prospects, id)
+} else {
+  none
+}
+
+live order_harm: Harm? = if @draft is none {
+  @order_warning?.without_draft
+} else {
+  @order_warning?.with_draft
+}
+
+// The draft's warning, and then the last order's if that says something else.
+pub live warnings: List<Text> = [
+  @draft_harm,
+  if @order_harm != @draft_harm { @order_harm } else { none },
+].filter_map(harm => warning_of(try harm, @evening.guests))
+
 // The guest whose ribbon stands out in the report.
 pub var picked: Int? = none
 
@@ -47,6 +75,7 @@ tested claim if @draft is some(draft) { @selected is not none and not draft.rout
 tested claim if @screen == :report { @evening.is_over() }
 
 const hurried_pace = 3.0
+const order_warning_ticks = 3 * ticks.per_second
 
 // The last guest gets this long to reach its stall before the report.
 const closing_ticks = 3 * ticks.per_second
@@ -128,12 +157,14 @@ fn step() {
     @outlooks.retain(outlook => outlook.ends_at > now)
   }
 
+  if @order_warning?.ends_at == now { @order_warning = none }
   if @selected is some(id) and not @evening.guests[id].is_flying() { @selected = none }
 }
 
 // Drops any draft, since that belonged to whoever was selected before.
 pub fn select(id: Int?) {
   @selected = if id is some(wanted) and @evening.guests[wanted].is_flying() { wanted } else { none }
+  @order_warning = none
   drop_draft()
 }
 
@@ -147,13 +178,18 @@ pub fn propose(hand: Hand) {
   }
 
   is_new_route = @draft?.route != route
-  @draft = Draft { hand, route }
-  if is_new_route { look_ahead() }
+  @draft = Draft { hand, route, if_dropped: @given_prospects }
+  if is_new_route {
+    @order_warning = none
+    look_ahead()
+  }
+
   show_selected_card()
 }
 
 pub fn fly_draft() {
   if @selected is some(id) and @draft is some(draft) { @evening.assign(id, draft.route) }
+  @order_warning = none
   drop_draft()
 }
 
@@ -178,17 +214,30 @@ task show_card_after_resize {
   }
 }
 
+// An order that the guest already has changes nothing, so a held key doesn't wipe its own warning.
 pub fn give(order: Order) {
   id = @selected else return
   if @evening.guests[id].flight.orders.has(order) { return }
+  (were_shown, were_given) = (@prospects, @given_prospects)
   @evening.order(id, order)
+  if edit @draft is some(draft) {
+    draft.if_dropped = prospects_in(forecast(@evening), @evening.guests.size)
+  }
+
   look_ahead()
+  @order_warning = OrderWarning {
+    with_draft: harm_between(were_shown, @prospects, id),
+    without_draft: harm_between(were_given, @given_prospects, id),
+    ends_at: @evening.sky.tick + order_warning_ticks,
+  }
+
   show_selected_card()
 }
 
 // Sends the selected guest back to circling.
 pub fn call_off() {
   if @selected is some(id) { @evening.assign(id, Route.empty()) }
+  @order_warning = none
   drop_draft()
 }
 

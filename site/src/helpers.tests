@@ -39,7 +39,8 @@ pub fn lead_to(edit evening: Evening, id: Int, spot: Vector) {
   while evening.guests[id].has_route() { evening.step() }
 }
 
-// A lone mount in still air, over a spot. It's at its level if that's far enough from the east edge.
+// A lone mount in still air, over a spot. It's at its level if that's far enough from the east
+// edge.
 pub fn alone_at(kind: Kind, spot: Vector, level: Level = :middle) -> Evening {
   var evening = Evening([booking(kind, 0, 90.0)], calm, 1)
   evening.step()

@@ -1,5 +1,5 @@
 import test_tabs { BrowserTab, css, wait }
-import ./player { meadow, move_to, on_screen, play, text_of }
+import ./player { first_lanterns, meadow, move_to, on_screen, play, text_of }
 
 with test_tabs
 
@@ -113,4 +113,22 @@ test "each order's button is 44 pixels each way on a small phone, and takes a ta
   expect buttons.size == 6 and buttons.all(box => box.width >= 44.0 and box.height >= 44.0)
   for label in ["Low", "Swift"] { tab.tap(label) }
   expect text_of(tab, ".orders [aria-pressed=true]") == "Low | Swift"
+}
+
+test "a card that grows by an order's warning stays whole" {
+  set_time_limit(120s)
+  tab = first_lanterns()
+  wait(20s)
+  for key in ["p", "n", "n", "n", "left", "enter", "n", "n", "4", "left", "enter"] {
+    tab.press(key)
+  }
+
+  for (width, height) in [(320, 568), (375, 553), (600, 600), (568, 320)] {
+    tab.resize(width, height)
+    tab.press("4")
+    tab.scroll_by(css("aside"), 0.0, -2000.0)
+    tab.press("5")
+    expect text_of(tab, ".harm") == "Spoils Puddle's landing"
+    expect (width, is_card_in_sight(tab, height)) == (width, true)
+  }
 }

@@ -51,6 +51,7 @@ fn animate(canvas: HTMLCanvasElement) {
       outlooks: game.outlooks,
       selected: game.selected,
       draft_route: game.draft?.route,
+      warnings: game.warnings,
       lead: game.lead,
       zoom: zoom_for(width),
     })

@@ -133,16 +133,18 @@ pub fn label(pen: Pen, words: Str, at: Vector, color: Str, zoom: F64) -> Vector 
 
 pub const placard_row = 28.0
 
+pub data Row { words: Text, color: Text }
+
 // Writes each row on a dark plate. The last is at `at`, if that leaves room for the rest above it.
-pub fn placard(pen: Pen, rows: [Text], at: Vector, color: Str, zoom: F64) {
+pub fn placard(pen: Pen, rows: [Row], at: Vector, zoom: F64) {
   row_height = placard_row * zoom
   var y = at.y - row_height * F64(rows.size - 1)
-  for words in rows {
-    (spot, width) = fit(pen, words, Vector { x: at.x, y }, 15.0 * zoom)
+  for row in rows {
+    (spot, width) = fit(pen, row.words, Vector { x: at.x, y }, 15.0 * zoom)
     half = Vector { x: width / 2.0 }
     line(pen, [spot - half, spot + half], "rgb(14 18 38 / 0.88)", row_height)
-    pen.fill_style = color
-    pen.fill_text(words, spot.x, spot.y)
+    pen.fill_style = row.color
+    pen.fill_text(row.words, spot.x, spot.y)
     y = spot.y + row_height
   }
 }

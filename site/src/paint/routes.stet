@@ -9,7 +9,8 @@ import ../vector { Vector }
 import ../verdicts { verdict_on }
 import ./air { has_curls }
 import ./brushes {
-  Pen, arc, caution, danger, disc, faded, line, placard, placard_row, placed, ring, safe, stroke,
+  Pen, Row, arc, caution, danger, disc, faded, line, placard, placard_row, placed, ring, safe,
+  stroke,
 }
 import ./figures { color_of }
 import ./scene { Scene }
@@ -27,25 +28,39 @@ pub fn paint_verdicts(pen: Pen, scene: Scene) {
   for outlook in scene.outlooks {
     spot = outlook.guest.flight.place.position
     if outlook.ending is :aborts(_) | :diverts(_) { paint_cross(pen, spot, scene.zoom) }
-    if scene.is_drafting(outlook.id) { paint_verdict(pen, scene, outlook, spot) }
+  }
+
+  if scene.draft_route is none and scene.warnings.is_empty() { return }
+  warnings = scene.warnings.map(words => Row { words, color: caution })
+  match scene.outlooks.first_where(outlook => outlook.id == scene.selected) {
+    some(outlook) => {
+      spot = outlook.guest.flight.place.position
+      paint_placard(pen, scene, verdict_rows(scene, outlook) + warnings, spot)
+    }
+
+    // A mount with no path has no forecast, but an order to it can still hurt.
+    none => paint_placard(pen, scene, warnings, meadow)
   }
 }
 
-fn paint_verdict(pen: Pen, scene: Scene, outlook: Outlook, spot: Vector) {
+fn verdict_rows(scene: Scene, outlook: Outlook) -> List<Row> {
   color = match outlook.ending {
     :lands => safe
     :circles => if outlook.is_too_high() { danger } else { "#f6ecd6" }
     :aborts(_) | :diverts(_) => danger
   }
 
-  // The words are kept clear of the meadow, where the player is aiming.
+  verdict_on(outlook, scene.evening).map(words => Row { words, color })
+}
+
+// The words are kept clear of the meadow, where the player is aiming.
+fn paint_placard(pen: Pen, scene: Scene, rows: [Row], spot: Vector) {
   clear_of_meadow = meadow_radius + 24.0 + 16.0 * scene.zoom
   above = spot.y - 40.0 * scene.zoom
-  rows = verdict_on(outlook, scene.evening)
   upper_rows = F64(rows.size - 1) * placard_row * scene.zoom
   is_in_the_way = -clear_of_meadow < above - meadow.y < clear_of_meadow + upper_rows
   y = if is_in_the_way { meadow.y - clear_of_meadow } else { above }
-  placard(pen, rows, Vector { x: spot.x, y }, color, scene.zoom)
+  placard(pen, rows, Vector { x: spot.x, y }, scene.zoom)
 }
 
 // The meadow's edge turns green where this guest could cross it, in the wind that it will find.

@@ -11,6 +11,7 @@ pub data Scene {
   outlooks: [Outlook],
   selected: Int?,
   draft_route: Route?,
+  warnings: [Text],
 
   // The share of the next tick that has already passed, which keeps motion smooth.
   lead: F64,

@@ -44,11 +44,11 @@ test "an abort is foretold, is explained, and can be followed by a landing" {
   expect tab.texts(css(".plan"))[0] == "Lands in 8 s ★★★★☆"
 }
 
-test "the side view runs from cruising height to the ground, with no wake in an empty sky" {
+test "the side view runs from Middle to the ground, with no wake in an empty sky" {
   tab = first_lanterns()
   draw(tab, [thistledown, east_of_meadow, meadow])
   points = tab.attribute(css(".side-view polyline"), "points") else ""
-  expect points.starts_with("0,10 ") and points.ends_with(" 280,52")
+  expect points.starts_with("0,20 ") and points.ends_with(" 280,52")
   expect tab.count(css(".layers rect")) == 0
 }
 
@@ -100,4 +100,18 @@ test "the note under the cards and the help both give the rules of paths and wak
     expect words.contains("at least twice as long as the mount is high")
     expect words.lower_ascii().contains("only an approach can abort")
   }
+}
+
+// The view's top is 0 and its ground 52, so with Middle at 20, Low is at 32.8 and High at 7.2.
+test "the side view shows a mount at its true height, with room above High" {
+  tab = first_lanterns()
+  draw(tab, [thistledown, east_of_meadow, meadow])
+  (level, y) = each(("Low", 32.8), ("High", 7.2))
+  tab.click(level)
+  wait(4s)
+  dot = tab.attribute(css(".side-view circle"), "cy")?.to_float() else panic("there's a dot")
+  expect dot.is_near(y, 0.001)
+  view = tab.bounding_box(css(".side-view"))
+  expect tab.bounding_box(css(".side-view circle")).y > view.y
+  expect tab.bounding_box(css(".side-view polyline")).y > view.y
 }

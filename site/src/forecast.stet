@@ -6,7 +6,9 @@ import ./wake { Place, Swirl, air_at }
 
 const ticks_between_samples = 4
 const ticks_between_columns = 8
-const layer_count = 9
+
+// The top layer is just above High.
+const layer_count = 13
 pub const height_between_layers = 12.5
 
 // `layers` has the wake at each height above this spot, from the ground up, or else is empty.

@@ -88,6 +88,19 @@ test "the side view shows a sunken wake below a mount that passes over it" {
   expect column.layers[8] == column.wake and column.wake < 15 < roughest
 }
 
+// Seven seconds behind the first dragon, its wake has sunk from 140 to about 115.
+test "the side view shows a High wake above a mount that passes under it" {
+  var evening = Evening([booking(:dragon, 1, 270.0), booking(:dragon, 8, 270.0)], calm, 2)
+  bring_in(edit evening, 0)
+  evening.order(0, :level(:high))
+  bring_in(edit evening, 1)
+  evening.order(1, :level(:low))
+  outlook = forecast(evening, in_focus: 1).first_where(it => it.id == 1) else panic("it has a path")
+  column = outlook.track.first_where(sample => sample.tick == 232) else panic("it flies that far")
+  roughest = column.layers.max() else panic("there are layers")
+  expect column.layers.find(roughest) == 9 and column.layers[12] > 0 and column.wake == 0
+}
+
 type Second = Int where 0 <= it <= 9
 type Plan { kind: Kind, due: Second, bearing: u8, x: u8, y: u8, level: Level, pace: Pace }
 

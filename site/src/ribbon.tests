@@ -1,4 +1,5 @@
-import ./helpers { booking, bring_in, calm, run_to }
+import ./field
+import ./helpers { booking, bring_in, calm, lead_to, run_to }
 
 test "a ribbon runs from where its own guest appeared down to the meadow" {
   var evening = Evening([booking(:goose, 1, 90.0), booking(:horse, 1, 270.0)], calm, 2)
@@ -14,4 +15,19 @@ test "a guest who was turned away as it appeared has a ribbon of one point" {
   var evening = Evening([booking(:goose, 0, 90.0)], calm, 0)
   evening.step()
   expect ribs_along(path_flown(evening, 0), :goose).size == 1
+}
+
+// A Swift mount that's led into an edge of the map swings out past it before it can turn back.
+test "a High ribbon is drawn at its true height, and stays inside the picture's frame" {
+  kind = each(Kind.horse, Kind.dragon)
+  var evening = Evening([booking(kind, 0, 45.0)], calm, 1)
+  evening.step()
+  evening.order(0, :level(:high))
+  lead_to(edit evening, 0, Vector { x: 480.0, y: 200.0 })
+  evening.order(0, :pace(:swift))
+  lead_to(edit evening, 0, field.edge_at(0.0))
+  run_to(edit evening, 30)
+  ribs = ribs_along(path_flown(evening, 0), kind)
+  expect ribs.all(rib => rib.middle.y - rib.half.length() > 24.0)
+  expect ribs[24..].all(rib => (rib.ground.y - rib.middle.y).is_near(140.0 * 0.75, 0.001))
 }

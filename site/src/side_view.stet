@@ -4,7 +4,9 @@ import ./game
 
 const width = 280.0
 const ground = 52.0
-const scale = 0.42
+
+// This leaves room for the top layer of wake, which is above any mount.
+const scale = 0.32
 
 fn x_of(outlook: Outlook, tick: Int) -> F64 {
   start = outlook.track[0].tick

@@ -25,6 +25,18 @@ test "a wake is painted behind a mount and downwind of its path, never ahead, an
   expect color_at(tab, (895.0, 660.0)).a < 10 and color_at(tab, (950.0, 600.0)).a < 10
 }
 
+// The horse is led west along y = 42. Five seconds on, the air that it stirred two seconds ago is
+// near x = 760.
+test "a wake is gold above Middle, and not at Middle or below it" {
+  tab = first_lanterns()
+  draw(tab, [thistledown, (400.0, 42.0)])
+  level = each("Low", "Middle", "High")
+  tab.click(level)
+  wait(5s)
+  color = color_at(tab, (760.0, 42.0))
+  expect color.a > 15 and (color.r > color.b + 60) == (level == "High")
+}
+
 // Of three stalls, the first is at (452, 521) and the last at (508, 521).
 test "a housed horse stands in the first stall" {
   tab = first_lanterns()

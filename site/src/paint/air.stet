@@ -29,8 +29,9 @@ pub fn paint_wakes(pen: Pen, scene: Scene) {
 
 pub fn has_curls(swirl: Swirl) -> Bool { swirl.born % ticks_between_curls == 0 }
 
-// A wake is white at the height where mounts circle, and turns blue as it sinks.
+// A wake is gold above Middle and white at it, and turns blue as it sinks.
 fn tint_of(swirl: Swirl) -> Text {
+  if swirl.place.height > Level.middle.height { return "rgb(255 190 70)" }
   high = swirl.place.height / Level.middle.height
   "rgb({(110.0 + 140.0 * high).round()} {(190.0 + 60.0 * high).round()} 255)"
 }

@@ -10,10 +10,12 @@ import ./paint/air
 import ./paint/brushes { Pen, prepare }
 import ./paint/ground
 import ./paint/mounts
+import ./paint/names
 import ./paint/notices
 import ./paint/routes
 import ./paint/scene { Scene }
 import ./paint/stalls
+import ./tags { Tag }
 
 // A hidden tab gets no frames, so a longer gap than this counts as this.
 const longest_frame_ms = 250.0
@@ -36,6 +38,7 @@ fn paint_ground(canvas: HTMLCanvasElement) {
 
 fn animate(canvas: HTMLCanvasElement) {
   var last_frame = await Window.next_frame()
+  var tags = List<Tag>()
   loop {
     now = await Window.next_frame()
     is_still = game.screen == :menu and Window.matches_media("(prefers-reduced-motion: reduce)")
@@ -46,7 +49,7 @@ fn animate(canvas: HTMLCanvasElement) {
     last_frame = now
     width = F64(canvas.client_width)
     pen = prepare(canvas, width * window.device_pixel_ratio) else return
-    paint_sky(pen, Scene {
+    paint_sky(pen, edit tags, Scene {
       evening: game.evening,
       outlooks: game.outlooks,
       selected: game.selected,
@@ -58,7 +61,8 @@ fn animate(canvas: HTMLCanvasElement) {
   }
 }
 
-fn paint_sky(pen: Pen, scene: Scene) {
+// `tags` is kept from frame to frame, so that names stay where they are.
+fn paint_sky(pen: Pen, edit tags: List<Tag>, scene: Scene) {
   stalls.paint(pen, scene)
   air.paint_windsock(pen, scene)
   mounts.paint_shadows(pen, scene)
@@ -69,9 +73,11 @@ fn paint_sky(pen: Pen, scene: Scene) {
     routes.paint_example(pen, scene, route)
   }
 
-  mounts.paint(pen, scene)
+  plates = routes.verdict_plates(pen, scene)
+  tags = names.arrange(pen, scene, plates, tags)
+  mounts.paint(pen, scene, tags)
   notices.paint(pen, scene)
-  routes.paint_verdicts(pen, scene)
+  routes.paint_verdicts(pen, scene, plates)
 }
 
 pub view Stage() {

@@ -37,6 +37,27 @@ test "a wake is gold above Middle, and not at Middle or below it" {
   expect color.a > 15 and (color.r > color.b + 60) == (level == "High")
 }
 
+// The horse is held at (500, 42), with its name below it.
+test "a name on the map grows by a sign for an order, and shrinks again without it" {
+  set_time_limit(120s)
+  tab = first_lanterns()
+  draw(tab, [thistledown, (100.0, 42.0)])
+  wait(8250ms)
+  tab.press("p")
+  plain = name_ends_at(tab)
+  expect plain is not none
+  for (key, has_sign) in [("3", true), ("2", false), ("4", true), ("5", false)] {
+    tab.press(key)
+    expect (key, name_ends_at(tab) != plain) == (key, has_sign)
+  }
+}
+
+// How far east the solid paint of the name reaches.
+fn name_ends_at(tab: BrowserTab) -> F64? {
+  wait(250ms)
+  List.filled_by(16, i => 610.0 - F64(i) * 4.0).first_where(x => color_at(tab, (x, 94.0)).a > 200)
+}
+
 // Of three stalls, the first is at (452, 521) and the last at (508, 521).
 test "a housed horse stands in the first stall" {
   tab = first_lanterns()

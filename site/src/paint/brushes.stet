@@ -1,6 +1,7 @@
 // Short ways to say the things that all the pictures are made of.
 import browser
 import math { tau }
+import ../area { Area }
 import ../field
 import ../vector { Vector }
 
@@ -107,12 +108,18 @@ pub fn faded(pen: Pen, opacity: F64, draw: fn()) {
   pen.global_alpha = before
 }
 
-// Sets the font, and returns the nearest spot to `at` where the words fit on the map, and their
-// width.
-fn fit(pen: Pen, words: Str, at: Vector, size: F64) -> (Vector, F64) {
+const label_size = 14.0
+const placard_size = 15.0
+
+fn set_font(pen: Pen, size: F64) {
   pen.font = "600 {size}px system-ui, sans-serif"
   pen.text_align = :center
   pen.text_baseline = :middle
+}
+
+// Returns the nearest spot to `at` where the words fit on the map, and their width.
+fn fit(pen: Pen, words: Str, at: Vector, size: F64) -> (Vector, F64) {
+  set_font(pen, size)
   width = pen.measure_text(words).width
   half = min(width / 2.0 + size, field.width / 2.0)
   x = at.x.clamp(half, field.width - half)
@@ -120,31 +127,49 @@ fn fit(pen: Pen, words: Str, at: Vector, size: F64) -> (Vector, F64) {
   (Vector { x, y }, width)
 }
 
-// Writes words with a dark edge, and returns where they went.
-pub fn label(pen: Pen, words: Str, at: Vector, color: Str, zoom: F64) -> Vector {
-  (spot, _) = fit(pen, words, at, 14.0 * zoom)
+pub fn label_width(pen: Pen, words: Str, zoom: F64) -> F64 {
+  set_font(pen, label_size * zoom)
+  pen.measure_text(words).width
+}
+
+// Writes words with a dark edge, as near to `at` as they fit.
+pub fn label(pen: Pen, words: Str, at: Vector, color: Str, zoom: F64) {
+  label_at(pen, words, fit(pen, words, at, label_size * zoom).0, color, zoom)
+}
+
+pub fn label_at(pen: Pen, words: Str, spot: Vector, color: Str, zoom: F64) {
+  set_font(pen, label_size * zoom)
   pen.stroke_style = "rgb(10 14 32 / 0.8)"
   pen.line_width = 4.0 * zoom
   pen.stroke_text(words, spot.x, spot.y)
   pen.fill_style = color
   pen.fill_text(words, spot.x, spot.y)
-  spot
 }
 
 pub const placard_row = 28.0
 
 pub data Row { words: Text, color: Text }
+pub data Plate { row: Row, area: Area }
 
-// Writes each row on a dark plate. The last is at `at`, if that leaves room for the rest above it.
-pub fn placard(pen: Pen, rows: [Row], at: Vector, zoom: F64) {
+// Gives each row a plate. The last is at `at`, if that leaves room for the rest above it.
+pub fn placard(pen: Pen, rows: [Row], at: Vector, zoom: F64) -> List<Plate> {
   row_height = placard_row * zoom
   var y = at.y - row_height * F64(rows.size - 1)
-  for row in rows {
-    (spot, width) = fit(pen, row.words, Vector { x: at.x, y }, 15.0 * zoom)
-    half = Vector { x: width / 2.0 }
-    line(pen, [spot - half, spot + half], "rgb(14 18 38 / 0.88)", row_height)
-    pen.fill_style = row.color
-    pen.fill_text(row.words, spot.x, spot.y)
-    y = spot.y + row_height
-  }
+  rows.map(row => {
+    (middle, width) = fit(pen, row.words, Vector { x: at.x, y }, placard_size * zoom)
+    y = middle.y + row_height
+    Plate {
+      row,
+      area: Area { middle, half: Vector { x: width + row_height, y: row_height } / 2.0 },
+    }
+  })
+}
+
+pub fn paint_plate(pen: Pen, plate: Plate, zoom: F64) {
+  Area { middle, half } = plate.area
+  to_end = Vector { x: half.x - half.y }
+  line(pen, [middle - to_end, middle + to_end], "rgb(14 18 38 / 0.88)", half.y * 2.0)
+  set_font(pen, placard_size * zoom)
+  pen.fill_style = plate.row.color
+  pen.fill_text(plate.row.words, middle.x, middle.y)
 }

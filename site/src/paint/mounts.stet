@@ -1,11 +1,12 @@
 // The mounts in the sky, those about to arrive, and those who are leaving.
 import browser
-import ../field
 import ../guest { Guest }
 import ../orders { Level }
+import ../tags { Tag }
 import ../vector { Vector }
-import ./brushes { Pen, arc, danger, faded, glow, label, line, placed }
+import ./brushes { Pen, arc, faded, glow, placed }
 import ./figures { color_of, wing_spread }
+import ./names
 import ./scene { Scene }
 
 const warning_seconds = 4.0
@@ -22,17 +23,14 @@ pub fn paint_shadows(pen: Pen, scene: Scene) {
   }
 }
 
-pub fn paint(pen: Pen, scene: Scene) {
+pub fn paint(pen: Pen, scene: Scene, tags: [Tag]) {
   guests = scene.evening.guests
   if scene.selected is some(id) {
     glow(pen, scene.position_of(guests[id]), 62.0 * scene.zoom.sqrt(), "255 240 200", 0.45)
   }
 
   // The names go first, so that they never hide a mount.
-  for guest in guests {
-    if guest.is_flying() { paint_name(pen, scene, guest) }
-  }
-
+  names.paint(pen, scene, tags)
   for guest in guests.sorted_by(guest => guest.flight.place.height.to_int_clamped()) {
     match guest.status {
       :expected => paint_herald(pen, scene, guest)
@@ -82,24 +80,4 @@ fn paint_herald(pen: Pen, scene: Scene, guest: Guest) {
       figures.paint(pen, guest.booking.kind, 1.0, tint: color)
     })
   })
-}
-
-// The name goes below the mount, over a bar of the strength that it has left.
-fn paint_name(pen: Pen, scene: Scene, guest: Guest) {
-  kind = guest.booking.kind
-  position = scene.position_of(guest)
-  drop = (26.0 + 9.0 * F64(Int(kind))) * scene.zoom.sqrt() + 8.0 * scene.zoom
-  side = if position.y > field.height - 100.0 { -1.0 } else { 1.0 }
-  spot =
-    label(pen, guest.booking.name, position + Vector { y: drop * side }, color_of(kind), scene.zoom)
-  left = guest.strength_share(scene.evening.sky.tick)
-  start = spot + Vector { x: -20.0, y: 12.0 } * scene.zoom
-  color = if left < 0.3 { danger } else { color_of(kind) }
-  line(
-    pen,
-    [start, start + Vector { x: 40.0 * scene.zoom }],
-    "rgb(10 14 32 / 0.7)",
-    5.0 * scene.zoom,
-  )
-  line(pen, [start, start + Vector { x: 40.0 * scene.zoom * left }], color, 2.5 * scene.zoom)
 }

@@ -34,6 +34,6 @@ fn paint_notice(pen: Pen, scene: Scene, words: Str, color: Str, spot: Vector, si
   if share >= 1.0 { return }
   faded(pen, 1.0 - share * 2.5, () => ring(pen, spot, 12.0 + 170.0 * share, color, 2.5))
   faded(pen, (1.0 - share) * 3.0, () => {
-    _ = label(pen, words, spot - Vector { y: 26.0 + 36.0 * share }, color, scene.zoom * 1.4)
+    label(pen, words, spot - Vector { y: 26.0 + 36.0 * share }, color, scene.zoom * 1.4)
   })
 }

@@ -9,8 +9,8 @@ import ../vector { Vector }
 import ../verdicts { verdict_on }
 import ./air { has_curls }
 import ./brushes {
-  Pen, Row, arc, caution, danger, disc, faded, line, placard, placard_row, placed, ring, safe,
-  stroke,
+  Pen, Plate, Row, arc, caution, danger, disc, faded, line, paint_plate, placard, placard_row,
+  placed, ring, safe, stroke,
 }
 import ./figures { color_of }
 import ./scene { Scene }
@@ -24,22 +24,27 @@ pub fn paint(pen: Pen, scene: Scene) {
 }
 
 // These go over the mounts, so that nothing hides them.
-pub fn paint_verdicts(pen: Pen, scene: Scene) {
+pub fn paint_verdicts(pen: Pen, scene: Scene, plates: [Plate]) {
   for outlook in scene.outlooks {
     spot = outlook.guest.flight.place.position
     if outlook.ending is :aborts(_) | :diverts(_) { paint_cross(pen, spot, scene.zoom) }
   }
 
-  if scene.draft_route is none and scene.warnings.is_empty() { return }
+  for plate in plates { paint_plate(pen, plate, scene.zoom) }
+}
+
+// The selected mount's forecast and its warnings, while a path is drawn or an order is warned of.
+pub fn verdict_plates(pen: Pen, scene: Scene) -> List<Plate> {
+  if scene.draft_route is none and scene.warnings.is_empty() { return [] }
   warnings = scene.warnings.map(words => Row { words, color: caution })
   match scene.outlooks.first_where(outlook => outlook.id == scene.selected) {
     some(outlook) => {
       spot = outlook.guest.flight.place.position
-      paint_placard(pen, scene, verdict_rows(scene, outlook) + warnings, spot)
+      placard_near(pen, scene, verdict_rows(scene, outlook) + warnings, spot)
     }
 
     // A mount with no path has no forecast, but an order to it can still hurt.
-    none => paint_placard(pen, scene, warnings, meadow)
+    none => placard_near(pen, scene, warnings, meadow)
   }
 }
 
@@ -54,7 +59,7 @@ fn verdict_rows(scene: Scene, outlook: Outlook) -> List<Row> {
 }
 
 // The words are kept clear of the meadow, where the player is aiming.
-fn paint_placard(pen: Pen, scene: Scene, rows: [Row], spot: Vector) {
+fn placard_near(pen: Pen, scene: Scene, rows: [Row], spot: Vector) -> List<Plate> {
   clear_of_meadow = meadow_radius + 24.0 + 16.0 * scene.zoom
   above = spot.y - 40.0 * scene.zoom
   upper_rows = F64(rows.size - 1) * placard_row * scene.zoom

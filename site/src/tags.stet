@@ -1,0 +1,122 @@
+// Where each mount's name goes on the map. A tag is the name, its signs and the bar under them.
+import ./area { Area }
+import ./field
+import ./guest { Guest }
+import ./kinds { Kind }
+import ./vector { Vector, toward }
+
+// A mount in the sky. `reach` is about how far its figure spreads, and `half` is its tag's.
+pub data Bearer { id: Int, position: Vector, reach: F64, half: Vector }
+
+// A tag's slots go round its mount in rings, starting just below it.
+pub data Tag { bearer: Bearer, slot: Int, area: Area }
+
+const slots_in_ring = 12
+const ring_count = 30
+
+// Each of these counts as so many map units of distance from the mount.
+const cost_of_turning = 6.0
+const cost_of_moving = 80.0
+const cost_of_crowding = 30.0
+const cost_of_crossing = 60.0
+const cost_of_covering = 150.0
+
+pub fn words_for(guest: Guest) -> Text {
+  orders = guest.flight.orders
+  signs = orders.level.sign + orders.pace.sign
+  if signs.is_empty() { guest.booking.name } else { "{guest.booking.name} {signs}" }
+}
+
+pub fn Bearer.new(id: Int, kind: Kind, position: Vector, words_width: F64, zoom: F64) -> Bearer {
+  Bearer {
+    id,
+    position,
+    reach: (26.0 + 9.0 * F64(Int(kind))) * zoom.sqrt(),
+    half: Vector { x: max(words_width / 2.0, 20.0 * zoom) + 5.0 * zoom, y: 12.5 * zoom },
+  }
+}
+
+// Puts each tag near its mount, and where there's room, off the other mounts and what's to be
+// `kept_clear`. One that would have to overlap another is left out, which no real sky comes to.
+pub fn place_tags(bearers: [Bearer], kept_clear: [Area], last_frame: [Tag]) -> List<Tag> {
+  var tags = List<Tag>()
+  for bearer in bearers {
+    last_slot = last_frame.first_where(tag => tag.bearer.id == bearer.id)?.slot
+    crowd = Crowd { bearers, tags, kept_clear }
+    if crowd.best_tag(bearer, last_slot) is some(tag) { tags.push(tag) }
+  }
+
+  tags
+}
+
+data Crowd { bearers: [Bearer], tags: [Tag], kept_clear: [Area] }
+
+fn Crowd.best_tag(self, bearer: Bearer, last_slot: Int?) -> Tag? {
+  var best: Tag? = none, least = 0.0
+  for slot in 0..ring_count * slots_in_ring {
+    gap = F64(slot / slots_in_ring) * bearer.half.y * 1.5
+    if best is not none and gap >= least { break }
+    tag = tag_in(slot, bearer, gap)
+    if @tags.any(other => other.area.overlaps(tag.area)) { continue }
+
+    // A tag that left its slot for any small gain would flicker.
+    cost = gap + @cost_of(tag) + if slot == last_slot { 0.0 } else { cost_of_moving }
+    if best is none or cost < least {
+      best = tag
+      least = cost
+    }
+  }
+
+  best
+}
+
+fn tag_in(slot: Int, bearer: Bearer, gap: F64) -> Tag {
+  way = way_to(slot)
+  to_middle = Vector {
+    x: (way.x * 1.5).clamp(-1.0, 1.0) * bearer.half.x,
+    y: (way.y * 2.0).clamp(-1.0, 1.0) * bearer.half.y,
+  }
+
+  middle = bearer.position + way * (bearer.reach + gap) + to_middle
+  Tag { bearer, slot, area: Area { middle, half: bearer.half }.kept_on_map() }
+}
+
+fn way_to(slot: Int) -> Vector { toward(180.0 + 360.0 * F64(slot) / F64(slots_in_ring)) }
+
+fn Crowd.cost_of(self, tag: Tag) -> F64 {
+  var cost = cost_of_turning * (1.0 - way_to(tag.slot).y)
+  for bearer in @bearers {
+    clearance = tag.area.distance_to(bearer.position) / bearer.reach
+    if clearance < 0.9 { cost += cost_of_covering * (1.3 - clearance) }
+    if clearance < 1.3 and bearer.id != tag.bearer.id { cost += cost_of_crowding }
+  }
+
+  cost
+    + cost_of_covering * F64(@kept_clear.count(area => area.overlaps(tag.area)))
+    + cost_of_crossing * F64(
+      @tags.count(other => other.is_tied_across(tag) or tag.is_tied_across(other))
+    )
+}
+
+// Where the line from a tag to its mount begins.
+pub fn Tag.knot(self) -> Vector {
+  inner = Area { ..@area, half: Vector { x: @area.half.x - @area.half.y, y: @area.half.y } / 2.0 }
+  inner.nearest_to(@bearer.position)
+}
+
+fn Tag.is_tied_across(self, other: Tag) -> Bool {
+  [0.2, 0.4, 0.6, 0.8].any(
+    share => other.area.distance_to(@knot().blend(@bearer.position, share)) == 0.0
+  )
+}
+
+// The meadow, and the strip at the foot of the map where a caption goes.
+pub fn landmarks(zoom: F64) -> List<Area> {
+  [
+    Area { middle: field.meadow, half: Vector { x: 1.0, y: 1.0 } * field.meadow_radius },
+    Area {
+      middle: Vector { x: field.width / 2.0, y: field.height },
+      half: Vector { x: 220.0 * zoom, y: 54.0 * zoom.sqrt() },
+    },
+  ]
+}

@@ -115,3 +115,21 @@ test "the side view shows a mount at its true height, with room above High" {
   expect tab.bounding_box(css(".side-view circle")).y > view.y
   expect tab.bounding_box(css(".side-view polyline")).y > view.y
 }
+
+test "the help gives the rules of orders and warnings, and their keys" {
+  tab = first_lanterns()
+  tab.click("How to play")
+  help = text_of(tab, ".help p")
+  for words in [
+    "Low ▼ is a height of 60, Middle is 100, and High ▲ is 140",
+    "Slow « is three quarters of Steady, and Swift » is five quarters",
+    "Swift uses up strength twice as fast",
+    "gold above Middle",
+    "spoil another's landing or cost it a star",
+  ] {
+    expect help.contains(words)
+  }
+
+  tab.click(css("summary"))
+  expect tab.is_visible("Order it Low") and tab.is_visible("Order it Swift")
+}

@@ -5,6 +5,7 @@ import ./cards { Portrait }
 import ./game
 import ./keys
 import ./kinds { Kind }
+import ./orders { Level, Pace }
 import ./paint/figures { color_of }
 import ./ticks
 import ./wake { fresh_strength, life }
@@ -19,8 +20,22 @@ pub view Help() {
     </p>
     <p>
       <b>"Leave room to come down."</b>
-      " A way in has to be at least twice as long as the mount is high. "
-      "On a shorter one it flies over the meadow, and then circles."
+      " A way in has to be at least twice as long as the mount is high, whatever its level. "
+      "On a shorter one it makes for its level, flies over the meadow, and then circles."
+    </p>
+    <p>
+      <b>"Fly high or low."</b>
+      " The selected card sets a mount's level, as do the keys 1 to 3. "
+      "Low {Level.low.sign} is a height of {Level.low.height}, Middle is {Level.middle.height}, "
+      "and High {Level.high.sign} is {Level.high.height}. A mount climbs 24 a second and sinks 12, "
+      "until it starts to glide with 300 to go."
+    </p>
+    <p>
+      <b>"Fly slow or swift."</b>
+      " The card sets its pace too, as do the keys 4 to 6. "
+      "Slow {Pace.slow.sign} is three quarters of Steady, and Swift {Pace.swift.sign} is five quarters. "
+      "Swift uses up strength twice as fast, and Slow saves none. "
+      "An order is given at once, keeps the path, and lasts until you change it."
     </p>
     <p>
       <b>"Line up with the wind."</b>
@@ -30,8 +45,14 @@ pub view Help() {
     <p>
       <b>"Keep out of wakes."</b>
       " They count on any path that you draw, though only an approach can abort. With no path, "
-      "they cost nothing. They slide downwind, spread, turn blue as they sink, and fade. "
-      "Land the small fliers first, or bring the big ones in downwind of them."
+      "they cost nothing. They slide downwind, spread, sink and fade. They're gold above Middle, "
+      "and go from white to blue below it. "
+      "Land the small fliers first, send them over the top, or bring the big ones in downwind."
+    </p>
+    <p>
+      <b>"See whom it hurts."</b>
+      " If a path or an order would spoil another's landing or cost it a star, "
+      "the map and the card say whose. You can still go ahead."
     </p>
     <ul class="kinds">
       for kind in Kind.all { <KindFacts kind={kind}/> }

@@ -2,7 +2,7 @@
 // position in `guests`.
 import ./guest { Booking, Guest }
 import ./kinds { Air }
-import ./orders { Order }
+import ./orders { Order, Orders }
 import ./route { Route }
 import ./stable
 import ./ticks
@@ -22,6 +22,16 @@ pub type Evening {
   claim stable.is_in_order(@guests, @stalls_taken, @stall_count)
   // Everyone is housed or diverted by the time that their wings give out.
   claim every guest in @guests { guest.is_settled() or @sky.tick < guest.deadline() }
+  // No order keeps anyone aloft for longer than its kind's time, and everyone arrives fresh.
+  claim every guest in @guests {
+    guest.is_settled()
+      or @sky.tick < guest.booking.due + guest.booking.kind.stamina * ticks.per_second
+  }
+  claim every guest in @guests {
+    if guest.status == :expected {
+      guest.strain == 0 and guest.flight.orders == Orders { level: :middle, pace: :steady }
+    }
+  }
   // Every mark was left by a guest of this evening, while it was aloft.
   claim every mark in @sky.marks { is_from_a_flight(mark, @guests) }
   // Nobody is housed from the air, or from anywhere but the meadow.
@@ -68,6 +78,7 @@ pub fn Evening.assign(edit self, id: Int, take route: Route) {
       and identical(@guests[id].flight.place, was.flight.place)
       and identical(@guests[id].flight.heading, was.flight.heading)
       and identical(@guests[id].flight.route.points, old route.points)
+      and @guests[id].flight.orders == was.flight.orders
   } else {
     identical(@guests[id], was)
   }
@@ -90,6 +101,21 @@ pub fn Evening.assign(edit self, id: Int, take route: Route) {
 
 // Changes one of a flying guest's orders, and nothing else about it or its path.
 pub fn Evening.order(edit self, id: Int, order: Order) {
+  spec was = (old @guests)[id]
+  claim changes_only(id, self, old self)
+  claim if was.is_flying() {
+    identical(@guests[id], Guest { ..was, flight: @guests[id].flight })
+      and identical(@guests[id].flight.place, was.flight.place)
+      and identical(@guests[id].flight.heading, was.flight.heading)
+      and identical(@guests[id].flight.route, was.flight.route)
+      and @guests[id].flight.orders == match order {
+        :level(level) => Orders { level, pace: was.flight.orders.pace }
+        :pace(pace) => Orders { level: was.flight.orders.level, pace }
+      }
+  } else {
+    identical(@guests[id], was)
+  }
+
   if @guests[id].is_flying() { @guests[id].flight.take_order(order) }
 }
 
@@ -157,6 +183,10 @@ pub fn Evening.step(edit self) {
       and (not was.has_route() or @guests[id].roughest.wake >= @guests[id].air.wake)
   }
 
+  // Orders last, even through an abort. A tick at Swift uses up a second tick of strength, and
+  // nothing gives any back.
+  claim every id, was in old @guests { has_kept_pace(@guests[id], was) }
+
   // Nobody appears, is housed or is diverted without cause, and no cause is ignored.
   claim every id, was in old @guests {
     was.is_settled() or has_cause(@guests[id], was, @sky.tick, @stalls_taken == @stall_count)
@@ -186,6 +216,7 @@ fn fly_all(edit guests: List<Guest>, tick: Int) {
       and identical(guests[id].flight, was.next_flight())
       and identical(guests[id].aborts, was.aborts)
       and guests[id].roughest == was.roughest
+      and has_kept_pace(guests[id], was)
   }
 
   claim guests.count(guest => guest.is_housed()) == (old guests).count(guest => guest.is_housed())
@@ -223,7 +254,10 @@ fn feel_the_air(edit guests: List<Guest>, sky: Sky, were_led: [Bool]) {
   proved require were_led.size == guests.size
   claim follows_from(guests, old guests)
   claim every id, was in old guests {
-    guests[id].status == was.status and identical(guests[id].flight.place, was.flight.place)
+    guests[id].status == was.status
+      and identical(guests[id].flight.place, was.flight.place)
+      and guests[id].flight.orders == was.flight.orders
+      and guests[id].strain == was.strain
   }
 
   claim every id, was in old guests {
@@ -268,6 +302,12 @@ spec fn changes_only(id: Int, evening: Evening, earlier: Evening) -> Bool {
     and evening.stalls_taken == earlier.stalls_taken
     and evening.guests.size == earlier.guests.size
     and every other, was in earlier.guests { other == id or identical(evening.guests[other], was) }
+}
+
+spec fn has_kept_pace(guest: Guest, was: Guest) -> Bool {
+  was_swift = was.is_flying() and was.flight.orders.pace == :swift
+  guest.flight.orders == was.flight.orders
+    and guest.strain == was.strain + if was_swift { 1 } else { 0 }
 }
 
 // Whether a guest who wasn't yet settled has good reason for the status that it has now.

@@ -81,7 +81,7 @@ pub fn Flight.speed(self, kind: Kind) -> F64 { kind.speed * @orders.pace.speed }
 
 // Flies on for one tick.
 pub fn Flight.advance(edit self, kind: Kind) {
-  claim @route.lands == old @route.lands
+  claim @route.lands == old @route.lands and @orders == old @orders
 
   stride = @speed(kind) / F64(ticks.per_second)
   @place.height = @height_after(stride)
@@ -108,6 +108,11 @@ fn Flight.height_after(self, stride: F64) -> F64 {
 }
 
 fn Flight.height_toward_level(self, distance: F64) -> F64 {
+  // However little a mount flies in a tick, it sinks by no more than half of that.
+  claim if 0.0 <= @place.height <= 1000.0 and 0.0 <= distance <= 1000.0 {
+    @place.height - result <= distance / 2.0 + 1e-10
+  }
+
   level = @orders.level.height
   if @place.height <= level { return min(@place.height + climb_per_tick, level) }
   max(@place.height - min(sink_per_tick, distance / least_glide_ratio), level)

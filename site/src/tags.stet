@@ -39,6 +39,10 @@ pub fn Bearer.new(id: Int, kind: Kind, position: Vector, words_width: F64, zoom:
 // Puts each tag near its mount, and where there's room, off the other mounts and what's to be
 // `kept_clear`. One that would have to overlap another is left out, which no real sky comes to.
 pub fn place_tags(bearers: [Bearer], kept_clear: [Area], last_frame: [Tag]) -> List<Tag> {
+  claim every later in 0..result.size {
+    every earlier in 0..later { not result[earlier].area.overlaps(result[later].area) }
+  }
+
   var tags = List<Tag>()
   for bearer in bearers {
     last_slot = last_frame.first_where(tag => tag.bearer.id == bearer.id)?.slot

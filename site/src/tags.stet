@@ -20,6 +20,7 @@ const cost_of_moving = 80.0
 const cost_of_crowding = 30.0
 const cost_of_crossing = 60.0
 const cost_of_covering = 150.0
+const cost_of_intruding = 400.0
 
 pub fn words_for(guest: Guest) -> Text {
   orders = guest.flight.orders
@@ -96,7 +97,7 @@ fn Crowd.cost_of(self, tag: Tag) -> F64 {
   }
 
   cost
-    + cost_of_covering * F64(@kept_clear.count(area => area.overlaps(tag.area)))
+    + cost_of_intruding * F64(@kept_clear.count(area => area.overlaps(tag.area)))
     + cost_of_crossing * F64(
       @tags.count(other => other.is_tied_across(tag) or tag.is_tied_across(other))
     )

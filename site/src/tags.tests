@@ -68,7 +68,7 @@ test "forty seconds into the Fair, the thirteen names are apart, near their moun
 
 test "all through the Fair, the names are apart even with signs, and they seldom jump" {
   zoom = zooms[each(0..3)]
-  var evening = season[4].begin(), tags = List<Tag>(), shown = 0, jumps = 0
+  var evening = season[4].begin(), tags = List<Tag>(), shown = 0, jumps = 0, intruding = 0
   while not evening.is_over() {
     evening.step()
     for id in 0..evening.guests.size {
@@ -80,6 +80,7 @@ test "all through the Fair, the names are apart even with signs, and they seldom
     next = place_tags(bearers, landmarks(zoom), tags)
     expect_readable(next, bearers)
     shown += next.size
+    intruding += next.count(tag => landmarks(zoom).any(area => area.overlaps(tag.area)))
     jumps += next.count(
       tag => tags.any(old_tag => old_tag.bearer.id == tag.bearer.id and old_tag.slot != tag.slot)
     )
@@ -88,6 +89,9 @@ test "all through the Fair, the names are apart even with signs, and they seldom
 
   // A name keeps its slot for over a second, on average.
   expect shown / jumps > 20
+
+  // Hardly ever is one under the caption or over the meadow.
+  expect intruding * 100 < shown
 }
 
 test "all sixteen names of the Fair find room, wherever their mounts are heaped" (

@@ -132,3 +132,15 @@ test "an order to a mount with no path is warned of too" {
   expect text_of(tab, ".selected .plan") == "Circling, and needs a path"
   expect warning(tab) == "Spoils Quill's landing" and is_warning_on_map(tab)
 }
+
+test "a warning counts the others, and an order's shows under a draft that adds no harm of its own" {
+  set_time_limit(120s)
+  tab = puddle_on_approach()
+  tab.click("Select Thistledown")
+  press(tab, ["4", "left", "enter", "n", "left"])
+  expect warning(tab) == "Spoils Thistledown's landing (+1 more)"
+  press(tab, ["4", "enter", "left"])
+  expect warning(tab) == ""
+  tab.press("5")
+  expect warning(tab) == "Spoils Thistledown's landing (+1 more)"
+}

@@ -94,7 +94,8 @@ It's a web page written in Stet, whose pages are experimental. It has been tried
   down to a tenth, and the browser keeps the best as soon as the last guest is settled. Bests that
   were earned under earlier rules are kept.
 - Selecting a mount brings its whole card into view, and it stays whole while the path is drawn. The
-  map never moves for this, and Pause is always in sight.
+  map never moves for this, and Pause is always in sight. On a short upright screen the map is a
+  little narrower than the window, to leave them room.
 - A name on the map carries the signs of its mount's orders, and a line joins it to the mount. It
   moves aside for other names, and for mounts where there's room.
 - Leave asks first while any guest is aloft or still to come. Time stands still meanwhile, and the
@@ -105,7 +106,8 @@ It's a web page written in Stet, whose pages are experimental. It has been tried
 ## What's proved
 
 These hold for any guests, weather and routes, however long the evening. They're about the rules in
-evening.stet and the files under it, and not about the page. They say nothing of a step that panics.
+evening.stet, the files under it, harm.stet and tags.stet, and not about the page. They say
+nothing of a step that panics.
 
 - **Aborts.** At every tick, each mount aloft flies on by one tick and feels the air where it then
   is. It aborts if it's landing and the wake is over its limit, or if it's on the last run and the
@@ -125,12 +127,26 @@ evening.stet and the files under it, and not about the page. They say nothing of
   middle of the meadow, and one that comes to the end of its approach there without aborting is
   housed unless the stable is full. That it glides down, and doesn't jump there, is only tested.
 - **Everyone is settled.** Each step moves the clock on. A guest appears when it's due, tires only
-  once its time is up, and is sent on only when the player says so. Once the stable is full, anyone
-  aloft is diverted by the next tick. Each guest is housed or diverted by the time that it would
-  tire, and after that nothing about it changes. So an evening is over within a minute of its last
-  arrival.
-- **The player's moves.** Giving a route or sending on works on any mount aloft, and on no other.
-  Neither moves it, or touches another guest.
+  once its strength is used up, and is sent on only when the player says so. Once the stable is
+  full, anyone aloft is diverted by the next tick. Each guest is housed or diverted by the time that
+  it would tire, and after that nothing about it changes. So an evening is over within a minute of
+  its last arrival.
+- **The player's moves.** Giving a route, giving an order or sending on works on any mount aloft,
+  and on no other. None of them moves it, or touches another guest.
+- **Orders.** A mount arrives at Middle and Steady. An order sets its level or its pace, and leaves
+  the other, its path and its strength alone. No path, call off, abort or passing of time changes
+  its orders. The heights and speeds that it then flies at are only tested.
+- **Strength.** A tick at Swift uses up two ticks of strength, and any other uses one. Nothing gives
+  any back, and whatever its orders, no mount stays aloft longer than its kind's time.
+- **Sinking.** A tick of making for a level loses no more height than half the distance that it's
+  told was flown, give or take a ten-billionth. Finding that distance is only tested, and so is the
+  glide.
+- **Warnings.** Given the stars that each guest will land with before and after a change, there's a
+  warning just when someone else loses a landing or a star. It names the first who's spoiled, or else
+  the first to lose a star, and counts all the rest. Making those forecasts, choosing which two to
+  compare, and the words are only tested.
+- **Names.** No two of the boxes that names are put in overlap. That every name gets a box is only
+  tested, and measuring the words is left to the browser.
 - **Approaches.** A new path to the meadow is no approach if it's shorter than twice the mount's
   height, give or take a ten-billionth for rounding. Any other route is taken as it is, including
   the approach that the mount is already on. Measuring a path is only tested.
@@ -144,15 +160,18 @@ again. Only a bug in the page could try that.
 
 ## What's only tested
 
-- The figures in the table above.
+- The figures in the tables above, and the rates of climbing and sinking.
 - The readings: how much of the wind is crosswind, and how a swirl drifts, sinks, spreads and
   weakens toward its edge. On generated evenings, each is compared with a plain model at every tick.
 - How a drawn line becomes a route, and how it's flown. Generated approaches, given early or late,
   are flown with no jump, and end in a straight run from where the pointer crossed the edge.
 - That no mount loses more height in a tick than half of what it flies, under generated runs of
-  paths, taps and calls off.
-- That the keyboard's first offer and the coach's example are long enough, from generated places.
-- That forecasts come true, and their warnings too, on generated evenings.
+  paths, taps, calls off and orders.
+- That the keyboard's first offer and the coach's example are long enough, from generated places and
+  heights.
+- That forecasts come true, and their warnings too, on generated evenings at every level and pace.
+- That the five evenings, flown straight in with no orders, end as they did before there were any.
+- That every name finds room on the map, all through the Fair and with its sixteen mounts in heaps.
 - That the meadow's edge is green only where the mount won't abort for crosswind, and thick only
   where it won't complain of it. The green stops about a degree short at each end. It goes by the
   path as it's drawn so far, so it can shift as the path grows.
@@ -163,12 +182,14 @@ again. Only a bug in the page could try that.
 - The rest of the stars, and the reviews.
 - The page: mouse, touch and keys, held keys, interrupted drags, screens of several sizes, the change
   of date, each kind's figures and limits on the cards and in the help, sample pixels of the green
-  edge, the wakes, the stalls and the ribbons, saving, the selected card's place, and Leave's
-  question. After every event in those tests, the selected mount has to be aloft, and the report may
-  show only once everyone is settled.
+  edge, the wakes, the stalls, a name's sign, a warning and the ribbons, saving, the orders' buttons,
+  how long a warning shows, the place of the selected card and of Pause, and Leave's question. After
+  every event in those tests, the selected mount has to be aloft, and the report may show only once
+  everyone is settled.
 
-Two things have no test: how a card under the pointer looks, and that the second half of a double
-click neither sends a mount on nor confirms Leave.
+These have no test: how a card under the pointer looks, the bar under a name and the line from it to
+its mount, two different warnings showing at once, and that the second half of a double click doesn't
+send a mount on, give an order or confirm Leave.
 
 ## The code
 

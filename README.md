@@ -50,7 +50,11 @@ It's a web page written in Stet, whose pages are experimental. It has been tried
   and aborts. Repeating the order that a mount already has does nothing.
 - Except on its glide, a mount makes for its level, climbing 24 a second and sinking 12. The last
   tick of a path can be less than a whole stride, and then rule 6 may make it sink less.
-- The glide starts with 300 to go, from whatever height the mount has, and ignores the level.
+- The glide is one straight slope to the middle of the meadow, from whatever height the mount has,
+  and ignores the level. A horse or a dragon starts it with 300 to go, and a goose with 210. On an
+  approach that's no longer than that, it starts at once.
+- A goose above 105 can't wait that long and keep rule 6. It starts its glide as soon as what's left
+  is twice its height, so a High one starts with 280 to go. Until then it heeds any order of level.
 - Pace changes neither a mount's limits nor its wake's strength. "Tires in" is the time left at the
   present pace, the bar under its name is the strength left, and the star for time goes by the clock.
 - A wake is left at the height that was flown. It's gold while it's above Middle, white at Middle,

@@ -163,3 +163,13 @@ fn summary_of(evening: Evening) -> (Int?, Int, Int, Int) {
     guests.sum(guest => guest.roughest.wake),
   )
 }
+
+// These were noted before geese put off their glide.
+test "an evening without its geese ends as it always has" {
+  set_time_limit(120s)
+  nights =
+    season.map(night => Night { ..night, arrivals: night.arrivals.filter(it => it.1 != :goose) })
+  expect nights.map(night => summary_of(played_straight_in(night))) == [
+    (45, 0, 795, 0), (20, 3, 3237, 76), (35, 2, 5213, 181), (24, 5, 7738, 262), (36, 14, 9072, 251),
+  ]
+}

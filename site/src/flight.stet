@@ -7,8 +7,11 @@ import ./ticks
 import ./vector { Vector }
 import ./wake { Place }
 
-// A landing mount starts down when it has this far to go.
-const glide_length = 300.0
+// A landing mount starts down when it has this far to go, or sooner if that would be too steep.
+pub table glide_length(kind: Kind) -> F64 {
+  :goose            => 210.0
+  :horse or :dragon => 300.0
+}
 
 // An approach is at least this many times as long as its mount is high.
 const least_glide_ratio = 2.0
@@ -84,7 +87,7 @@ pub fn Flight.advance(edit self, kind: Kind) {
   claim @route.lands == old @route.lands and @orders == old @orders
 
   stride = @speed(kind) / F64(ticks.per_second)
-  @place.height = @height_after(stride)
+  @place.height = @height_after(kind, stride)
   if @is_led() { @follow_route(stride) } else { @circle(kind, stride) }
 
   @facing = @facing.turned_toward(@heading, facing_degrees_per_tick)
@@ -97,11 +100,19 @@ pub fn Flight.advanced(self, kind: Kind) -> Flight {
   next
 }
 
-fn Flight.height_after(self, stride: F64) -> F64 {
+fn Flight.height_after(self, kind: Kind, stride: F64) -> F64 {
   to_go = @route.length_from(@place.position)
-  if not @route.lands or to_go > glide_length {
-    // The last tick of a path can be much less than a stride.
-    return @height_toward_level(if @is_led() { min(stride, to_go) } else { stride })
+  if @route.lands { return @height_on_approach(kind, to_go, stride) }
+
+  // The last tick of a path can be much less than a stride.
+  @height_toward_level(if @is_led() { min(stride, to_go) } else { stride })
+}
+
+fn Flight.height_on_approach(self, kind: Kind, to_go: F64, stride: F64) -> F64 {
+  if to_go > glide_length(kind) {
+    // A high goose meets the steepest slope that's allowed, and its glide starts there. That slope
+    // falls faster than any mount sinks, even at Slow, so no order takes the goose off it.
+    return min(@height_toward_level(stride), (to_go - stride) / least_glide_ratio)
   }
 
   if to_go <= stride { 0.0 } else { @place.height * (1.0 - stride / to_go) }

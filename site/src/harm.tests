@@ -47,7 +47,7 @@ test "a dragon's path spoils Puddle's landing, though the dragon itself lands" {
   expect warning(before, after, 1) == "Spoils Puddle's landing"
   [puddle, dragon] = played_out(after) else panic("there are two")
   expect dragon.is_housed()
-  expect puddle.aborts.map(abort => (abort.tick, abort.air.wake)) == [(248, 22)]
+  expect puddle.aborts.map(abort => (abort.tick, abort.air.wake)) == [(248, 20)]
 }
 
 test "a Slow dragon hurts nobody, until it's ordered back to Steady" {

@@ -247,6 +247,40 @@ test "no mount loses more height in a tick than half of what it flies, whatever 
   }
 }
 
+// The model remembers the slope of a glide from when it starts, until there's a new path.
+test "every approach comes down as a plain model does, whatever the mount is told" (
+  kind: Kind,
+  start: u8,
+  level: Level,
+  moves: List<(Move, u8)>,
+) {
+  var evening = alone_at(kind, east_by(150.0 + F64(start)), level: level), slope: F64? = none
+  flying_on = List.filled(4, (Move.tap, u8(63)))
+  for (move, ticks_after) in [(Move.land_straight, u8(0))] + moves + flying_on {
+    if evening.is_over() { return }
+    make_move(edit evening, 0, move)
+    if move is not (:tap | :order(_)) { slope = none }
+    for _ in 0..ticks_after % 64 {
+      before = evening.guests[0]
+      evening.step()
+      if not before.is_landing() { continue }
+
+      height = before.flight.place.height
+      to_go = before.flight.route.length_from(before.flight.place.position)
+      left = max(to_go - kind.speed * before.flight.orders.pace.speed / 20.0, 0.0)
+      wanted = before.flight.orders.level.height.clamp(height - 0.6, height + 1.2)
+      if slope is none and to_go <= (if kind == :goose { 210.0 } else { 300.0 }) {
+        slope = height / to_go
+      } else if slope is none and kind == :goose and left < 2.0 * wanted {
+        slope = 0.5
+      }
+
+      expected = slope.map(it => it * left) else wanted
+      expect evening.guests[0].flight.place.height.is_near(expected, 1e-6)
+    }
+  }
+}
+
 test "a guest complains of a wake just when it met one over half its limit on a drawn path" (
   kind: Kind,
   gap: u8,

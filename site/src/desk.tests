@@ -52,6 +52,23 @@ test "the side view runs from Middle to the ground, with no wake in an empty sky
   expect tab.count(css(".layers rect")) == 0
 }
 
+// The path is about 437 long and the view 280 wide, so 210 to go is at 145, and 300 would be at 88.
+test "the side view shows a goose level until 210 to go, and then on one slope" {
+  set_time_limit(120s)
+  tab = first_lanterns()
+  wait(13s)
+  tab.click("Select Old Cinder")
+  tab.click("Send on to the next inn")
+  wait(7s)
+  draw(tab, [(910.0, 466.0), meadow])
+  points = tab.attribute(css(".side-view polyline"), "points") else ""
+  expect points.starts_with("0,20 ") and points.ends_with(" 280,52")
+  for point in points.split(' ') {
+    [x, y] = point.split(',').list().filter_map(it => it.to_float()) else panic("it's a point")
+    expect y.is_near(20.0 + 32.0 * max(x - 145.0, 0.0) / 135.0, 0.5)
+  }
+}
+
 test "a goose that follows a dragon in is warned of its wake, by name and from the side" {
   set_time_limit(120s)
   tab = first_lanterns()
@@ -122,6 +139,8 @@ test "the help gives the rules of orders and warnings, and their keys" {
   help = text_of(tab, ".help p")
   for words in [
     "Low ▼ is a height of 60, Middle is 100, and High ▲ is 140",
+    "Horses and dragons do that with 300 to go",
+    "A goose waits until 210 to go, or until what's left is twice its height, if that comes first",
     "Slow « is three quarters of Steady, and Swift » is five quarters",
     "Swift uses up strength twice as fast",
     "gold above Middle",

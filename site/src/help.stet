@@ -2,6 +2,7 @@
 import widgets/dialog { Dialog }
 import widgets/shortcuts
 import ./cards { Portrait }
+import ./flight { glide_length }
 import ./game
 import ./keys
 import ./kinds { Kind }
@@ -28,7 +29,9 @@ pub view Help() {
       " The selected card sets a mount's level, as do the keys 1 to 3. "
       "Low {Level.low.sign} is a height of {Level.low.height}, Middle is {Level.middle.height}, "
       "and High {Level.high.sign} is {Level.high.height}. A mount climbs 24 a second and sinks 12, "
-      "until it starts to glide with 300 to go."
+      "until it starts to glide. Horses and dragons do that with {glide_length(:horse)} to go. "
+      "A goose waits until {glide_length(:goose)} to go, "
+      "or until what's left is twice its height, if that comes first."
     </p>
     <p>
       <b>"Fly slow or swift."</b>

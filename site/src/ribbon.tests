@@ -11,6 +11,17 @@ test "a ribbon runs from where its own guest appeared down to the meadow" {
   expect ribs.last()?.middle == Vector { x: 480.0, y: 476.0 }
 }
 
+// The paper shows 0.86 of each unit across, and 0.75 of each unit of height.
+test "a goose's ribbon is level until 210 to go, and then on one slope" {
+  var evening = Evening([booking(:goose, 1, 90.0)], calm, 1)
+  bring_in(edit evening, 0)
+  run_to(edit evening, 20)
+  for rib in ribs_along(path_flown(evening, 0), :goose) {
+    to_go = (rib.ground.x - 480.0) / 0.86
+    expect ((rib.ground.y - rib.middle.y) / 0.75).is_near(100.0 * min(to_go / 210.0, 1.0), 1.5)
+  }
+}
+
 test "a guest who was turned away as it appeared has a ribbon of one point" {
   var evening = Evening([booking(:goose, 0, 90.0)], calm, 0)
   evening.step()

@@ -109,6 +109,25 @@ fn Flight.height_after(self, kind: Kind, stride: F64) -> F64 {
 }
 
 fn Flight.height_on_approach(self, kind: Kind, to_go: F64, stride: F64) -> F64 {
+  spec height = @place.height
+  spec is_in_range = 0.0 <= height <= 140.0 and 0.0 <= to_go <= 10_000.0 and 1.0 <= stride <= 10.0
+  spec left = max(to_go - stride, 0.0)
+
+  // A mount that has room to come down doesn't dive, and still has room a tick later.
+  claim if is_in_range and height <= to_go / 2.0 {
+    height - result <= min(stride, to_go) / 2.0 + 1e-10 and result <= left / 2.0 + 1e-10
+  }
+
+  // Until its glide it makes for its level, unless it's a goose and that would leave it no room.
+  spec glide_starts = if kind == :goose { 210.0 } else { 300.0 }
+  spec level_height = @height_toward_level(stride)
+  claim if is_in_range and to_go > glide_starts {
+    result == level_height or (kind == :goose and result == left / 2.0 and result < level_height)
+  }
+
+  // From then on it keeps to the straight line from where it is to the middle of the meadow.
+  claim if is_in_range and to_go <= glide_starts { (result * to_go - height * left).abs() <= 1e-9 }
+
   if to_go > glide_length(kind) {
     // A high goose meets the steepest slope that's allowed, and its glide starts there. That slope
     // falls faster than any mount sinks, even at Slow, so no order takes the goose off it.

@@ -143,8 +143,13 @@ nothing of a step that panics.
 - **Strength.** A tick at Swift uses up two ticks of strength, and any other uses one. Nothing gives
   any back, and whatever its orders, no mount stays aloft longer than its kind's time.
 - **Sinking.** A tick of making for a level loses no more height than half the distance that it's
-  told was flown, give or take a ten-billionth. Finding that distance is only tested, and so is the
-  glide.
+  told was flown, give or take a ten-billionth. Finding that distance is only tested.
+- **Glides.** These are about one tick of an approach, from a height of up to 140, given what's left
+  to fly and give or take rounding. With more than 300 to go, or 210 for a goose, a mount makes for
+  its level, except that a goose may be held down to half of what's left. With less, it keeps to the
+  straight line to the middle of the meadow, whatever its level. One that's no higher than half of
+  what's left keeps rule 6, and is still no higher than that afterward. Measuring what's left, and
+  that the ticks join up into one slope, are only tested.
 - **Warnings.** Given the stars that each guest will land with before and after a change, there's a
   warning just when someone else loses a landing or a star. It names the first who's spoiled, or else
   the first to lose a star, and counts all the rest. Making those forecasts, choosing which two to
@@ -170,11 +175,13 @@ again. Only a bug in the page could try that.
 - How a drawn line becomes a route, and how it's flown. Generated approaches, given early or late,
   are flown with no jump, and end in a straight run from where the pointer crossed the edge.
 - That no mount loses more height in a tick than half of what it flies, under generated runs of
-  paths, taps, calls off and orders.
+  paths, taps, calls off and orders. Under such runs, each height on an approach is also compared
+  with a plain model.
 - That the keyboard's first offer and the coach's example are long enough, from generated places and
   heights.
 - That forecasts come true, and their warnings too, on generated evenings at every level and pace.
-- That the five evenings, flown straight in with no orders, end as they did before there were any.
+- How the five evenings end when they're flown straight in with no orders, and that without their
+  geese they end as they did before geese put off their glide.
 - That every name finds room on the map, all through the Fair and with its sixteen mounts in heaps.
 - That the meadow's edge is green only where the mount won't abort for crosswind, and thick only
   where it won't complain of it. The green stops about a degree short at each end. It goes by the
@@ -184,6 +191,7 @@ again. Only a bug in the page could try that.
   2027 to 2042. Its player needs more than one go on a few days in a hundred. Later years aren't
   checked.
 - The rest of the stars, and the reviews.
+- That the side view and a ribbon's shape show a goose's later, steeper slope.
 - The page: mouse, touch and keys, held keys, interrupted drags, screens of several sizes, the change
   of date, each kind's figures and limits on the cards and in the help, sample pixels of the green
   edge, the wakes, the stalls, a name's sign, a warning and the ribbons, saving, the orders' buttons,

@@ -109,62 +109,66 @@ It's a web page written in Stet, whose pages are experimental. It has been tried
 
 ## What's proved
 
-These hold for any guests, weather and routes, however long the evening. They're about the rules in
-evening.stet, the files under it, harm.stet and tags.stet, and not about the page. They say
-nothing of a step that panics.
+These hold for any guests, weather and paths, however long the evening, give or take rounding.
+They're about the game's rules, and not about what the page shows. They say nothing of a step that
+panics.
 
-- **Aborts.** At every tick, each mount aloft flies on by one tick and feels the air where it then
-  is. It aborts if it's landing and the wake is over its limit, or if it's on the last run and the
-  crosswind is, and never otherwise. Each abort records its true cause and place. None is ever
-  housed in air that's over its limits. The wake that's felt is the roughest from anyone else's
-  swirls, and is blamed on the mount that left it. Working out the two readings is only tested, and
-  so is which paths end on the meadow and where the last run begins.
-- **Wakes.** The sky starts with no marks. Four times a second every mount aloft leaves one where it
-  is, even after an abort, and no other mark is ever made. Each has the sky's tick and drift, and
-  never changes. Giving a route changes nothing in the sky. Every swirl comes from a mark, moved by
-  the air's drift since, and every mark has its swirl until it fades.
+The proofs take four things on trust, which are only tested:
+
+- how a drawn line becomes a path, including whether it ends on the meadow and where its last run
+  begins
+- how long a path is, and how much of it is left
+- where a tick of flying takes a mount, including its speed, and that it gets to its level
+- how far the wind carries the air, how much of it is crosswind, and how rough a swirl is at a given
+  place
+
+With those taken as right, this is proved:
+
+- **Aborts.** At every tick, each mount aloft feels the air where it is. It aborts if it's on an
+  approach and the wake is over its limit, or if it's on the last run and the crosswind is, and never
+  otherwise. Each abort records its true cause and place. No mount is housed in air that's over its
+  limits. The wake that's felt is the roughest of anyone else's swirls, and is blamed on the mount
+  that left it.
+- **Wakes.** The sky starts with no wake. Four times a second every mount aloft leaves a swirl where
+  it is, even after an abort, and no swirl starts anywhere else. Drawing a path stirs no air. A swirl
+  moves just as far as the air does, and lasts until it fades.
 - **Fading.** A swirl starts at its kind's full strength, is weaker with each second, and is gone in
   22 seconds. Any wake that's felt is from another mount that has been aloft in the last 22 seconds,
   and is no stronger than that one's fresh wake.
 - **Stalls.** No two guests have the same stall, every stall that's given out exists, and nobody is
-  diverted for lack of room while one is empty. A housed mount has come down to the ground in the
-  middle of the meadow, and one that comes to the end of its approach there without aborting is
-  housed unless the stable is full. That it glides down, and doesn't jump there, is only tested.
-- **Everyone is settled.** Each step moves the clock on. A guest appears when it's due, tires only
-  once its strength is used up, and is sent on only when the player says so. Once the stable is
-  full, anyone aloft is diverted by the next tick. Each guest is housed or diverted by the time that
-  it would tire, and after that nothing about it changes. So an evening is over within a minute of
-  its last arrival.
-- **The player's moves.** Giving a route, giving an order or sending on works on any mount aloft,
-  and on no other. None of them moves it, or touches another guest.
+  diverted for lack of room while one is empty. A housed mount is on the ground in the middle of the
+  meadow. One that ends its approach without aborting is housed, unless the stable is full.
+- **Everyone is settled.** A guest appears when it's due, tires only once its strength is used up,
+  and is sent on only when the player says so. Once the stable is full, anyone aloft is diverted by
+  the next tick. Each guest is housed or diverted by the time that it would tire, and after that
+  nothing about it changes. So an evening is over within a minute of its last arrival.
+- **The player's moves.** Giving a path, giving an order or sending on works on any mount aloft, and
+  on no other. None of them moves it, or touches another guest.
+- **Approaches.** A new path to the meadow is no approach if it's shorter than twice the mount's
+  height. Any other path is taken as it is, including the approach that the mount is already on.
 - **Orders.** A mount arrives at Middle and Steady. An order sets its level or its pace, and leaves
   the other, its path and its strength alone. No path, call off, abort or passing of time changes
-  its orders. The heights and speeds that it then flies at are only tested.
+  its orders.
 - **Strength.** A tick at Swift uses up two ticks of strength, and any other uses one. Nothing gives
   any back, and whatever its orders, no mount stays aloft longer than its kind's time.
-- **Sinking.** A tick of making for a level loses no more height than half the distance that it's
-  told was flown, give or take a ten-billionth. Finding that distance is only tested.
-- **Glides.** These are about one tick of an approach, from a height of up to 140, given what's left
-  to fly and give or take rounding. With more than 300 to go, or 210 for a goose, a mount makes for
-  its level, except that a goose may be held down to half of what's left. With less, it keeps to the
-  straight line to the middle of the meadow, whatever its level. One that's no higher than half of
-  what's left keeps rule 6, and is still no higher than that afterward. Measuring what's left, and
-  that the ticks join up into one slope, are only tested.
+- **Coming down.** Only the sums for one tick's height are proved, from heights of up to 140. That a
+  mount really flies at those heights is only tested, and so rule 6 as a whole is too.
+  - Making for a level keeps rule 6.
+  - On an approach, a mount makes for its level while there's more than 300 to go, or 210 for a
+    goose. But a goose may be held down to half of what's left.
+  - After that it keeps to the straight line to the middle of the meadow, whatever its level.
+  - On an approach, a mount that's no higher than half of what's left stays so, and keeps rule 6.
 - **Warnings.** Given the stars that each guest will land with before and after a change, there's a
   warning just when someone else loses a landing or a star. It names the first who's spoiled, or else
   the first to lose a star, and counts all the rest. Making those forecasts, choosing which two to
   compare, and the words are only tested.
-- **Names.** No two of the boxes that names are put in overlap. That every name gets a box is only
-  tested, and measuring the words is left to the browser.
-- **Approaches.** A new path to the meadow is no approach if it's shorter than twice the mount's
-  height, give or take a ten-billionth for rounding. Any other route is taken as it is, including
-  the approach that the mount is already on. Measuring a path is only tested.
-- **Reviews.** At every tick on a drawn path, a guest notes the wake if it's the roughest that it
-  has met on one, even if it aborts. It notes none without a path, and never forgets. Nobody who has
-  noted one over half their limit gives five stars. A housed guest gives at least two stars, and a
-  diverted one at most two.
+- **Names.** No name is put in a box that overlaps another's. Telling whether two boxes overlap is
+  only tested, as is that every name gets one. Measuring the words is left to the browser.
+- **Reviews.** A guest remembers the roughest wake that it has met on any drawn path, even one that
+  it aborted, and none that it met without a path. If that's over half its limit, it doesn't give
+  five stars. A housed guest gives at least two stars, and a diverted one at most two.
 
-One rule is checked as the page runs: a route that has been flown to the ground can't be given out
+One rule is checked as the page runs: a path that has been flown to the ground can't be given out
 again. Only a bug in the page could try that.
 
 ## What's only tested

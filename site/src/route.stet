@@ -18,6 +18,8 @@ pub type Route {
   pub readonly is_overflight: Bool = false,
 }
   claim if @lands and @points.last() is some(end) { identical(end, field.meadow) }
+  // The forecast says of any other route that it doesn't end on the meadow.
+  claim if @points.last() is some(end) and field.is_over_meadow(end) { @lands or @is_overflight }
 
 // No route at all, which leaves a mount to circle.
 pub fn Route.empty() -> Route { Route {} }

@@ -36,6 +36,25 @@ test "any scribble stays on the map, and has an end" (corners: List<(i16, i16)>)
   expect route.points.all(point => 0.0 < point.x < field.width and 0.0 < point.y < field.height)
 }
 
+// The pointer goes to and fro until the line is nearly used up, and then crosses the meadow.
+test "a line that runs out of points lands just when it stops on the meadow" {
+  to_and_fro = List.filled_by(13, i => (400.0, if i % 2 == 0 { 390.0 } else { 30.0 }))
+  last_corners =
+    each([(470.0, 390.0), (700.0, 390.0)], [(700.0, 390.0)], [(700.0, 390.0), (480.0, 390.0)])
+  var stops_on_meadow = 0
+  for start in 14..786 by 4 {
+    route = sketch_through([(400.0, F64(start))] + to_and_fro + last_corners).route()
+    end = route.points[route.points.size - 1]
+    expect route.lands == (end.distance_to(field.meadow) <= 62.0)
+    if route.lands {
+      stops_on_meadow += 1
+      expect route.points[route.points.size - 2].distance_to(field.meadow).is_near(62.0, 0.001)
+    }
+  }
+
+  expect stops_on_meadow > 10
+}
+
 // These are on the meadow or near it, so that lines cross its edge often and at every slant.
 type Corners = List<(i8, i8)> where 1 <= it.size <= 5
 

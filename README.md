@@ -78,9 +78,13 @@ It's a web page written in Stet, whose pages are experimental. It has been tried
   middle, is at least twice the mount's height when it's given. That's its real height, whatever
   its level, and the meadow's radius is 62. An approach under way stays one, also when its mount is
   tapped.
-- A mount flies a shorter path making for its level, and then circles, which is no abort. The
-  forecast says that it's too high to land. The keyboard's first offer and the coach's example are
-  always long enough.
+- A path that starts over the meadow and never leaves it is one straight last run, from the mount to
+  the middle, wherever the pointer wandered. It's measured like any other, and if it's an approach,
+  crosswind and wake count on all of it. A drag that stays within 12 of its mount is a tap.
+- A line that's drawn for about 4,800 stops short of the pointer, and is judged by where it stops.
+- A mount flies a path that's too short making for its level, and then circles, which is no abort.
+  The forecast says that it's too high to land. The keyboard's first offer and the coach's example
+  are always long enough.
 - Only an approach can abort. A wake can abort any part of it. A crosswind counts only on the last
   straight run, from where the pointer last crossed the meadow's edge to its middle.
 - A wake counts in the review on any drawn path, up to and including the tick that ends it. One

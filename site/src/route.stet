@@ -9,7 +9,8 @@ const smoothing_passes = 3
 const most_points = 400
 
 // The points that are still to be flown through. A route that lands ends with a straight run from
-// the meadow's edge to its middle, so where it crosses that edge decides the crosswind.
+// the meadow's edge to its middle, so where it crosses that edge decides the crosswind. One that
+// never leaves the meadow is that run and nothing else.
 pub type Route {
   pub readonly points: List<Vector> = [],
   pub readonly lands: Bool = false,
@@ -34,9 +35,8 @@ pub fn Route.is_spent(self) -> Bool { @lands and @points.is_empty() }
 // Where the pointer came onto the meadow, and how many points had been drawn by then.
 data Crossing { spot: Vector, points_before: Size }
 
-// A line being drawn. Its points are evenly spaced, and its tip is under the pointer. A mount
-// that's already over the meadow has no crossing, and so has to leave it before it can make an
-// approach.
+// A line being drawn. Its points are evenly spaced, and its tip is under the pointer until it
+// runs out of them. If the tip is on the meadow with no crossing, the line has never left it.
 pub type Sketch { points: List<Vector>, pub readonly tip: Vector, crossing: Crossing? = none }
 
 pub fn Sketch.new(start: Vector) -> Sketch { Sketch { points: [start], tip: start } }
@@ -44,7 +44,7 @@ pub fn Sketch.new(start: Vector) -> Sketch { Sketch { points: [start], tip: star
 pub fn Sketch.is_blank(self) -> Bool { @points.size < 2 }
 
 pub fn Sketch.extend_to(edit self, pointer: Vector) {
-  target = field.kept_inside(pointer)
+  target = @within_reach(field.kept_inside(pointer))
   if not field.is_over_meadow(target) {
     @crossing = none
   } else if not field.is_over_meadow(@tip) {
@@ -56,16 +56,18 @@ pub fn Sketch.extend_to(edit self, pointer: Vector) {
   @pull_tip_to(target)
 }
 
+// How far toward a spot the line can go with the points that it has left.
+fn Sketch.within_reach(self, spot: Vector) -> Vector {
+  last = @points[@points.size - 1]
+  reach = F64(max(most_points - @points.size, 0)) * spacing
+  if last.distance_to(spot) <= reach { spot } else { last + (spot - last).with_length(reach) }
+}
+
 fn Sketch.pull_tip_to(edit self, target: Vector) {
   @tip = target
   loop {
     last = @points[@points.size - 1]
     if last.distance_to(@tip) < spacing { return }
-    if @points.size == most_points {
-      @tip = last
-      return
-    }
-
     @points.push(last + (@tip - last).with_length(spacing))
   }
 }
@@ -73,17 +75,16 @@ fn Sketch.pull_tip_to(edit self, target: Vector) {
 pub fn Sketch.route(self) -> Route {
   claim not result.is_spent()
 
-  // A line that has run out of points stops short of the pointer.
-  if @crossing is some(crossing) and field.is_over_meadow(@tip) {
-    approach = smoothed(@points[..crossing.points_before] + [crossing.spot])
-    return Route { points: approach[1..] + [field.meadow], lands: true }
-  }
-
-  Route { points: smoothed(@points + [@tip])[1..] }
+  if not field.is_over_meadow(@tip) { return Route { points: smoothed(@points + [@tip])[1..] } }
+  crossing = @crossing else return Route { points: [field.meadow], lands: true }
+  approach = smoothed(@points[..crossing.points_before] + [crossing.spot])
+  Route { points: approach[1..] + [field.meadow], lands: true }
 }
 
 // Takes the tremble out of a line, and leaves its ends where they are.
 fn smoothed(take line: List<Vector>) -> List<Vector> {
+  claim identical(result.last(), (old line).last())
+
   for _ in 0..smoothing_passes {
     for i in 1..line.size - 1 { line[i] = (line[i - 1] + line[i] * 2.0 + line[i + 1]) / 4.0 }
   }

@@ -21,8 +21,10 @@ test "a line that crosses the meadow and comes back lands from the far side" {
   expect route.lands and route.points[route.points.size - 2].x.is_near(542.0, 0.001)
 }
 
-test "a line that never leaves the meadow isn't an approach" {
-  expect not sketch_through([(450.0, 390.0), (490.0, 390.0)]).route().lands
+test "a line that never leaves the meadow is one straight run to its middle, however long it is" {
+  wandering = List.filled(each(1, 60), [(490.0, 440.0), (490.0, 340.0)]).flat_map(it => it)
+  route = sketch_through([(450.0, 390.0)] + wandering).route()
+  expect route.lands and route.points == [field.meadow]
 }
 
 test "a nudge isn't a line" {
@@ -38,7 +40,7 @@ test "any scribble stays on the map, and has an end" (corners: List<(i16, i16)>)
 
 // The pointer goes to and fro until the line is nearly used up, and then crosses the meadow.
 test "a line that runs out of points lands just when it stops on the meadow" {
-  to_and_fro = List.filled_by(13, i => (400.0, if i % 2 == 0 { 390.0 } else { 30.0 }))
+  to_and_fro = List.filled_by(13, i => (400.0, if i % 2 == 0 { 390.0 } else { 20.0 }))
   last_corners =
     each([(470.0, 390.0), (700.0, 390.0)], [(700.0, 390.0)], [(700.0, 390.0), (480.0, 390.0)])
   var stops_on_meadow = 0
@@ -81,7 +83,9 @@ test "any line that ends on the meadow makes its last run from where the pointer
     + [(480.1 + F64(end.0) / 2.0, 390.1 + F64(end.1) / 2.0)]
   route = sketch_through(points).route()
   crossing = last_crossing(points.map(((x, y)) => Vector { x, y }))
-  expect route.lands == (crossing is not none)
+  last = points[points.size - 1]
+  expect route.lands == ((last.0 - 480.0).hypot(last.1 - 390.0) <= 62.0)
+  expect (route.points == [field.meadow]) == (route.lands and crossing is none)
   if crossing is some(spot) {
     expect route.points.size >= 2 and route.points[route.points.size - 2].distance_to(spot) < 0.1
   }

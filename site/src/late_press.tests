@@ -1,6 +1,6 @@
 // The report's buttons come up where the evening's were, in the way of a press that's a moment
 // late.
-import test_tabs { BrowserTab, css, wait }
+import test_tabs { BrowserTab, becomes_true, css, wait }
 import ./player { first_lanterns, text_of }
 
 with test_tabs
@@ -15,19 +15,51 @@ const ways_out: List<(Text, Text)> = [
 fn has_report(tab: BrowserTab) -> Bool { tab.count(css("#ribbons")) == 1 }
 
 // Hurry is left on, so that the evening's clock runs faster than the real one.
-fn fresh_report() -> BrowserTab {
-  tab = first_lanterns()
+fn run_out(tab: BrowserTab) {
   tab.click("Hurry")
   wait(21s)
   expect not has_report(tab)
   while not has_report(tab) { wait(50ms) }
+}
+
+fn fresh_report() -> BrowserTab {
+  tab = first_lanterns()
+  run_out(tab)
   tab
 }
 
-fn click_on(tab: BrowserTab, label: Str) {
-  tab.point_at(label, 10.0, 10.0)
-  tab.pointer_down()
-  tab.pointer_up()
+type Hand = mouse | finger | enter | space
+
+// The keys get to a button by Tab, which may pass over it.
+fn press_down(tab: BrowserTab, hand: Hand, label: Str) {
+  match hand {
+    :mouse => {
+      tab.point_at(label, 10.0, 10.0)
+      tab.pointer_down()
+    }
+    :finger => tab.finger_down(label, 10.0, 10.0)
+    :enter | :space => {
+      tab.focus(css("h1"))
+      for _ in 0..tab.count(css("button")) {
+        if not tab.is_focused(label) { tab.press("tab") }
+      }
+
+      tab.key_down(hand.name)
+    }
+  }
+}
+
+fn let_go(tab: BrowserTab, hand: Hand) {
+  match hand {
+    :mouse => tab.pointer_up()
+    :finger => tab.finger_up()
+    :enter | :space => tab.key_up(hand.name)
+  }
+}
+
+fn press(tab: BrowserTab, hand: Hand, label: Str) {
+  press_down(tab, hand, label)
+  let_go(tab, hand)
 }
 
 test "a click a quarter of a second into the report does nothing, and a later one works" {
@@ -35,9 +67,48 @@ test "a click a quarter of a second into the report does nothing, and a later on
   (label, heading) = ways_out[each(0..3)]
   tab = fresh_report()
   wait(250ms)
-  click_on(tab, label)
+  press(tab, :mouse, label)
   wait(5s)
   expect has_report(tab)
-  click_on(tab, label)
+  press(tab, :mouse, label)
   expect not has_report(tab) and text_of(tab, "h1") == heading
+}
+
+test "no press that begins in the report's first second takes it away, however late it ends" {
+  set_time_limit(120s)
+  hand = Hand.all[each(0..4)]
+  tab = fresh_report()
+  wait(900ms)
+  for label in tab.texts(css("button")) {
+    press(tab, hand, label)
+    expect (label, has_report(tab)) == (label, true)
+  }
+
+  press_down(tab, hand, "Again")
+  wait(150ms)
+  if hand is :enter | :space { tab.key_repeat(hand.name) }
+  let_go(tab, hand)
+  wait(200ms)
+  expect has_report(tab)
+  press(tab, hand, "Again")
+  expect not has_report(tab)
+}
+
+fn unavailable(tab: BrowserTab) -> List<Text> {
+  tab.texts(css("button")).filter(label => tab.is_disabled(label))
+}
+
+test "each report's ways out wait for a second, but Save picture and the reviews don't" {
+  set_time_limit(120s)
+  tab = fresh_report()
+  expect unavailable(tab) == ["Next evening", "Again", "Menu"]
+  tab.hover(css(".book li:nth-child(2)"))
+  expect text_of(tab, ".picked strong") == "Old Cinder"
+  tab.click("Save picture")
+  wait(1s)
+  expect unavailable(tab).is_empty() and becomes_true(5s, () => tab.downloads().size == 1)
+
+  tab.click("Again")
+  run_out(tab)
+  expect unavailable(tab) == ["Next evening", "Again", "Menu"]
 }

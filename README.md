@@ -108,7 +108,10 @@ It's a web page written in Stet, whose pages are experimental. It has been tried
   moves aside for other names, and for mounts where there's room.
 - Leave asks first while any guest is aloft or still to come. Time stands still meanwhile, and the
   game's keys do nothing. A path that's being shaped with the keys waits, and one that's still being
-  dragged is dropped. A reload drops the evening, and the report's buttons don't ask.
+  dragged is dropped. A reload drops the evening.
+- The report's buttons don't ask. For its first second, by the real clock, Next evening, Again and
+  Menu are unavailable, and a press that begins then does nothing, however late it ends. Save picture
+  and the reviews work at once.
 - The keyboard has no free-hand paths.
 
 ## What's proved

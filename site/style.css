@@ -96,7 +96,7 @@ aside { display: flex; flex-direction: column; gap: 0.75rem; height: calc(100dvh
 .controls { display: flex; flex-wrap: wrap; gap: 0.4rem }
 .controls > button { flex: 1 1 auto; padding-inline: 0.6rem }
 .controls > button:not(.primary, .ghost, [aria-pressed="true"]) { background: var(--edge) }
-.controls > button:hover { filter: brightness(1.15) }
+.controls > button:enabled:hover { filter: brightness(1.15) }
 .controls > [aria-pressed="true"] { background: var(--lamp); color: var(--night) }
 
 /* Pause stays in sight, on one row, and a card that's brought into view stops below it. */

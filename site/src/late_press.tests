@@ -30,14 +30,17 @@ fn fresh_report() -> BrowserTab {
 
 type Hand = mouse | finger | enter | space
 
-// The keys get to a button by Tab, which may pass over it.
+// A test can't aim at a disabled button, so a pointer goes to its place in the panel. The keys get
+// to it by Tab, which may pass over it.
 fn press_down(tab: BrowserTab, hand: Hand, label: Str) {
+  (button, panel) = (tab.bounding_box(label), tab.bounding_box(css("aside")))
+  (x, y) = (button.x - panel.x + 10.0, button.y - panel.y + 10.0)
   match hand {
     :mouse => {
-      tab.point_at(label, 10.0, 10.0)
+      tab.point_at(css("aside"), x, y)
       tab.pointer_down()
     }
-    :finger => tab.finger_down(label, 10.0, 10.0)
+    :finger => tab.finger_down(css("aside"), x, y)
     :enter | :space => {
       tab.focus(css("h1"))
       for _ in 0..tab.count(css("button")) {

@@ -10,6 +10,19 @@ import ./reviews { rating_of, rating_text, review_by, star_row, stars_from }
 import ./verdicts { fate_of, tally_of }
 
 pub view Report() {
+  // The ways out come up where Pause, Hurry and Leave were, so they wait for a late press to pass.
+  var is_new = true
+  var was_pressed_new = false
+
+  task wait_a_second {
+    await sleep(1s)
+    @is_new = false
+  }
+
+  // A pointer that went down on a disabled button still clicks it, if it's enabled before it lifts.
+  // A key's click has no count.
+  fn is_meant(click: PointerEvent) -> Bool { click.click_count == 0 or not @was_pressed_new }
+
   <header class="report">
     <h1 tabindex="-1" autofocus>{game.night.title}</h1>
     <p class="rating">
@@ -21,13 +34,23 @@ pub view Report() {
         }
       </span>
     </p>
-    <div class="controls">
+    <div class="controls" on.pointerdown={@was_pressed_new = @is_new}>
       if night_after(game.night) is some(next) {
-        <button class="primary" on.click={game.begin(next)}>"Next evening"</button>
+        <button
+          class="primary"
+          disabled={@is_new}
+          on.click={if is_meant(event) { game.begin(next) }}
+        >
+          "Next evening"
+        </button>
       }
-      <button on.click={game.begin(game.night)}>"Again"</button>
+      <button disabled={@is_new} on.click={if is_meant(event) { game.begin(game.night) }}>
+        "Again"
+      </button>
       <button on.click={drawing.save()}>"Save picture"</button>
-      <button class="ghost" on.click={game.leave()}>"Menu"</button>
+      <button class="ghost" disabled={@is_new} on.click={if is_meant(event) { game.leave() }}>
+        "Menu"
+      </button>
     </div>
   </header>
   <h2 class="book-title">

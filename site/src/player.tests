@@ -67,3 +67,20 @@ pub fn color_at(tab: BrowserTab, point: Point) -> TestColor {
 pub fn is_like(color: TestColor, r: Int, g: Int, b: Int) -> Bool {
   color.a > 200 and (color.r - r).abs() + (color.g - g).abs() + (color.b - b).abs() < 45
 }
+
+// Pause and the whole of the selected card are in sight, and neither covers the other.
+pub fn is_card_in_sight(tab: BrowserTab, window_height: Int) -> Bool {
+  is_in_sight(tab, ".selected", window_height)
+    and is_in_sight(tab, ".controls button:first-child", window_height)
+    and not tab.bounding_box(css(".selected")).overlaps(tab.bounding_box(css(".controls")))
+}
+
+// All of it is in the window and the panel, and none of it is under the map.
+pub fn is_in_sight(tab: BrowserTab, selector: Str, window_height: Int) -> Bool {
+  box = tab.bounding_box(css(selector))
+  panel = tab.bounding_box(css("aside"))
+  map = tab.bounding_box(css("#sky"))
+  top = if box.x < map.x + map.width { map.y + map.height } else { max(panel.y, 0.0) }
+  bottom = min(panel.y + panel.height, F64(window_height))
+  box.y >= top and box.y + box.height <= bottom
+}

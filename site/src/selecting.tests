@@ -1,24 +1,7 @@
 import test_tabs { BrowserTab, css, wait }
-import ./player { first_lanterns, meadow, move_to, on_screen, play, text_of }
+import ./player { first_lanterns, is_card_in_sight, is_in_sight, meadow, move_to, on_screen, play, text_of }
 
 with test_tabs
-
-// Pause and the whole of the selected card are in sight, and neither covers the other.
-fn is_card_in_sight(tab: BrowserTab, window_height: Int) -> Bool {
-  is_in_sight(tab, ".selected", window_height)
-    and is_in_sight(tab, ".controls button:first-child", window_height)
-    and not tab.bounding_box(css(".selected")).overlaps(tab.bounding_box(css(".controls")))
-}
-
-// All of it is in the window and the panel, and none of it is under the map.
-fn is_in_sight(tab: BrowserTab, selector: Str, window_height: Int) -> Bool {
-  box = tab.bounding_box(css(selector))
-  panel = tab.bounding_box(css("aside"))
-  map = tab.bounding_box(css("#sky"))
-  top = if box.x < map.x + map.width { map.y + map.height } else { max(panel.y, 0.0) }
-  bottom = min(panel.y + panel.height, F64(window_height))
-  box.y >= top and box.y + box.height <= bottom
-}
 
 test "N brings the last card of a crowded sky into view, and then the first" {
   set_time_limit(120s)

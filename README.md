@@ -104,6 +104,8 @@ It's a web page written in Stet, whose pages are experimental. It has been tried
 - Selecting a mount brings its whole card into view, and it stays whole while the path is drawn. The
   map never moves for this, and Pause is always in sight. On a short upright screen the map is a
   little narrower than the window, to leave them room.
+- The advice, "Paused" and the keys' hint go in a strip below the map, so they hide nothing on it.
+  The strip is kept even when it's empty, so the map never moves or changes size for a caption.
 - A name on the map carries the signs of its mount's orders, and a line joins it to the mount. It
   moves aside for other names, and for mounts where there's room.
 - Leave asks first while any guest is aloft or still to come. Time stands still meanwhile, and the

@@ -21,7 +21,8 @@ body { margin: 0; background: var(--night) }
 /* The map is as large as the window allows, with the panel beside it or, on a phone, below it. */
 .inn {
   --panel: min(22rem, 46vw);
-  --map: min(100vw - var(--panel) - 3rem, (100dvh - 2rem) * 1.2);
+  --strip: 1.25rem;
+  --map: min(100vw - var(--panel) - 3rem, (100dvh - 2rem - var(--strip)) * 1.2);
   display: grid;
   grid-template-columns: var(--map) var(--panel);
   justify-content: center;
@@ -34,20 +35,24 @@ body { margin: 0; background: var(--night) }
   color: var(--cream);
 }
 
-.stage { position: relative; aspect-ratio: 6 / 5; align-self: center; user-select: none }
+.stage { position: relative; aspect-ratio: 6 / 5; align-self: center; margin-bottom: var(--strip); user-select: none }
 .stage canvas { position: absolute; inset: 0; width: 100%; height: 100%; border-radius: 14px }
+
+/* A caption would hide things on the map, so a strip is kept for it below, even when there's none.
+   With the page's padding, that has room for two lines. The ribbon drawing needs no strip. */
 .caption {
   position: absolute;
-  inset: auto 0 0.75rem;
-  width: fit-content;
-  max-width: 94%;
-  margin: 0 auto;
-  padding: 0.4rem 1rem;
-  border-radius: 1.1rem;
-  background: rgb(14 18 38 / 0.8);
+  inset: 100% 0 auto;
+  display: grid;
+  place-content: center;
+  min-height: calc(var(--strip) + 0.9rem);
+  margin: 0;
+  line-height: 1.2;
   text-align: center;
-  pointer-events: none;
+  text-wrap: balance;
 }
+.inn:has(#ribbons) { --strip: 0rem }
+
 .start {
   position: absolute;
   left: 50%;
@@ -238,10 +243,10 @@ aside { display: flex; flex-direction: column; gap: 0.75rem; height: calc(100dvh
 /* On an upright screen, the panel scrolls by itself below the map, so the map never moves.
    The map leaves it room for Pause and a whole card. */
 @media (max-aspect-ratio: 1 / 1) {
-  .inn { grid-template: auto minmax(0, 1fr) / minmax(0, 1fr); height: 100dvh; gap: 0; padding: 0 }
-  .stage { justify-self: center; width: min(100%, 72dvh, max((100dvh - 18.5rem) * 1.2, 50dvh)) }
+  .inn { --strip: 2rem; grid-template: auto minmax(0, 1fr) / minmax(0, 1fr); height: 100dvh; gap: 0; padding: 0 }
+  .stage { justify-self: center; width: min(100%, 72dvh, max((100dvh - 18.5rem) * 1.2, 50dvh) - var(--strip) * 1.2) }
   .stage canvas { border-radius: 0 }
-  .caption { bottom: 0.25rem; padding: 0.15rem 0.6rem; font-size: 0.75rem }
+  .caption { min-height: var(--strip); font-size: 0.75rem }
   aside { justify-self: center; width: min(100%, 72dvh); height: auto; padding: 0.75rem }
   .pinned { top: -0.75rem }
 }

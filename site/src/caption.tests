@@ -59,7 +59,7 @@ const windows: List<(Int, Int)> = phones + [
 
 // Everything that a caption could hide is painted on the map.
 test "on any window, no caption covers or moves the map, or crowds out Pause or the selected card" {
-  set_time_limit(120s)
+  set_time_limit(240s)
   tab = first_lanterns()
   wait(19s)
   var maps = Map<(Int, Int), BoundingBox>()

@@ -1,5 +1,7 @@
 import test_tabs { BrowserTab, css, wait }
-import ./player { first_lanterns, is_card_in_sight, is_in_sight, meadow, move_to, on_screen, play, text_of }
+import ./player {
+  first_lanterns, is_card_in_sight, is_in_sight, meadow, move_to, on_screen, play, text_of,
+}
 
 with test_tabs
 

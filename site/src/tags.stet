@@ -115,13 +115,7 @@ fn Tag.is_tied_across(self, other: Tag) -> Bool {
   )
 }
 
-// The meadow, and the strip at the foot of the map where a caption goes.
-pub fn landmarks(zoom: F64) -> List<Area> {
-  [
-    Area { middle: field.meadow, half: Vector { x: 1.0, y: 1.0 } * field.meadow_radius },
-    Area {
-      middle: Vector { x: field.width / 2.0, y: field.height },
-      half: Vector { x: 220.0 * zoom, y: 54.0 * zoom.sqrt() },
-    },
-  ]
+pub const over_meadow = Area {
+  middle: field.meadow,
+  half: Vector { x: field.meadow_radius, y: field.meadow_radius },
 }

@@ -59,11 +59,11 @@ test "forty seconds into the Fair, the thirteen names are apart, near their moun
   evening.order(12, :level(:high))
   evening.order(12, :pace(:slow))
   bearers = bearers_in(evening, zoom)
-  tags = place_tags(bearers, landmarks(zoom), [])
+  tags = place_tags(bearers, [over_meadow], [])
   expect tags.size == 13
   expect_readable(tags, bearers)
   expect tags.all(tag => tag.area.distance_to(tag.bearer.position) < 75.0 * zoom)
-  expect place_tags(bearers, landmarks(zoom), tags) == tags
+  expect place_tags(bearers, [over_meadow], tags) == tags
 }
 
 test "all through the Fair, the names are apart even with signs, and they seldom jump" {
@@ -77,10 +77,10 @@ test "all through the Fair, the names are apart even with signs, and they seldom
     }
 
     bearers = bearers_in(evening, zoom)
-    next = place_tags(bearers, landmarks(zoom), tags)
+    next = place_tags(bearers, [over_meadow], tags)
     expect_readable(next, bearers)
     shown += next.size
-    intruding += next.count(tag => landmarks(zoom).any(area => area.overlaps(tag.area)))
+    intruding += next.count(tag => over_meadow.overlaps(tag.area))
     jumps += next.count(
       tag => tags.any(old_tag => old_tag.bearer.id == tag.bearer.id and old_tag.slot != tag.slot)
     )
@@ -90,7 +90,7 @@ test "all through the Fair, the names are apart even with signs, and they seldom
   // A name keeps its slot for over a second, on average.
   expect shown / jumps > 20
 
-  // Hardly ever is one under the caption or over the meadow.
+  // Hardly ever is one over the meadow.
   expect intruding * 100 < shown
 }
 
@@ -107,7 +107,7 @@ test "all sixteen names of the Fair find room, wherever their mounts are heaped"
     bearers.push(Bearer(id, guest.booking.kind, position, width, 2.1))
   }
 
-  expect_readable(place_tags(bearers, landmarks(2.1), []), bearers)
+  expect_readable(place_tags(bearers, [over_meadow], []), bearers)
 }
 
 test "a lone name is just below its mount, unless that's to be kept clear" {

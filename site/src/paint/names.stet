@@ -1,7 +1,7 @@
 // Each flying mount's name, over a bar of the strength that it has left.
 import browser
 import ../guest { Guest }
-import ../tags { Bearer, Tag, landmarks, place_tags, words_for }
+import ../tags { Bearer, Tag, over_meadow, place_tags, words_for }
 import ../vector { Vector }
 import ./brushes { Pen, Plate, danger, label_at, label_width, line }
 import ./figures { color_of }
@@ -17,7 +17,7 @@ pub fn arrange(pen: Pen, scene: Scene, plates: [Plate], last_frame: [Tag]) -> Li
     bearers.push(Bearer(id, guest.booking.kind, scene.position_of(guest), width, scene.zoom))
   }
 
-  place_tags(bearers, landmarks(scene.zoom) + plates.map(plate => plate.area), last_frame)
+  place_tags(bearers, [over_meadow] + plates.map(plate => plate.area), last_frame)
 }
 
 // The lines from names to mounts go first, so that none strikes a name through.

@@ -1,4 +1,4 @@
-import test_tabs { css, wait }
+import test_tabs { BrowserTab, css, wait }
 import ./keys { commands }
 import ./player {
   color_at, east_of_meadow, first_lanterns, leave_early, meadow, sketch, text_of, thistledown,
@@ -67,4 +67,29 @@ test "Leave in mid-drag gives no route, and the clock runs again afterward" {
   wait(2s)
   expect text_of(tab, ".plan") == "Circling, and needs a path"
   expect text_of(tab, ".strength") == "tires in 47 s"
+}
+
+fn hold(tab: BrowserTab, key: Str, repeats: Int) {
+  tab.key_down(key)
+  for _ in 0..repeats { tab.key_repeat(key) }
+  tab.key_up(key)
+}
+
+test "a path that's being shaped waits through a held Enter that closes a dialog" {
+  set_time_limit(120s)
+  (opener, closer) = each(("Leave", "Keep playing"), ("How to play", "Close"))
+  (key, plan) =
+    each(("escape", "Circling, and needs a path"), ("enter", "Will abort: crosswind 8 kn, limit 7"))
+  tab = first_lanterns()
+  tab.press("n")
+  for _ in 0..16 { tab.press("left") }
+  tab.click(opener)
+  tab.focus(closer)
+  hold(tab, "enter", 3)
+  wait(2s)
+  expect tab.count(css("dialog")) == 0 and text_of(tab, ".strength") == "tires in 49 s"
+  expect text_of(tab, ".plan") == "Will abort: crosswind 8 kn, limit 7"
+  tab.press(key)
+  wait(2s)
+  expect text_of(tab, ".strength") == "tires in 47 s" and text_of(tab, ".plan") == plan
 }

@@ -1,7 +1,8 @@
 import test_tabs { BrowserTab, css, wait }
 import ./keys { commands }
 import ./player {
-  color_at, east_of_meadow, first_lanterns, leave_early, meadow, sketch, text_of, thistledown,
+  color_at, east_of_meadow, first_lanterns, leave_early, meadow, open_page, sketch, text_of,
+  thistledown,
 }
 
 with test_tabs
@@ -92,4 +93,41 @@ test "a path that's being shaped waits through a held Enter that closes a dialog
   tab.press(key)
   wait(2s)
   expect text_of(tab, ".strength") == "tires in 47 s" and text_of(tab, ".plan") == plan
+}
+
+// The focus goes back to the button that opened the dialog, where a repeat could press that again.
+test "a key that closes a dialog does nothing more, however long it's held" {
+  set_time_limit(120s)
+  state = each("menu", "circling", "shaping")
+  tab = if state == "menu" { open_page() } else { first_lanterns() }
+  if state == "shaping" {
+    for key in ["n", "left"] { tab.press(key) }
+  }
+
+  before = tab.screen()
+  for (opener, closer) in [("How to play", "Close"), ("Leave", "Keep playing")] {
+    if state == "menu" and opener == "Leave" { continue }
+    for key in ["enter", "escape", "space"] {
+      tab.click(opener)
+      tab.focus(closer)
+      tab.key_down(key)
+      for _ in 0..3 {
+        tab.key_repeat(key)
+
+        // Space presses a button only as it's let go.
+        if key != "space" { expect (key, tab.screen()) == (key, before) }
+      }
+
+      tab.key_up(key)
+      expect (key, tab.screen()) == (key, before)
+    }
+  }
+}
+
+test "Enter that's held on the question's Leave goes to the menu, and no further" {
+  tab = first_lanterns()
+  tab.click("Leave")
+  tab.focus(css("dialog button", text: "Leave"))
+  hold(tab, "enter", 3)
+  expect tab.is_visible("Play First Lanterns") and tab.count(css("dialog")) == 0
 }

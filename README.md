@@ -114,6 +114,7 @@ It's a web page written in Stet, whose pages are experimental. It has been tried
 - The report's buttons don't ask. For its first second, by the real clock, Next evening, Again and
   Menu are unavailable, and a press that begins then does nothing, however late it ends. Save picture
   and the reviews work at once.
+- A key that closes a dialog does nothing more, however long it's held.
 - The keyboard has no free-hand paths.
 
 ## What's proved

@@ -65,8 +65,8 @@ pub fn press(event: KeyEvent) {
     :right => reshape(degrees_per_press, 0.0)
     :wider => reshape(0.0, bulge_per_press)
     :tighter => reshape(0.0, -bulge_per_press)
-    :fly => game.fly_draft()
-    // A repeat is from an Escape that has just closed a dialog.
+    // A repeat of Enter or Escape is from one that has just closed a dialog.
+    :fly => if not event.repeat { game.fly_draft() }
     :drop => if not event.repeat { game.drop_draft() }
     :call_off => game.call_off()
     :order(order) => game.give(order)

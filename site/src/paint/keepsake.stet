@@ -6,6 +6,7 @@ import ../flight { arriving_from }
 import ../guest { Guest }
 import ../reviews { rating_of, rating_text }
 import ../ribbon { Rib, on_ground, on_paper, path_flown, ribs_along }
+import ../ribbon_names { place_names }
 import ../vector { Vector, toward }
 import ../verdicts { tally_of }
 import ./brushes { Pen, disc, faded, fill, glow, line, placed, polygon, serif, stroke }
@@ -39,10 +40,11 @@ fn paint_flights(pen: Pen, keepsake: Keepsake) {
     faded(pen, keepsake.opacity_of(id), () => paint_ribbon(pen, ribs[..shown], hue_of(guests, id)))
   }
 
-  var name_spots = List<Vector>()
+  tags = place_names(keepsake.evening)
   for id, guest in guests {
     faded(pen, keepsake.opacity_of(id), () => {
-      paint_arrival(pen, guest, hue_of(guests, id), edit name_spots)
+      paint_arrival(pen, guest, ink_of(guests, id))
+      write(pen, guest.booking.name, tags[id].area.middle, "italic 16px", ink_of(guests, id))
       if keepsake.unfurled == 1.0 { paint_mishaps(pen, guest) }
     })
   }
@@ -58,6 +60,8 @@ fn hue_of(guests: [Guest], id: Int) -> Int {
     :dragon => 280
   }
 }
+
+fn ink_of(guests: [Guest], id: Int) -> Text { "hsl({hue_of(guests, id)} 55% 27%)" }
 
 fn paint_paper(pen: Pen) {
   pen.fill_style = "#e6d3aa"
@@ -102,32 +106,16 @@ fn paint_ribbon(pen: Pen, ribs: [Rib], hue: Int) {
   }
 }
 
-// A mount's outline marks where it appeared. Its name goes on the outer side, if that's free.
-fn paint_arrival(pen: Pen, guest: Guest, hue: Int, edit taken: List<Vector>) {
+// A mount's outline marks where it appeared.
+fn paint_arrival(pen: Pen, guest: Guest, color: Str) {
   arrival = arriving_from(guest.booking.bearing)
-  start = on_paper(arrival.place)
-  outward = if arrival.heading.y < -0.3 { 1.0 } else { -1.0 }
-  choices = [30.0, -30.0, -48.0].map(gap => {
-    Vector { x: start.x.clamp(84.0, field.width - 84.0), y: start.y + gap * outward }
-  })
-
-  spot = choices.first_where(choice => not taken.any(other => would_clash(choice, other)))
-    else choices[0]
-  taken.push(spot)
-
-  color = "hsl({hue} 55% 27%)"
   placed(
     pen,
-    start,
+    on_paper(arrival.place),
     arrival.heading.angle(),
     0.42,
     () => figures.paint(pen, guest.booking.kind, 1.0, tint: color),
   )
-  write(pen, guest.booking.name, spot, "italic 16px", color)
-}
-
-fn would_clash(a: Vector, b: Vector) -> Bool {
-  (a.x - b.x).abs() < 92.0 and (a.y - b.y).abs() < 17.0
 }
 
 fn paint_mishaps(pen: Pen, guest: Guest) {

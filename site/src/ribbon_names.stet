@@ -23,8 +23,9 @@ pub fn place_names(evening: Evening) -> List<Tag> {
       Vector { x: start.x.clamp(84.0, field.width - 84.0), y: start.y + gap * outward }
     })
 
-    middle = choices.first_where(choice => not tags.any(tag => would_clash(choice, tag.area.middle)))
-      else choices[0]
+    middle = choices.first_where(
+      choice => not tags.any(tag => would_clash(choice, tag.area.middle))
+    ) else choices[0]
     half = half_of(guest.booking.name)
     bearer = Bearer { id, position: start, reach: figure_reach, half }
     tags.push(Tag { bearer, slot: 0, area: Area { middle, half } })

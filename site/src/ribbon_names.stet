@@ -14,6 +14,10 @@ fn half_of(name: Str) -> Vector { Vector { x: 4.0 * F64(name.char_count()) + 7.0
 
 // A name goes on the outer side, if that's free.
 pub fn place_names(evening: Evening) -> List<Tag> {
+  claim every later in 0..result.size {
+    every earlier in 0..later { not result[earlier].area.overlaps(result[later].area) }
+  }
+
   var tags = List<Tag>()
   for id, guest in evening.guests {
     arrival = arriving_from(guest.booking.bearing)

@@ -1,5 +1,6 @@
 import time { Date }
-import ./nights { Night }
+import ./nights { Night, season }
+import ./ribbon { path_flown }
 import ./tonight { night_of }
 
 fn daily(date: Str) -> Night { night_of(Date.parse(date) else panic("that's a date")) }
@@ -40,4 +41,52 @@ fn expect_readable(evening: Evening) {
 test "all twelve names can be read on days when guests arrive close together" {
   day = each("08-06", "01-27", "09-04", "09-05", "10-06", "10-10")
   expect_readable(run_out(daily("2027-{day}")))
+}
+
+// Each name is near where its own ribbon begins, and leaves every mount's outline in sight.
+fn expect_by_own_ribbons(evening: Evening) {
+  tags = place_names(evening)
+  for tag in tags {
+    expect tag.bearer.position.distance_to(on_paper(path_flown(evening, tag.bearer.id)[0])) < 12.0
+    expect tag.area.distance_to(tag.bearer.position) < 120.0
+    expect tags.all(other => tag.area.distance_to(other.bearer.position) > 12.0)
+  }
+}
+
+test "every name can be read beside its ribbon on the five evenings" {
+  evening = run_out(season[each(0..season.size)])
+  expect_readable(evening)
+  expect_by_own_ribbons(evening)
+}
+
+// These aren't flown, since only the knots depend on that.
+test "every name can be read beside its ribbon on every day for ten years" {
+  set_time_limit(120s)
+  first = Date.parse("{each(2027..2037)}-01-01") else panic("that's a date")
+  for days in 0..366 {
+    evening = night_of(first.plus_days(days) else panic("that's a date")).begin()
+    expect_readable(evening)
+    expect_by_own_ribbons(evening)
+  }
+}
+
+// Sending a guest on at once leaves a knot just where the names go.
+test "all sixteen names of the Fair can be read, wherever their guests arrive and leave" (
+  heaps: (u8, u8),
+  spread: u8,
+  stay: u8,
+) {
+  var night = season[4]
+  for id, edit arrival in night.arrivals {
+    heap = if id % 2 == 0 { heaps.0 } else { heaps.1 }
+    arrival = (0, arrival.1, Int(heap) * 360 / 256 + id * Int(spread) / 16)
+  }
+
+  var evening = night.begin()
+  for id in 0..16 {
+    for _ in 0..=stay % 8 { evening.step() }
+    evening.send_on(id)
+  }
+
+  expect_readable(evening)
 }

@@ -108,6 +108,9 @@ It's a web page written in Stet, whose pages are experimental. It has been tried
   The strip is kept even when it's empty, so the map never moves or changes size for a caption.
 - A name on the map carries the signs of its mount's orders, and a line joins it to the mount. It
   moves aside for other names, and for mounts where there's room.
+- In the ribbon drawing, on the page and when saved, every name is whole, inside the frame, and clear
+  of the other names and words. A line joins it to where its ribbon begins, and it moves aside for
+  outlines and knots where there's room.
 - Leave asks first while any guest is aloft or still to come. Time stands still meanwhile, and the
   game's keys do nothing. A path that's being shaped with the keys waits, and one that's still being
   dragged is dropped. A reload drops the evening.

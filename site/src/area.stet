@@ -5,6 +5,9 @@ import ./vector { Vector }
 // `half` reaches from the middle to a corner.
 pub data Area { middle: Vector, half: Vector }
 
+const half_of_map = Vector { x: field.width / 2.0, y: field.height / 2.0 }
+pub const whole_map = Area { middle: half_of_map, half: half_of_map }
+
 pub fn Area.overlaps(self, other: Area) -> Bool {
   (@middle.x - other.middle.x).abs() < @half.x + other.half.x
     and (@middle.y - other.middle.y).abs() < @half.y + other.half.y
@@ -19,9 +22,8 @@ pub fn Area.nearest_to(self, spot: Vector) -> Vector {
 
 pub fn Area.distance_to(self, spot: Vector) -> F64 { @nearest_to(spot).distance_to(spot) }
 
-pub fn Area.kept_on_map(self) -> Area {
-  corner = Vector { x: field.width, y: field.height } / 2.0
-  Area { ..self, middle: Area { middle: corner, half: corner - @half }.nearest_to(@middle) }
+pub fn Area.kept_inside(self, room: Area) -> Area {
+  Area { ..self, middle: Area { ..room, half: room.half - @half }.nearest_to(@middle) }
 }
 
 test "areas overlap unless they're apart one way or the other" {

@@ -1,43 +1,51 @@
 // Where each guest's name goes in the ribbon drawing, by the spot where its ribbon begins.
 import ./area { Area }
 import ./evening { Evening }
-import ./field
 import ./flight { arriving_from }
+import ./guest { Guest }
 import ./ribbon { on_paper }
-import ./tags { Bearer, Tag }
+import ./tags { Bearer, Tag, place_tags }
 import ./vector { Vector }
 
+// This is inside the frame, below the title and the tally, and above the words at the foot.
+const bounds = Area { middle: Vector { x: 480.0, y: 427.0 }, half: Vector { x: 452.0, y: 315.0 } }
+
 const figure_reach = 21.0
+const half_of_knot = Vector { x: 9.0, y: 9.0 }
 
-// A name's box goes by its letters and not by the font, so the drawing is the same everywhere.
-fn half_of(name: Str) -> Vector { Vector { x: 4.0 * F64(name.char_count()) + 7.0, y: 9.0 } }
+// A name's width goes by its letters and not by the font, so it's in the same place everywhere.
+pub fn room_for(name: Str) -> F64 { 8.0 * F64(name.char_count() + 1) }
 
-// A name goes on the outer side, if that's free.
 pub fn place_names(evening: Evening) -> List<Tag> {
   claim every later in 0..result.size {
     every earlier in 0..later { not result[earlier].area.overlaps(result[later].area) }
   }
 
-  var tags = List<Tag>()
-  for id, guest in evening.guests {
-    arrival = arriving_from(guest.booking.bearing)
-    start = on_paper(arrival.place)
-    outward = if arrival.heading.y < -0.3 { 1.0 } else { -1.0 }
-    choices = [30.0, -30.0, -48.0].map(gap => {
-      Vector { x: start.x.clamp(84.0, field.width - 84.0), y: start.y + gap * outward }
-    })
-
-    middle = choices.first_where(
-      choice => not tags.any(tag => would_clash(choice, tag.area.middle))
-    ) else choices[0]
-    half = half_of(guest.booking.name)
-    bearer = Bearer { id, position: start, reach: figure_reach, half }
-    tags.push(Tag { bearer, slot: 0, area: Area { middle, half } })
-  }
-
-  tags
+  bearers = List.filled_by(evening.guests.size, id => bearer_of(id, evening.guests[id]))
+  knots = evening.guests.flat_map(mishaps_of).map(middle => Area { middle, half: half_of_knot })
+  place_tags(bearers, knots, [], bounds: bounds)
 }
 
-fn would_clash(a: Vector, b: Vector) -> Bool {
-  (a.x - b.x).abs() < 92.0 and (a.y - b.y).abs() < 17.0
+// A name goes on the outer side, away from the ribbon, if that's free.
+fn bearer_of(id: Int, guest: Guest) -> Bearer {
+  arrival = arriving_from(guest.booking.bearing)
+  Bearer {
+    id,
+    position: on_paper(arrival.place),
+    reach: figure_reach,
+    half: Vector { x: room_for(guest.booking.name) / 2.0 + 3.0, y: 9.0 },
+    side: if arrival.heading.y < -0.3 { 180.0 } else { 0.0 },
+  }
+}
+
+fn mishaps_of(guest: Guest) -> List<Vector> {
+  var spots = guest.aborts.map(abort => on_paper(abort.place))
+  if guest.status is :diverted(_) { spots.push(on_paper(guest.flight.place)) }
+  spots
+}
+
+// Where the line from a ribbon meets its name, which may not fill its box.
+pub fn end_of_tie(tag: Tag) -> Vector {
+  letters = Area { ..tag.area, half: tag.area.half - Vector { x: 10.0, y: 2.0 } }
+  letters.nearest_to(tag.bearer.position)
 }

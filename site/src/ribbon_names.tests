@@ -1,5 +1,8 @@
+import test_tabs { BrowserTab, css, wait }
 import time { Date }
+import ./helpers { lead_to }
 import ./nights { Night, season }
+import ./player { leave_early, open_page }
 import ./ribbon { path_flown }
 import ./tonight { night_of }
 
@@ -89,4 +92,47 @@ test "all sixteen names of the Fair can be read, wherever their guests arrive an
   }
 
   expect_readable(evening)
+}
+
+test "a name moves aside for a knot" {
+  var evening = season[0].begin()
+  evening.step()
+  usual = place_names(evening)[0].area
+  evening.order(0, :level(:high))
+  lead_to(edit evening, 0, Vector { x: 500.0, y: 14.0 })
+  lead_to(edit evening, 0, Vector { x: 926.0, y: 14.0 })
+  evening.send_on(0)
+  knot = on_paper(evening.guests[0].flight.place)
+  expect usual.distance_to(knot) == 0.0 and place_names(evening)[0].area.distance_to(knot) > 8.0
+}
+
+// Names and their lines are darker than any ribbon's face.
+fn has_ink_between(tab: BrowserTab, from: Vector, to: Vector) -> Bool {
+  scale = tab.bounding_box(css("#ribbons")).width / 960.0
+  List.filled_by(30, i => from.blend(to, F64(i) / 30.0) * scale).any(spot => {
+    color = tab.color_at(css("#ribbons"), spot.x, spot.y)
+    color.r + color.g + color.b < 270
+  })
+}
+
+// The clock starts on 1 March.
+test "the page writes each name in its place, with a line to its ribbon" with test_tabs {
+  set_time_limit(240s)
+  tab = open_page()
+  tab.click("Play First Lanterns")
+  tab.hide()
+  wait(24h * 158)
+  tab.show()
+  leave_early(tab)
+  tab.click("Play The Sky of 2027-08-06")
+  tab.click("Hurry")
+  wait(42s)
+  tab.resize(1400, 900)
+  for tag in place_names(run_out(daily("2027-08-06"))) {
+    tab.hover(css(".book li:nth-child({tag.bearer.id + 1})"))
+    across = Vector { x: 14.0 }
+    expect has_ink_between(tab, tag.area.middle - across, tag.area.middle + across)
+    on_line = end_of_tie(tag).blend(tag.bearer.position, 0.2)
+    expect has_ink_between(tab, on_line, end_of_tie(tag))
+  }
 }

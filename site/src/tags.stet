@@ -1,14 +1,16 @@
-// Where each mount's name goes on the map. A tag is the name, its signs and the bar under them.
-import ./area { Area }
+// Where each mount's name goes, on the map or in the ribbon drawing. On the map, a tag is the name,
+// its signs and the bar under them.
+import ./area { Area, whole_map }
 import ./field
 import ./guest { Guest }
 import ./kinds { Kind }
 import ./vector { Vector, toward }
 
-// A mount in the sky. `reach` is about how far its figure spreads, and `half` is its tag's.
-pub data Bearer { id: Int, position: Vector, reach: F64, half: Vector }
+// A mount's figure. `reach` is about how far that spreads, and `half` is its tag's. `side` is the
+// bearing that the tag goes on, if that's free.
+pub data Bearer { id: Int, position: Vector, reach: F64, half: Vector, side: F64 = 180.0 }
 
-// A tag's slots go round its mount in rings, starting just below it.
+// A tag's slots go round its mount in rings, starting at its side.
 pub data Tag { bearer: Bearer, slot: Int, area: Area }
 
 const slots_in_ring = 12
@@ -37,9 +39,15 @@ pub fn Bearer.new(id: Int, kind: Kind, position: Vector, words_width: F64, zoom:
   }
 }
 
-// Puts each tag near its mount, and where there's room, off the other mounts and what's to be
-// `kept_clear`. One that would have to overlap another is left out, which no real sky comes to.
-pub fn place_tags(bearers: [Bearer], kept_clear: [Area], last_frame: [Tag]) -> List<Tag> {
+// Puts each tag near its mount and inside the `bounds`, and where there's room, off the other
+// mounts and what's to be `kept_clear`. One that would have to overlap another is left out, which
+// no real sky comes to.
+pub fn place_tags(
+  bearers: [Bearer],
+  kept_clear: [Area],
+  last_frame: [Tag],
+  bounds: Area = whole_map,
+) -> List<Tag> {
   claim every later in 0..result.size {
     every earlier in 0..later { not result[earlier].area.overlaps(result[later].area) }
   }
@@ -47,21 +55,21 @@ pub fn place_tags(bearers: [Bearer], kept_clear: [Area], last_frame: [Tag]) -> L
   var tags = List<Tag>()
   for bearer in bearers {
     last_slot = last_frame.first_where(tag => tag.bearer.id == bearer.id)?.slot
-    crowd = Crowd { bearers, tags, kept_clear }
+    crowd = Crowd { bearers, tags, kept_clear, bounds }
     if crowd.best_tag(bearer, last_slot) is some(tag) { tags.push(tag) }
   }
 
   tags
 }
 
-data Crowd { bearers: [Bearer], tags: [Tag], kept_clear: [Area] }
+data Crowd { bearers: [Bearer], tags: [Tag], kept_clear: [Area], bounds: Area }
 
 fn Crowd.best_tag(self, bearer: Bearer, last_slot: Int?) -> Tag? {
   var best: Tag? = none, least = 0.0
   for slot in 0..ring_count * slots_in_ring {
     gap = F64(slot / slots_in_ring) * bearer.half.y * 1.5
     if best is not none and gap >= least { break }
-    tag = tag_in(slot, bearer, gap)
+    tag = @tag_in(slot, bearer, gap)
     if @tags.any(other => other.area.overlaps(tag.area)) { continue }
 
     // A tag that left its slot for any small gain would flicker.
@@ -75,21 +83,21 @@ fn Crowd.best_tag(self, bearer: Bearer, last_slot: Int?) -> Tag? {
   best
 }
 
-fn tag_in(slot: Int, bearer: Bearer, gap: F64) -> Tag {
-  way = way_to(slot)
+fn Crowd.tag_in(self, slot: Int, bearer: Bearer, gap: F64) -> Tag {
+  way = toward(bearer.side + turn_to(slot))
   to_middle = Vector {
     x: (way.x * 1.5).clamp(-1.0, 1.0) * bearer.half.x,
     y: (way.y * 2.0).clamp(-1.0, 1.0) * bearer.half.y,
   }
 
   middle = bearer.position + way * (bearer.reach + gap) + to_middle
-  Tag { bearer, slot, area: Area { middle, half: bearer.half }.kept_on_map() }
+  Tag { bearer, slot, area: Area { middle, half: bearer.half }.kept_inside(@bounds) }
 }
 
-fn way_to(slot: Int) -> Vector { toward(180.0 + 360.0 * F64(slot) / F64(slots_in_ring)) }
+fn turn_to(slot: Int) -> F64 { 360.0 * F64(slot) / F64(slots_in_ring) }
 
 fn Crowd.cost_of(self, tag: Tag) -> F64 {
-  var cost = cost_of_turning * (1.0 - way_to(tag.slot).y)
+  var cost = cost_of_turning * (1.0 - turn_to(tag.slot).to_radians().cos())
   for bearer in @bearers {
     clearance = tag.area.distance_to(bearer.position) / bearer.reach
     if clearance < 0.9 { cost += cost_of_covering * (1.3 - clearance) }

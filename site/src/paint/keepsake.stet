@@ -6,7 +6,8 @@ import ../flight { arriving_from }
 import ../guest { Guest }
 import ../reviews { rating_of, rating_text }
 import ../ribbon { Rib, on_ground, on_paper, path_flown, ribs_along }
-import ../ribbon_names { place_names }
+import ../ribbon_names { end_of_tie, place_names, room_for }
+import ../tags { Tag }
 import ../vector { Vector, toward }
 import ../verdicts { tally_of }
 import ./brushes { Pen, disc, faded, fill, glow, line, placed, polygon, serif, stroke }
@@ -31,7 +32,7 @@ fn Keepsake.opacity_of(self, id: Int) -> F64 {
   if @picked is none or @picked == id { 1.0 } else { 0.12 }
 }
 
-// All the ribbons go down before any name or knot, so that they hide none.
+// All the ribbons go down first, and all the names last, so that nothing hides a name.
 fn paint_flights(pen: Pen, keepsake: Keepsake) {
   guests = keepsake.evening.guests
   for id, guest in guests {
@@ -41,13 +42,32 @@ fn paint_flights(pen: Pen, keepsake: Keepsake) {
   }
 
   tags = place_names(keepsake.evening)
+  for tag in tags {
+    id = tag.bearer.id
+    faded(pen, keepsake.opacity_of(id), () => paint_tie(pen, tag, ink_of(guests, id)))
+  }
+
   for id, guest in guests {
     faded(pen, keepsake.opacity_of(id), () => {
       paint_arrival(pen, guest, ink_of(guests, id))
-      write(pen, guest.booking.name, tags[id].area.middle, "italic 16px", ink_of(guests, id))
       if keepsake.unfurled == 1.0 { paint_mishaps(pen, guest) }
     })
   }
+
+  for tag in tags {
+    id = tag.bearer.id
+    (name, color) = (guests[id].booking.name, ink_of(guests, id))
+    faded(pen, keepsake.opacity_of(id), () => {
+      write(pen, name, tag.area.middle, "italic 16px", color, most_width: room_for(name))
+    })
+  }
+}
+
+// This ties a name to where its ribbon begins, and has a pale edge to show over other ribbons.
+fn paint_tie(pen: Pen, tag: Tag, color: Str) {
+  ends = [end_of_tie(tag), tag.bearer.position]
+  line(pen, ends, paper, 3.4)
+  line(pen, ends, color, 1.2)
 }
 
 // Each kind has its own family of hues, and neighbors within it differ.
@@ -154,13 +174,14 @@ fn paint_captions(pen: Pen, keepsake: Keepsake) {
   write(pen, "diverted", Vector { x: 872.0, y: 754.0 }, "italic 16px", ink)
 }
 
-fn write(pen: Pen, words: Str, at: Vector, font: Str, color: Str) {
+// Words that would be wider than `most_width` are narrowed to fit.
+fn write(pen: Pen, words: Str, at: Vector, font: Str, color: Str, most_width: F64 = field.width) {
   pen.font = "{font} {serif}"
   pen.text_align = :center
   pen.text_baseline = :middle
-  pen.stroke_style = "rgb(245 234 208 / 0.7)"
-  pen.line_width = 3
-  pen.stroke_text(words, at.x, at.y)
+  pen.stroke_style = "rgb(245 234 208 / 0.9)"
+  pen.line_width = 4
+  pen.stroke_text(words, at.x, at.y, max_width: most_width)
   pen.fill_style = color
-  pen.fill_text(words, at.x, at.y)
+  pen.fill_text(words, at.x, at.y, max_width: most_width)
 }

@@ -92,6 +92,8 @@ It's a web page written in Stet, whose pages are experimental. It has been tried
   wake will cost a star, unless that star is already lost.
 - Readings are whole numbers, and one that equals its limit is borne. A tailwind does no harm.
 - A mount feels the roughest swirl that it's in, and never its own. Mounts don't collide.
+- A mount whose path ends at the map's edge may turn round outside it for a few seconds. Its card and
+  the keys still work.
 - A mount that aborts makes for its level and circles, and can be given a new path.
 - A mount is diverted when it tires, even on its approach, when it's sent on, or when the last stall
   is taken. If two land or tire on the same tick, the one that arrived first is settled first.
@@ -118,6 +120,9 @@ It's a web page written in Stet, whose pages are experimental. It has been tried
   Menu are unavailable, and a press that begins then does nothing, however late it ends. Save picture
   and the reviews work at once.
 - A key that closes a dialog does nothing more, however long it's held.
+- While a path is shaped with the keys, a fresh Enter flies it even if one of the panel's buttons has
+  the focus. Space presses the button.
+- Keys go by the character that's typed, and not by their place on the keyboard.
 - The keyboard has no free-hand paths.
 
 ## What's proved

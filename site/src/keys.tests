@@ -15,6 +15,27 @@ test "a mount can be landed with the keyboard alone" {
   expect text_of(tab, "#stalls") == "1 of 3 taken"
 }
 
+test "while a path is shaped, Space presses the button that has the focus, but Enter flies it" {
+  tab = first_lanterns()
+  for key in ["n", "left"] { tab.press(key) }
+  tab.press_in("Slow", "space")
+  expect text_of(tab, ".caption").ends_with("Esc drops it")
+  tab.press_in("Swift", "enter")
+  expect text_of(tab, ".caption") == "" and text_of(tab, ".plan").starts_with("Lands in")
+  expect text_of(tab, ".orders [aria-pressed=true]") == "Middle | Slow"
+}
+
+// The path ends in a corner after about 5.5 seconds, and the horse is outside for the next three.
+test "a mount that turns round outside the map can still be landed with its card and the keys" {
+  tab = first_lanterns()
+  draw(tab, [thistledown, (826.0, 134.0), (946.0, 14.0)])
+  wait(6500ms)
+  expect text_of(tab, ".plan") == "Circling, and needs a path"
+  tab.click("Select Thistledown")
+  for key in ["left", "enter"] { tab.press(key) }
+  expect text_of(tab, ".plan").starts_with("Lands in")
+}
+
 // The spot is 490 units off, which takes the horse 205 ticks.
 test "a horse that's too high to be drawn straight in is offered a way in that lands" {
   set_time_limit(120s)

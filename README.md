@@ -86,7 +86,8 @@ It's a web page written in Stet, whose pages are experimental. It has been tried
   The forecast says that it's too high to land. The keyboard's first offer and the coach's example
   are always long enough.
 - Only an approach can abort. A wake can abort any part of it. A crosswind counts only on the last
-  straight run, from where the pointer last crossed the meadow's edge to its middle.
+  straight run, from where the pointer last crossed the meadow's edge to its middle, or from the
+  mount if the path never leaves the meadow.
 - A wake counts in the review on any drawn path, up to and including the tick that ends it. One
   that's met with no path costs nothing. The forecast of a path that ends in circling says whose
   wake will cost a star, unless that star is already lost.
@@ -133,7 +134,7 @@ panics.
 
 The proofs take four things on trust, which are only tested:
 
-- how a drawn line becomes a path, including whether it ends on the meadow and where its last run
+- how a drawn line becomes a path, including whether a spot is on the meadow and where the last run
   begins
 - how long a path is, and how much of it is left
 - where a tick of flying takes a mount, including its speed, and that it gets to its level
@@ -164,6 +165,8 @@ With those taken as right, this is proved:
   on no other. None of them moves it, or touches another guest.
 - **Approaches.** A new path to the meadow is no approach if it's shorter than twice the mount's
   height. Any other path is taken as it is, including the approach that the mount is already on.
+  A path that ends on the meadow is always either an approach or marked as too high. That the
+  forecast's words follow that mark is only tested.
 - **Orders.** A mount arrives at Middle and Steady. An order sets its level or its pace, and leaves
   the other, its path and its strength alone. No path, call off, abort or passing of time changes
   its orders.
@@ -180,8 +183,9 @@ With those taken as right, this is proved:
   warning just when someone else loses a landing or a star. It names the first who's spoiled, or else
   the first to lose a star, and counts all the rest. Making those forecasts, choosing which two to
   compare, and the words are only tested.
-- **Names.** No name is put in a box that overlaps another's. Telling whether two boxes overlap is
-  only tested, as is that every name gets one. Measuring the words is left to the browser.
+- **Names.** No name is put in a box that overlaps another's, on the map or in the ribbon drawing.
+  Telling whether two boxes overlap is only tested, as is that every name gets one. The browser
+  measures the map's words, and narrows the drawing's if they wouldn't fit their boxes.
 - **Reviews.** A guest remembers the roughest wake that it has met on any drawn path, even one that
   it aborted, and none that it met without a path. If that's over half its limit, it doesn't give
   five stars. A housed guest gives at least two stars, and a diverted one at most two.
@@ -196,6 +200,9 @@ again. Only a bug in the page could try that.
   weakens toward its edge. On generated evenings, each is compared with a plain model at every tick.
 - How a drawn line becomes a route, and how it's flown. Generated approaches, given early or late,
   are flown with no jump, and end in a straight run from where the pointer crossed the edge.
+- That a path that never leaves the meadow is one straight run. Under generated redrawings over the
+  meadow, "Path doesn't end on the meadow" is never said of a path that does, forecasts come true, a
+  last run aborts just when its air is over a limit, and rule 6 holds.
 - That no mount loses more height in a tick than half of what it flies, under generated runs of
   paths, taps, calls off and orders. Under such runs, each height on an approach is also compared
   with a plain model.
@@ -205,6 +212,10 @@ again. Only a bug in the page could try that.
 - How the five evenings end when they're flown straight in with no orders, and that without their
   geese they end as they did before geese put off their glide.
 - That every name finds room on the map, all through the Fair and with its sixteen mounts in heaps.
+- That every name in the ribbon drawing has a box, inside the frame and clear of the other words, on
+  the five evenings, every day from 2027 to 2036, and with sixteen guests in generated heaps. On those
+  evenings and days, each is also near its own ribbon. The saved picture is painted by the same code,
+  and its names aren't read back.
 - That the meadow's edge is green only where the mount won't abort for crosswind, and thick only
   where it won't complain of it. The green stops about a degree short at each end. It goes by the
   path as it's drawn so far, so it can shift as the path grows.
@@ -216,14 +227,15 @@ again. Only a bug in the page could try that.
 - That the side view and a ribbon's shape show a goose's later, steeper slope.
 - The page: mouse, touch and keys, held keys, interrupted drags, screens of several sizes, the change
   of date, each kind's figures and limits on the cards and in the help, sample pixels of the green
-  edge, the wakes, the stalls, a name's sign, a warning and the ribbons, saving, the orders' buttons,
-  how long a warning shows, the place of the selected card and of Pause, and Leave's question. After
-  every event in those tests, the selected mount has to be aloft, and the report may show only once
-  everyone is settled.
+  edge, the wakes, the stalls, a name's sign, a warning, the ribbons and their names, saving, the
+  orders' buttons, how long a warning shows, the place of the selected card and of Pause, each
+  caption's place on fifteen windows from 320 by 568 and 568 by 320 up, Leave's question, keys that
+  are held to close a dialog, and presses in the report's first second. After every event in those
+  tests, the selected mount has to be aloft, and the report may show only once everyone is settled.
 
-These have no test: how a card under the pointer looks, the bar under a name and the line from it to
-its mount, two different warnings showing at once, and that the second half of a double click doesn't
-send a mount on, give an order or confirm Leave.
+These have no test: how a card under the pointer looks, the bar under a name on the map and the line
+from it to its mount, two different warnings showing at once, other keyboard layouts, and that the
+second half of a double click doesn't send a mount on, give an order or confirm Leave.
 
 ## The code
 

@@ -1,6 +1,7 @@
 import ./field
 import ./helpers {
   alone_at, booking, bring_in, calm, east_by, horse_behind_dragon, lead_to, route_through, run_to,
+  run_to_tick,
 }
 import ./kinds { Kind }
 import ./orders { Level, Pace }
@@ -120,7 +121,7 @@ test "every forecast comes true" (first: Plan, second: Plan, third: Plan, wind: 
   outlooks = forecast(evening)
   expect outlooks.size == 3
   for outlook in outlooks {
-    while evening.sky.tick < outlook.ends_at { evening.step() }
+    run_to_tick(edit evening, outlook.ends_at)
     guest = evening.guests[outlook.id]
     expect (outlook.ending == :lands) == guest.is_housed()
     expect (outlook.ending is :aborts(_)) == (guest.aborts.size == 1)
@@ -155,7 +156,7 @@ test "every forecast of a late change of path comes true, and so do its warnings
 
   before = copy evening
   for outlook in forecast(before) {
-    while evening.sky.tick < outlook.ends_at { evening.step() }
+    run_to_tick(edit evening, outlook.ends_at)
     guest = evening.guests[outlook.id]
     expect guest == outlook.guest
 

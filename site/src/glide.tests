@@ -1,19 +1,14 @@
 import ./evening { Evening }
-import ./helpers { alone_at, booking, bring_in, calm, east_by, run_to }
+import ./helpers {
+  alone_at, booking, bring_in, brought_in, east_by, height_of, lone, run_to, with_order,
+}
 import ./kinds { Kind }
 import ./orders { Level, Pace }
 import ./reviews { stars_from }
 import ./wind { Weather }
 
 // It arrived from due east at second 0, and has just been drawn straight in at second 1.
-fn drawn_in(kind: Kind) -> Evening {
-  var evening = Evening([booking(kind, 0, 90.0)], calm, 1)
-  run_to(edit evening, 1)
-  bring_in(edit evening, 0)
-  evening
-}
-
-fn height_of(evening: Evening) -> F64 { evening.guests[0].flight.place.height }
+fn on_approach(kind: Kind) -> Evening { brought_in(lone(kind, 1), 0) }
 
 fn left_to_fly(evening: Evening) -> F64 {
   flight = evening.guests[0].flight
@@ -29,7 +24,7 @@ fn height_with(edit evening: Evening, to_go: F64) -> F64 {
 }
 
 test "a horse or a dragon glides down over the last 300" {
-  var evening = drawn_in(each(Kind.horse, Kind.dragon))
+  var evening = on_approach(each(Kind.horse, Kind.dragon))
   expect height_with(edit evening, 302.0) == 100.0
   expect height_with(edit evening, 250.0).is_near(83.0, 1.5)
   expect height_with(edit evening, 150.0).is_near(50.0, 1.5)
@@ -37,7 +32,7 @@ test "a horse or a dragon glides down over the last 300" {
 
 // As for the others, its glide starts on the first tick that begins inside that, here at 208.6.
 test "a goose holds its height until 210 to go, and is housed no later for it" {
-  var evening = drawn_in(:goose)
+  var evening = on_approach(:goose)
   expect [250.0, 210.0].map(to_go => height_with(edit evening, to_go)) == [100.0, 100.0]
   expect height_with(edit evening, 207.0) < 100.0
   expect height_with(edit evening, 105.0).is_near(50.0, 1.5)
@@ -46,7 +41,7 @@ test "a goose holds its height until 210 to go, and is housed no later for it" {
 }
 
 test "a Low goose glides from 60" {
-  var evening = drawn_in(:goose)
+  var evening = on_approach(:goose)
   evening.order(0, :level(:low))
   expect height_with(edit evening, 250.0) == 60.0
   expect height_with(edit evening, 105.0).is_near(30.0, 1.5)
@@ -64,13 +59,8 @@ fn heights_to_ground(take evening: Evening) -> List<F64> {
   heights
 }
 
-fn ordered(take evening: Evening, level: Level) -> Evening {
-  evening.order(0, :level(level))
-  evening
-}
-
 test "a goose heeds an order of level with 280 to go" {
-  var evening = drawn_in(:goose)
+  var evening = on_approach(:goose)
   expect height_with(edit evening, 280.0) == 100.0
   evening.order(0, :level(:low))
   expect height_with(edit evening, 210.0).is_near(77.0, 1.5)
@@ -78,9 +68,9 @@ test "a goose heeds an order of level with 280 to go" {
 }
 
 test "a goose ignores an order of level with 180 to go" {
-  var evening = drawn_in(:goose)
+  var evening = on_approach(:goose)
   _ = height_with(edit evening, 180.0)
-  expect heights_to_ground(ordered(evening, each(Level.low, Level.high)))
+  expect heights_to_ground(with_order(evening, 0, :level(each(Level.low, Level.high))))
     == heights_to_ground(evening)
 }
 
@@ -95,7 +85,7 @@ test "a Low goose that's drawn in from 150 out glides at once" {
 }
 
 test "a High goose starts its glide with 280 to go, and no order takes it off that slope" {
-  var evening = ordered(drawn_in(:goose), :high)
+  var evening = with_order(on_approach(:goose), 0, :level(:high))
   expect height_with(edit evening, 282.0) == 140.0
   expect height_with(edit evening, 278.0) < 140.0
   evening.order(0, :level(Level.all[each(0..3)]))
@@ -110,7 +100,7 @@ test "a High goose starts its glide with 280 to go, and no order takes it off th
 
 // It climbs 2 for each 3 that it flies, so it's at 114 with 229 to go.
 test "a goose that's ordered High with 250 to go climbs only while it can still glide down" {
-  var evening = drawn_in(:goose)
+  var evening = on_approach(:goose)
   _ = height_with(edit evening, 250.0)
   evening.order(0, :level(:high))
   expect (heights_to_ground(evening).max() else 0.0).is_near(114.0, 1.0)

@@ -1,8 +1,10 @@
 import ./evening { Evening }
 import ./field
 import ./forecast { forecast }
-import ./guest { Booking, Guest }
-import ./helpers { booking, bring_in, calm, route_through, run_to }
+import ./guest { Guest }
+import ./helpers {
+  booking, bring_in, brought_in, calm, played_out, route_through, run_to, with_order,
+}
 import ./kinds { Kind }
 import ./nights { season }
 import ./orders { Level, Order, Pace }
@@ -14,23 +16,8 @@ fn prospects_of(evening: Evening) -> Prospects {
   prospects_in(forecast(evening), evening.guests.size)
 }
 
-fn warning(before: Evening, after: Evening, mover: Int) -> Text? {
+fn warning_between(before: Evening, after: Evening, mover: Int) -> Text? {
   warning_of(try harm_between(prospects_of(before), prospects_of(after), mover), after.guests)
-}
-
-fn drawn_in(take evening: Evening, id: Int) -> Evening {
-  bring_in(edit evening, id)
-  evening
-}
-
-fn ordered(take evening: Evening, id: Int, order: Order) -> Evening {
-  evening.order(id, order)
-  evening
-}
-
-fn played_out(take evening: Evening) -> List<Guest> {
-  while not evening.is_over() { evening.step() }
-  evening.guests
 }
 
 // It's second 1, and the guest from the east has just been drawn straight in.
@@ -38,40 +25,41 @@ fn head_on(name: Str, from_east: Kind, from_west: Kind, stalls: Size = 2) -> Eve
   var evening =
     Evening([booking(from_east, 0, 90.0, name: name), booking(from_west, 0, 270.0)], calm, stalls)
   run_to(edit evening, 1)
-  drawn_in(evening, 0)
+  brought_in(evening, 0)
 }
 
 test "a dragon's path spoils Puddle's landing, though the dragon itself lands" {
   before = head_on("Puddle", :goose, :dragon)
-  after = drawn_in(before, 1)
-  expect warning(before, after, 1) == "Spoils Puddle's landing"
-  [puddle, dragon] = played_out(after) else panic("there are two")
+  after = brought_in(before, 1)
+  expect warning_between(before, after, 1) == "Spoils Puddle's landing"
+  [puddle, dragon] = played_out(after).guests else panic("there are two")
   expect dragon.is_housed()
   expect puddle.aborts.map(abort => (abort.tick, abort.air.wake)) == [(248, 20)]
 }
 
 test "a Slow dragon hurts nobody, until it's ordered back to Steady" {
-  before = ordered(head_on("Puddle", :goose, :dragon), 1, :pace(:slow))
-  after = drawn_in(before, 1)
-  expect warning(before, after, 1) is none
-  expect played_out(after).map(guest => (guest.settled_at, stars_from(guest)))
+  before = with_order(head_on("Puddle", :goose, :dragon), 1, :pace(:slow))
+  after = brought_in(before, 1)
+  expect warning_between(before, after, 1) is none
+  expect played_out(after).guests.map(guest => (guest.settled_at, stars_from(guest)))
     == [(260, 5), (291, 5)]
-  expect warning(after, ordered(after, 1, :pace(:steady)), 1) == "Spoils Puddle's landing"
+  expect warning_between(after, with_order(after, 1, :pace(:steady)), 1)
+    == "Spoils Puddle's landing"
 }
 
 test "a horse's path costs Old Cinder a star" {
   before = head_on("Old Cinder", :dragon, :horse)
-  after = drawn_in(before, 1)
-  expect warning(before, after, 1) == "Costs Old Cinder a star"
-  guests = played_out(after)
+  after = brought_in(before, 1)
+  expect warning_between(before, after, 1) == "Costs Old Cinder a star"
+  guests = played_out(after).guests
   expect guests.map(stars_from) == [4, 5] and guests[0].roughest.wake == 39
 }
 
 test "taking the last stall spoils a landing too" {
-  before = ordered(head_on("Puddle", :goose, :goose, stalls: 1), 1, :pace(:swift))
-  after = drawn_in(before, 1)
-  expect warning(before, after, 1) == "Spoils Puddle's landing"
-  expect played_out(after)[0].status == :diverted(:no_room)
+  before = with_order(head_on("Puddle", :goose, :goose, stalls: 1), 1, :pace(:swift))
+  after = brought_in(before, 1)
+  expect warning_between(before, after, 1) == "Spoils Puddle's landing"
+  expect played_out(after).guests[0].status == :diverted(:no_room)
 }
 
 // Each digit is the stars that a guest will land with, and a dash is no landing. Ann is the mover.
@@ -136,7 +124,7 @@ test "every warning comes true, and nobody is hurt without one" (
     }
   }
 
-  (was, now) = (played_out(before), played_out(after))
+  (was, now) = (played_out(before).guests, played_out(after).guests)
   landers = [0, 1, 2].filter(id => id != moved and was[id].is_housed())
   spoiled = landers.filter(id => not now[id].is_housed())
   poorer = landers.filter(

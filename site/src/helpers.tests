@@ -1,8 +1,10 @@
+// What the tests of the rules share. Those of the page have player.tests.
+import time { Date }
 import ./evening { Evening }
 import ./field
 import ./guest { Booking }
 import ./kinds { Kind }
-import ./orders { Level }
+import ./orders { Level, Order }
 import ./route { Route, Sketch }
 import ./ticks
 import ./vector { Vector }
@@ -14,8 +16,24 @@ pub fn booking(kind: Kind, second: Size, bearing: F64, name: Str = "Guest") -> B
   Booking { name, kind, due: second * ticks.per_second, bearing }
 }
 
+pub fn date_of(text: Str) -> Date { Date.parse(text) else panic("that's a date") }
+
+pub fn run_to_tick(edit evening: Evening, tick: Int) {
+  while evening.sky.tick < tick { evening.step() }
+}
+
 pub fn run_to(edit evening: Evening, second: Int) {
-  while evening.sky.tick < second * ticks.per_second { evening.step() }
+  run_to_tick(edit evening, second * ticks.per_second)
+}
+
+pub fn played_out(take evening: Evening) -> Evening {
+  while not evening.is_over() { evening.step() }
+  evening
+}
+
+pub fn with_order(take evening: Evening, id: Int, order: Order) -> Evening {
+  evening.order(id, order)
+  evening
 }
 
 pub fn route_through(evening: Evening, id: Int, corners: [Vector]) -> Route {
@@ -30,7 +48,22 @@ pub fn bring_in(edit evening: Evening, id: Int) {
   evening.assign(id, route_through(evening, id, [field.meadow]))
 }
 
+pub fn brought_in(take evening: Evening, id: Int) -> Evening {
+  bring_in(edit evening, id)
+  evening
+}
+
 pub fn east_by(distance: F64) -> Vector { field.meadow + Vector { x: distance } }
+
+// A lone mount arrived from due east at second 0, and has had no path since.
+pub fn lone(kind: Kind, second: Int, weather: Weather = calm) -> Evening {
+  var evening = Evening([booking(kind, 0, 90.0)], weather, 1)
+  run_to(edit evening, second)
+  evening
+}
+
+// The first guest's.
+pub fn height_of(evening: Evening) -> F64 { evening.guests[0].flight.place.height }
 
 // Waits for a guest to appear, leads it straight to a spot, and stops as it gets there.
 pub fn lead_to(edit evening: Evening, id: Int, spot: Vector) {

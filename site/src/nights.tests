@@ -1,6 +1,6 @@
 import random
-import time { Date }
 import ./forecast { forecast }
+import ./helpers { date_of }
 import ./reviews { rating_of, stars_from }
 import ./sweep { Sweep, along_wind }
 import ./tonight { night_of }
@@ -106,8 +106,6 @@ fn winning_go(night: Night, first: Int = 0) -> Int? {
 fn can_be_filled(night: Night) -> Bool {
   played_carefully(night).stalls_taken == night.stalls or winning_go(night) is not none
 }
-
-fn date_of(text: Str) -> Date { Date.parse(text) else panic("that's a date") }
 
 // With a hundred goes, even an evening that's far too hard for a person can be won.
 test "a daily evening from each month can be filled, and all but one at the first go" {

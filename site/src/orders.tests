@@ -1,18 +1,11 @@
 import ./evening { Evening }
 import ./field
-import ./helpers { alone_at, booking, bring_in, calm, east_by, route_through, run_to }
-import ./kinds { Kind }
+import ./helpers {
+  alone_at, booking, bring_in, calm, east_by, height_of, lone, route_through, run_to,
+}
 import ./reviews { complaints_of, stars_from }
 import ./route { Route }
 import ./wind { Weather }
-
-fn lone(kind: Kind, second: Int, weather: Weather = calm) -> Evening {
-  var evening = Evening([booking(kind, 0, 90.0)], weather, 1)
-  run_to(edit evening, second)
-  evening
-}
-
-fn height_of(evening: Evening) -> F64 { evening.guests[0].flight.place.height }
 
 fn heights_at(edit evening: Evening, seconds: [Int]) -> List<Text> {
   seconds.map(second => {

@@ -3,7 +3,7 @@ import test_tabs { BrowserTab, css, wait }
 import ./evening { Evening }
 import ./field
 import ./forecast { forecast }
-import ./helpers { booking, east_by, route_through, run_to }
+import ./helpers { booking, east_by, route_through, run_to, run_to_tick }
 import ./kinds { Kind }
 import ./nights { season }
 import ./orders { Level, Pace }
@@ -19,10 +19,6 @@ import ./wind { Weather }
 
 const too_high = "Too high to land: draw a longer way in"
 const north = Vector { x: 480.0, y: 190.0 }
-
-fn run_to_tick(edit evening: Evening, tick: Int) {
-  while evening.sky.tick < tick { evening.step() }
-}
 
 // Thistledown is drawn through the corners one second into First Lanterns, and flies on to a tick.
 fn lanterns_at(tick: Int, corners: [Vector]) -> Evening {

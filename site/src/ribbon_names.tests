@@ -1,49 +1,26 @@
 import test_tabs { BrowserTab, css, wait }
-import time { Date }
-import ./helpers { lead_to }
-import ./nights { Night, season }
+import ./boxes { edges_of, expect_apart_within }
+import ./helpers { date_of, lead_to, played_out }
+import ./nights { season }
 import ./player { leave_early, open_page }
 import ./ribbon { path_flown }
 import ./tonight { night_of }
 
-fn daily(date: Str) -> Night { night_of(Date.parse(date) else panic("that's a date")) }
-
-fn run_out(night: Night) -> Evening {
-  var evening = night.begin()
-  while not evening.is_over() { evening.step() }
-  evening
-}
-
-// Its left, top, right and bottom.
-type Edges = (F64, F64, F64, F64)
-
-fn edges_of(tag: Tag) -> Edges {
-  (near, far) = (tag.area.middle - tag.area.half, tag.area.middle + tag.area.half)
-  (near.x, near.y, far.x, far.y)
-}
-
-fn are_apart(a: Edges, b: Edges) -> Bool {
-  max(max(a.0 - b.2, b.0 - a.2), max(a.1 - b.3, b.1 - a.3)) > -0.001
-}
-
 // The frame's inner line is 24 from the paper's edge. The title and the tally end at 110, and the
 // words at the foot begin at 744.
-fn expect_readable(evening: Evening) {
+fn expect_readable_in_drawing(evening: Evening) {
   tags = place_names(evening)
   expect tags.map(tag => tag.bearer.id) == List.filled_by(evening.guests.size, id => id)
+  expect_apart_within(tags, (24.0, 110.0, 936.0, 744.0))
   for id, tag in tags {
-    name = evening.guests[id].booking.name
     (left, top, right, bottom) = edges_of(tag)
-    expect right - left > 8.0 * F64(name.size) and bottom - top > 17.0
-    expect (name, left > 24.0 and top > 110.0 and right < 936.0 and bottom < 744.0) == (name, true)
-    under = tags[..id].filter(other => not are_apart(edges_of(other), edges_of(tag)))
-    expect (name, under.map(other => evening.guests[other.bearer.id].booking.name)) == (name, [])
+    expect right - left > 8.0 * F64(evening.guests[id].booking.name.size) and bottom - top > 17.0
   }
 }
 
 test "all twelve names can be read on days when guests arrive close together" {
   day = each("08-06", "01-27", "09-04", "09-05", "10-06", "10-10")
-  expect_readable(run_out(daily("2027-{day}")))
+  expect_readable_in_drawing(played_out(night_of(date_of("2027-{day}")).begin()))
 }
 
 // Each name is near where its own ribbon begins, and leaves every mount's outline in sight.
@@ -57,18 +34,18 @@ fn expect_by_own_ribbons(evening: Evening) {
 }
 
 test "every name can be read beside its ribbon on the five evenings" {
-  evening = run_out(season[each(0..season.size)])
-  expect_readable(evening)
+  evening = played_out(season[each(0..season.size)].begin())
+  expect_readable_in_drawing(evening)
   expect_by_own_ribbons(evening)
 }
 
 // These aren't flown, since only the knots depend on that.
 test "every name can be read beside its ribbon on every day for ten years" {
   set_time_limit(120s)
-  first = Date.parse("{each(2027..2037)}-01-01") else panic("that's a date")
+  first = date_of("{each(2027..2037)}-01-01")
   for days in 0..366 {
     evening = night_of(first.plus_days(days) else panic("that's a date")).begin()
-    expect_readable(evening)
+    expect_readable_in_drawing(evening)
     expect_by_own_ribbons(evening)
   }
 }
@@ -91,7 +68,7 @@ test "all sixteen names of the Fair can be read, wherever their guests arrive an
     evening.send_on(id)
   }
 
-  expect_readable(evening)
+  expect_readable_in_drawing(evening)
 }
 
 test "a name moves aside for a knot" {
@@ -128,7 +105,7 @@ test "the page writes each name in its place, with a line to its ribbon" with te
   tab.click("Hurry")
   wait(42s)
   tab.resize(1400, 900)
-  for tag in place_names(run_out(daily("2027-08-06"))) {
+  for tag in place_names(played_out(night_of(date_of("2027-08-06")).begin())) {
     tab.hover(css(".book li:nth-child({tag.bearer.id + 1})"))
     across = Vector { x: 14.0 }
     expect has_ink_between(tab, tag.area.middle - across, tag.area.middle + across)

@@ -1,3 +1,4 @@
+import ./boxes { expect_apart_within }
 import ./evening { Evening }
 import ./helpers { booking, run_to }
 import ./nights { season }
@@ -18,25 +19,11 @@ fn bearers_in(evening: Evening, zoom: F64) -> List<Bearer> {
   bearers
 }
 
-fn corners_of(tag: Tag) -> (Vector, Vector) {
-  (tag.area.middle - tag.area.half, tag.area.middle + tag.area.half)
-}
-
 // Every mount has its tag, whole and on the map, and each is clear of the others.
-fn expect_readable(tags: [Tag], bearers: [Bearer]) {
+fn expect_readable_on_map(tags: [Tag], bearers: [Bearer]) {
   expect tags.map(tag => tag.bearer) == bearers
-  for i, tag in tags {
-    (near, far) = corners_of(tag)
-    expect tag.area.half == tag.bearer.half
-    expect near.x > -0.001 and near.y > -0.001 and far.x < 960.001 and far.y < 800.001
-    for (other_near, other_far) in tags[..i].map(corners_of) {
-      gap = max(
-        max(other_near.x - far.x, near.x - other_far.x),
-        max(other_near.y - far.y, near.y - other_far.y),
-      )
-      expect gap > -0.001
-    }
-  }
+  expect tags.all(tag => tag.area.half == tag.bearer.half)
+  expect_apart_within(tags, (-0.001, -0.001, 960.001, 800.001))
 }
 
 test "a name has a sign for any order but Middle and Steady" {
@@ -61,7 +48,7 @@ test "forty seconds into the Fair, the thirteen names are apart, near their moun
   bearers = bearers_in(evening, zoom)
   tags = place_tags(bearers, [over_meadow], [])
   expect tags.size == 13
-  expect_readable(tags, bearers)
+  expect_readable_on_map(tags, bearers)
   expect tags.all(tag => tag.area.distance_to(tag.bearer.position) < 75.0 * zoom)
   expect place_tags(bearers, [over_meadow], tags) == tags
 }
@@ -78,7 +65,7 @@ test "all through the Fair, the names are apart even with signs, and they seldom
 
     bearers = bearers_in(evening, zoom)
     next = place_tags(bearers, [over_meadow], tags)
-    expect_readable(next, bearers)
+    expect_readable_on_map(next, bearers)
     shown += next.size
     intruding += next.count(tag => over_meadow.overlaps(tag.area))
     jumps += next.count(
@@ -107,7 +94,7 @@ test "all sixteen names of the Fair find room, wherever their mounts are heaped"
     bearers.push(Bearer(id, guest.booking.kind, position, width, 2.1))
   }
 
-  expect_readable(place_tags(bearers, [over_meadow], []), bearers)
+  expect_readable_on_map(place_tags(bearers, [over_meadow], []), bearers)
 }
 
 test "a lone name is just below its mount, unless that's to be kept clear" {

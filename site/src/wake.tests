@@ -1,6 +1,6 @@
+import ./helpers { calm }
 import ./vector { toward }
 
-const calm = Weather { from: 0.0, knots: 0.0 }
 const westerly = Weather { from: 270.0, knots: 10.0 }
 
 fn place(x: F64, y: F64, height: F64) -> Place { Place { position: Vector { x, y }, height } }

@@ -174,3 +174,33 @@ test "a second finger can give an order while the first draws" {
   tab.finger_up(finger: 2)
   expect text_of(tab, ".plan") == "Lands in 17 s ★★★★★" and tab.count(css("#sky.dragging")) == 1
 }
+
+fn plan_of(tab: BrowserTab) -> Text { text_of(tab, ".mount:first-child .plan") }
+
+test "a last run can be drawn again" {
+  set_time_limit(120s)
+  tab = first_lanterns()
+  draw(tab, [thistledown, east_of_meadow, meadow])
+  wait(11500ms)
+  sketch(tab, [(526.0, 390.0), meadow])
+  expect plan_of(tab) == "Lands in 1 s ★★★★★"
+  move_to(tab, (700.0, 390.0))
+  expect plan_of(tab) == "Path doesn't end on the meadow"
+  tab.press("escape")
+  tab.pointer_up()
+
+  draw(tab, [(526.0, 390.0), (500.0, 420.0), (470.0, 380.0)])
+  wait(1s)
+  expect text_of(tab, "#stalls") == "1 of 3 taken"
+}
+
+test "a tap after an abort gives no path, and a drag gives a last run" {
+  set_time_limit(120s)
+  tab = first_lanterns()
+  draw(tab, [thistledown, north_of_meadow, meadow])
+  wait(12s)
+  draw(tab, [(480.0, 338.0)])
+  expect plan_of(tab) == "Aborted: crosswind 8 kn, limit 7" and tab.count(css(".selected")) == 1
+  draw(tab, [(480.0, 338.0), meadow])
+  expect plan_of(tab) == "Will abort: crosswind 8 kn, limit 7"
+}

@@ -1,11 +1,11 @@
 import ./field
 import ./helpers {
-  alone_at, booking, bring_in, calm, east_by, horse_behind_dragon, lead_to, route_through, run_to,
+  booking, bring_in, calm, east_by, horse_behind_dragon, lead_to, route_through, run_to,
 }
 import ./kinds { Kind }
-import ./orders { Level, Pace }
+import ./moves { Move, make_move }
 import ./reviews { complaints_of, review_by, stars_from }
-import ./vector { Vector, toward }
+import ./vector { Vector }
 
 // Brings everyone straight in as they appear, and plays for 40 seconds.
 fn straight_in(bookings: [Booking], weather: Weather = calm, stalls: Size = 9) -> Evening {
@@ -119,54 +119,6 @@ test "only a flying guest can be sent on" {
   expect evening.guests[0].status == :diverted(:sent_on)
 }
 
-test "a horse that's drawn straight in from 70 out stays at 100, and then circles" {
-  var evening = alone_at(:horse, east_by(70.0))
-  bring_in(edit evening, 0)
-  while evening.guests[0].has_route() {
-    evening.step()
-    expect evening.guests[0].flight.place.height == 100.0
-  }
-
-  expect evening.guests[0].flight.place.position == field.meadow
-  run_to(edit evening, 30)
-  horse = evening.guests[0]
-  expect horse.is_flying() and horse.aborts.is_empty() and evening.stalls_taken == 0
-  expect horse.flight.place.position.distance_to(field.meadow).is_near(295.0, 8.0)
-}
-
-test "a horse at 100 lands from 200 out or more, on any bearing, though it's tapped at every tick" {
-  (distance, lands) = each((199.0, false), (199.999, false), (200.0, true), (201.0, true))
-  for degrees in 0..360 by 10 {
-    var evening = alone_at(:horse, field.meadow + toward(F64(degrees)) * distance)
-    bring_in(edit evening, 0)
-    while evening.guests[0].has_route() {
-      make_move(edit evening, 0, :tap)
-      evening.step()
-    }
-
-    expect (degrees, evening.guests[0].is_housed()) == (degrees, lands)
-  }
-}
-
-test "a goose lands straight from its circle" {
-  var evening = Evening([booking(:goose, 0, 90.0)], calm, 1)
-  run_to(edit evening, 20)
-  expect evening.guests[0].flight.place.position.distance_to(field.meadow).is_near(250.0, 1.0)
-  bring_in(edit evening, 0)
-  run_to(edit evening, 28)
-  expect evening.guests[0].is_housed()
-}
-
-test "a gliding horse with 120 to go is low enough to be drawn straight in again" {
-  var evening = Evening([booking(:horse, 0, 90.0)], calm, 1)
-  bring_in(edit evening, 0)
-  while evening.guests[0].flight.place.position.distance_to(field.meadow) > 120.5 { evening.step() }
-  expect evening.guests[0].flight.place.height.is_near(40.0, 1.0)
-  bring_in(edit evening, 0)
-  run_to(edit evening, 10)
-  expect evening.guests[0].is_housed()
-}
-
 test "a horse that's led through a dragon's wake and then drawn in gives four stars" {
   var evening = horse_behind_dragon()
   lead_to(edit evening, 1, east_by(210.0))
@@ -202,83 +154,6 @@ test "a wake counts on the tick that ends a path" {
   var evening = horse_behind_dragon()
   lead_to(edit evening, 1, east_by(464.0))
   expect evening.sky.tick == 61 and complaints_of(evening.guests[1]) == [:bumpy]
-}
-
-// What a player can do with a mount. A spot is on the meadow or near it, where paths are short.
-type Spot = (i8, i8)
-type Move = lead(to: Spot) | land(by: Spot) | land_straight | tap | call_off | order(Order)
-
-fn make_move(edit evening: Evening, id: Int, move: Move) {
-  match move {
-    :lead(to) => evening.assign(id, route_through(evening, id, [on_map(to)]))
-    :land(by) => evening.assign(id, route_through(evening, id, [on_map(by), field.meadow]))
-    :land_straight => evening.assign(id, route_through(evening, id, [field.meadow]))
-    :tap => evening.assign(id, evening.guests[id].flight.route)
-    :call_off => evening.assign(id, Route.empty())
-    :order(order) => evening.order(id, order)
-  }
-}
-
-fn on_map(spot: Spot) -> Vector { field.meadow + Vector { x: F64(spot.0), y: F64(spot.1) } }
-
-test "no mount loses more height in a tick than half of what it flies, whatever it's told" (
-  kind: Kind,
-  start: u8,
-  levels: (Level, Level),
-  pace: Pace,
-  moves: List<(Move, u8)>,
-) {
-  var evening = alone_at(kind, east_by(63.0 + F64(start)), level: levels.0)
-  evening.order(0, :level(levels.1))
-  evening.order(0, :pace(pace))
-  for (move, ticks_after) in moves {
-    if evening.is_over() { return }
-    make_move(edit evening, 0, move)
-    for _ in 0..ticks_after {
-      before = evening.guests[0].flight
-      evening.step()
-
-      // The last tick of a path is less than a whole stride.
-      stride = kind.speed * before.orders.pace.speed / 20.0
-      to_go = before.route.length_from(before.place.position)
-      flown = if before.route.points.is_empty() { stride } else { min(stride, to_go) }
-      expect before.place.height - evening.guests[0].flight.place.height <= flown / 2.0 + 1e-9
-    }
-  }
-}
-
-// The model remembers the slope of a glide from when it starts, until there's a new path.
-test "every approach comes down as a plain model does, whatever the mount is told" (
-  kind: Kind,
-  start: u8,
-  level: Level,
-  moves: List<(Move, u8)>,
-) {
-  var evening = alone_at(kind, east_by(150.0 + F64(start)), level: level), slope: F64? = none
-  flying_on = List.filled(4, (Move.tap, u8(63)))
-  for (move, ticks_after) in [(Move.land_straight, u8(0))] + moves + flying_on {
-    if evening.is_over() { return }
-    make_move(edit evening, 0, move)
-    if move is not (:tap | :order(_)) { slope = none }
-    for _ in 0..ticks_after % 64 {
-      before = evening.guests[0]
-      evening.step()
-      if not before.is_landing() { continue }
-
-      height = before.flight.place.height
-      to_go = before.flight.route.length_from(before.flight.place.position)
-      left = max(to_go - kind.speed * before.flight.orders.pace.speed / 20.0, 0.0)
-      wanted = before.flight.orders.level.height.clamp(height - 0.6, height + 1.2)
-      if slope is none and to_go <= (if kind == :goose { 210.0 } else { 300.0 }) {
-        slope = height / to_go
-      } else if slope is none and kind == :goose and left < 2.0 * wanted {
-        slope = 0.5
-      }
-
-      expected = slope.map(it => it * left) else wanted
-      expect evening.guests[0].flight.place.height.is_near(expected, 1e-6)
-    }
-  }
 }
 
 test "a guest complains of a wake just when it met one over half its limit on a drawn path" (

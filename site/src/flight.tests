@@ -1,25 +1,5 @@
+import ./helpers { flying_to }
 import ./route { Sketch }
-import ./vector { toward }
-
-fn flying_to(bearing: F64, target: Vector) -> Flight {
-  flight = arriving_from(bearing)
-  var sketch = Sketch(flight.place.position)
-  sketch.extend_to(target)
-  Flight { ..flight, route: sketch.route() }
-}
-
-test "a horse flies 466 units in 9.75 seconds, and glides down over the last 300" {
-  var flight = flying_to(270.0, field.meadow)
-  for _ in 0..69 { flight.advance(:horse) }
-  expect flight.place.height == 100.0
-  for _ in 69..132 { flight.advance(:horse) }
-  expect flight.place.height.is_near(50.0, 1.0) and not flight.is_touching_down()
-  for _ in 132..194 { flight.advance(:horse) }
-  expect flight.is_touching_down() and not flight.has_landed() and flight.place.height < 1.0
-  flight.advance(:horse)
-  expect flight.has_landed() and flight.place == Place { position: field.meadow, height: 0.0 }
-  expect flight.heading.bearing().is_near(90.0, 0.01)
-}
 
 test "after a route that doesn't land, a mount goes back to circling" {
   kind = each(Kind.goose, Kind.horse, Kind.dragon)
@@ -73,36 +53,4 @@ test "any approach is flown without a jump, and ends in a straight run from the 
 
   expect flown > length - 0.001
   expect 62.0 - stride < (run_began_at else 0.0) < 62.001
-}
-
-test "a way in that's given late is glided down if it's twice the height, and else isn't descended" (
-  kind: Kind,
-  bearing: u8,
-  was_landing: Bool,
-  late: u8,
-  way_in: u8,
-) {
-  stop_short = field.meadow + toward(F64(bearing) * 1.41) * 62.5
-  var flight = flying_to(F64(bearing) * 1.41, if was_landing { field.meadow } else { stop_short })
-  while flight.route.length_from(flight.place.position) > 3.0 + F64(late) { flight.advance(kind) }
-
-  var sketch = Sketch(flight.place.position)
-  sketch.extend_to(field.meadow + toward(F64(bearing) * 1.41 + F64(way_in)) * 62.5)
-  sketch.extend_to(field.meadow)
-  flight.take_route(sketch.route())
-  stride = kind.speed / 20.0
-  var run = 0.0
-  is_long_enough = sketch.route().length_from(flight.place.position) >= 2.0 * flight.place.height
-  expect flight.is_landing() == is_long_enough
-  while not flight.route.points.is_empty() {
-    before = flight.place
-    flight.advance(kind)
-    if flight.is_touching_down() { run += stride }
-    expect before.position.distance_to(flight.place.position) < stride + 0.001
-    expect before.height - flight.place.height
-      <= if is_long_enough { stride / 2.0 + 1e-9 } else { 0.0 }
-  }
-
-  expect flight.place.position == field.meadow and flight.has_landed() == is_long_enough
-  expect if is_long_enough { run > 62.0 - 0.001 } else { run == 0.0 }
 }

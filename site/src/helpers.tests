@@ -2,6 +2,7 @@
 import time { Date }
 import ./evening { Evening }
 import ./field
+import ./flight { Flight, arriving_from }
 import ./guest { Booking }
 import ./kinds { Kind }
 import ./orders { Level, Order }
@@ -51,6 +52,15 @@ pub fn bring_in(edit evening: Evening, id: Int) {
 pub fn brought_in(take evening: Evening, id: Int) -> Evening {
   bring_in(edit evening, id)
   evening
+}
+
+// A mount has just appeared on a bearing, and been sent straight to a spot.
+pub fn flying_to(bearing: F64, target: Vector) -> Flight {
+  var flight = arriving_from(bearing)
+  var sketch = Sketch(flight.place.position)
+  sketch.extend_to(target)
+  flight.take_route(sketch.route())
+  flight
 }
 
 pub fn east_by(distance: F64) -> Vector { field.meadow + Vector { x: distance } }

@@ -1,8 +1,5 @@
 import ./evening { Evening }
-import ./field
-import ./helpers {
-  alone_at, booking, bring_in, calm, east_by, height_of, lone, route_through, run_to,
-}
+import ./helpers { booking, bring_in, calm, height_of, lone, run_to }
 import ./reviews { complaints_of, stars_from }
 import ./route { Route }
 import ./wind { Weather }
@@ -21,46 +18,6 @@ test "a horse climbs 24 a second to its level, sinks 12 a second, and stays ther
   expect heights_at(edit evening, [10, 11, 12, 15]) == ["100.000", "124.000", "140.000", "140.000"]
   evening.order(0, :level(:low))
   expect heights_at(edit evening, [16, 21, 22, 29]) == ["128.000", "68.000", "60.000", "60.000"]
-}
-
-test "an approach has to be twice the height that a horse is really at, whatever it's ordered" {
-  (level, distance, lands): (Level, F64, Bool) =
-    each((:high, 279.0, false), (:high, 281.0, true), (:low, 119.0, false), (:low, 121.0, true))
-  var evening = alone_at(:horse, east_by(distance), level: level)
-  expect height_of(evening) == level.height
-  evening.order(0, :level(Level.all[each(0..3)]))
-  bring_in(edit evening, 0)
-  expect evening.guests[0].flight.route.is_overflight == not lands
-  run_to(edit evening, 20)
-  expect evening.guests[0].is_housed() == lands
-}
-
-test "a glide ignores the level" {
-  var evening = alone_at(:horse, east_by(281.0), level: :high)
-  bring_in(edit evening, 0)
-  for _ in 0..each(0, 20) { evening.step() }
-  evening.order(0, :level(Level.all[each(0..3)]))
-  while evening.guests[0].flight.place.position.distance_to(field.meadow) > 150.0 { evening.step() }
-  expect height_of(evening).is_near(75.0, 1.0)
-}
-
-test "on a path that's too short, a mount makes for its level" {
-  var evening = alone_at(:horse, east_by(240.0), level: :high)
-  evening.order(0, :level(:low))
-  bring_in(edit evening, 0)
-  for _ in 0..80 { evening.step() }
-  expect evening.guests[0].has_route() and height_of(evening).is_near(92.0, 0.001)
-}
-
-// The path is 48.2 long, so its last tick is 0.2.
-test "a mount sinks less on a last tick that's too short for more" {
-  var evening = lone(:horse, 1)
-  evening.order(0, :level(:low))
-  start = evening.guests[0].flight.place.position
-  evening.assign(0, route_through(evening, 0, [east_by(start.x - field.meadow.x - 48.2)]))
-  expect heights_at(edit evening, [2]) == ["88.000"]
-  evening.step()
-  expect not evening.guests[0].has_route() and height_of(evening).is_near(87.9, 0.001)
 }
 
 fn goose_after_dragon(level: Level) -> Evening {

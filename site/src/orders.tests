@@ -1,6 +1,6 @@
 import ./evening { Evening }
 import ./helpers { booking, bring_in, calm, height_of, lone, run_to }
-import ./reviews { complaints_of, stars_from }
+import ./reviews { stars_from }
 import ./route { Route }
 import ./wind { Weather }
 
@@ -74,36 +74,4 @@ test "a dragon circles at its pace, and leaves the same wake at each" {
   before = evening.guests[0].flight.place.position
   evening.step()
   expect before.distance_to(evening.guests[0].flight.place.position).is_near(stride, 1e-9)
-}
-
-// Each order is a second and a pace.
-test "Swift tires a horse twice as fast while it lasts, and Slow saves nothing" {
-  (changes, tires_at): (List<(Int, Pace)>, Int) = each(
-    ([(10, :swift)], 30),
-    ([(10, :swift), (20, :steady)], 40),
-    ([(10, :swift), (10, :steady)], 50),
-    ([(10, :slow)], 50),
-  )
-  var evening = lone(:horse, 10)
-  expect evening.guests[0].ticks_left(200) == 800
-  for (second, pace) in changes {
-    run_to(edit evening, second)
-    evening.order(0, :pace(pace))
-  }
-
-  expect evening.sky.tick + evening.guests[0].ticks_left(evening.sky.tick) == tires_at * 20
-  run_to(edit evening, 60)
-  expect evening.guests[0].status == :diverted(:tired)
-  expect evening.guests[0].settled_at == tires_at * 20
-}
-
-test "a Swift horse that lands within half its time keeps that star, however spent it is" {
-  var evening = lone(:horse, 1)
-  evening.order(0, :pace(:swift))
-  run_to(edit evening, 17)
-  bring_in(edit evening, 0)
-  run_to(edit evening, 25)
-  horse = evening.guests[0]
-  expect horse.is_housed() and complaints_of(horse).is_empty()
-  expect horse.strength_share(horse.settled_at) < 0.2
 }

@@ -1,5 +1,8 @@
+import ./evening { Evening }
 import ./guest { Abort, Status }
-import ./helpers { booking }
+import ./helpers { booking, bring_in, calm, east_by, horse_behind_dragon, lead_to, run_to }
+import ./kinds { Kind }
+import ./moves { Move, make_move }
 
 // A horse that came at second 10, and whose flight ended 25 seconds later.
 fn horse(status: Status) -> Guest {
@@ -34,3 +37,71 @@ test "the rating is the mean of the stars, without those who found no room" {
 }
 
 expect star_row(2) == "★★☆☆☆"
+
+test "a goose that aborts the moment that it meets a wake complains of the wake too" {
+  var evening = Evening([booking(:dragon, 1, 270.0), booking(:goose, 3, 270.0)], calm, 2)
+  bring_in(edit evening, 0)
+  bring_in(edit evening, 1)
+  evening.step()
+  goose = evening.guests[1]
+  expect goose.aborts.size == 1 and goose.air.wake > 60
+  expect complaints_of(goose) == [:went_round, :bumpy]
+}
+
+test "a horse that's led through a dragon's wake and then drawn in gives four stars" {
+  var evening = horse_behind_dragon()
+  lead_to(edit evening, 1, east_by(210.0))
+  bring_in(edit evening, 1)
+  run_to(edit evening, 20)
+  horse = evening.guests[1]
+  expect horse.is_housed() and horse.aborts.is_empty()
+  expect stars_from(horse) == 4
+  expect horse.roughest.wake == 83
+  expect review_by(evening.guests, 1) == "Lost my hat in Ember's wake."
+}
+
+test "drawn straight in instead, that horse aborts on the next tick" {
+  var evening = horse_behind_dragon()
+  bring_in(edit evening, 1)
+  evening.step()
+  expect evening.guests[1].aborts.map(abort => (abort.hazard, abort.air.wake)) == [(:wake, 80)]
+}
+
+test "a wake that's met with no path costs nothing" {
+  var evening = horse_behind_dragon(), roughest = 0
+  while evening.sky.tick < 10 * ticks.per_second {
+    evening.step()
+    roughest = max(roughest, evening.guests[1].air.wake)
+  }
+
+  bring_in(edit evening, 1)
+  run_to(edit evening, 20)
+  expect roughest == 83 and stars_from(evening.guests[1]) == 5
+}
+
+test "a wake counts on the tick that ends a path" {
+  var evening = horse_behind_dragon()
+  lead_to(edit evening, 1, east_by(464.0))
+  expect evening.sky.tick == 61 and complaints_of(evening.guests[1]) == [:bumpy]
+}
+
+test "a guest complains of a wake just when it met one over half its limit on a drawn path" (
+  kind: Kind,
+  gap: u8,
+  moves: List<(Move, u8)>,
+) {
+  due = 1 + Int(gap) % 16
+  var evening = Evening([booking(:dragon, 0, 90.0), booking(kind, due, 90.0)], calm, 2)
+  run_to(edit evening, due)
+  var was_shaken = false
+  for (move, ticks_after) in moves {
+    if evening.guests[1].is_settled() { return }
+    make_move(edit evening, 1, move)
+    for _ in 0..ticks_after {
+      had_path = evening.guests[1].has_route()
+      evening.step()
+      if had_path and 2 * evening.guests[1].air.wake > kind.wake_limit { was_shaken = true }
+      expect complaints_of(evening.guests[1]).has(:bumpy) == was_shaken
+    }
+  }
+}

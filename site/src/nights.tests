@@ -1,90 +1,7 @@
-import random
-import ./forecast { forecast }
+import ./autoplayer { can_be_filled, played_carefully, played_straight_in, winning_go }
 import ./helpers { date_of }
-import ./reviews { rating_of, stars_from }
-import ./sweep { Sweep, along_wind }
+import ./reviews { rating_of }
 import ./tonight { night_of }
-
-fn with_sweep(take evening: Evening, id: Int, sweep: Sweep) -> Evening {
-  evening.assign(id, sweep.sketch_from(evening.guests[id].flight.place.position).route())
-  evening
-}
-
-// Any landing counts for more than all the stars.
-fn promise_of(evening: Evening) -> Int {
-  forecast(evening).sum(outlook => {
-    if outlook.ending == :lands { 100 + (stars_from(outlook.guest) else 0) } else { 0 }
-  })
-}
-
-// Tries a few approaches for a circling guest, and takes the best that adds a landing. A dragon
-// waits for a circling goose that will tire sooner, since its wake would close the meadow to it.
-fn plan_carefully(edit evening: Evening, id: Int) {
-  deadline = evening.guests[id].deadline()
-  is_goose_waiting = evening.guests.any(
-    other => other.booking.kind == :goose
-      and other.is_flying()
-      and not other.has_route()
-      and other.deadline() < deadline
-  )
-  if evening.guests[id].booking.kind == :dragon and is_goose_waiting { return }
-
-  wind_on_arrival = evening.sky.weather.wind_at(evening.sky.tick + 10 * ticks.per_second)
-  lined_up = along_wind(evening.guests[id].flight.place.position, wind_on_arrival).turn
-  other_end = lined_up - 180.0.copysign(lined_up)
-  var best = promise_of(evening) + 50
-  for turn in [lined_up, other_end, 0.0] {
-    for bulge in [0.0, 120.0] {
-      trial = with_sweep(evening, id, Sweep { turn, bulge })
-      promise = promise_of(trial)
-      if promise > best {
-        best = promise
-        evening = trial
-      }
-    }
-  }
-}
-
-// Plays a whole evening, and looks at one circling guest every `pace` ticks.
-fn played(night: Night, pace: Int, plan: fn(edit Evening, Int)) -> Evening {
-  var evening = night.begin(), next = 0
-  while not evening.is_over() {
-    for _ in 0..pace { evening.step() }
-    for turn in 0..evening.guests.size {
-      id = (next + turn) % evening.guests.size
-      if evening.guests[id].is_flying() and not evening.guests[id].has_route() {
-        plan(edit evening, id)
-        next = id + 1
-        break
-      }
-    }
-  }
-
-  evening
-}
-
-const easy_pace = 2 * ticks.per_second
-
-fn played_carefully(night: Night) -> Evening {
-  played(night, easy_pace, (edit evening, id) => plan_carefully(edit evening, id))
-}
-
-// The careful player never takes a route back, so some evenings need another go. Each go has its
-// own pace, and keeps each dragon waiting for a time of its own. A person could do the same, since
-// the game can be paused to draw.
-fn played_again(night: Night, go: Int) -> Evening {
-  var rng = random.new(go)
-  pace = 10 + rng.below(20)
-  waits = night.arrivals.map(((_, kind, _)) => if kind == :dragon { rng.below(25) } else { 0 })
-  played(night, pace, (edit evening, id) => {
-    aloft = evening.sky.tick - evening.guests[id].booking.due
-    if aloft >= waits[id] * ticks.per_second { plan_carefully(edit evening, id) }
-  })
-}
-
-fn played_straight_in(night: Night) -> Evening {
-  played(night, easy_pace, (edit evening, id) => { evening = with_sweep(evening, id, Sweep {}) })
-}
 
 test "care fills the stable on every evening, and rates better than flying straight in" {
   set_time_limit(120s)
@@ -93,18 +10,6 @@ test "care fills the stable on every evening, and rates better than flying strai
   careless = played_straight_in(night)
   expect careful.stalls_taken == night.stalls
   expect (rating_of(careful.guests) else 0) > (rating_of(careless.guests) else 0)
-}
-
-fn winning_go(night: Night, first: Int = 0) -> Int? {
-  for go in first..first + 100 {
-    if played_again(night, go).stalls_taken == night.stalls { return go }
-  }
-
-  none
-}
-
-fn can_be_filled(night: Night) -> Bool {
-  played_carefully(night).stalls_taken == night.stalls or winning_go(night) is not none
 }
 
 // With a hundred goes, even an evening that's far too hard for a person can be won.
@@ -142,16 +47,8 @@ fn unfilled_days(year: Int) -> List<Text> {
   unfilled
 }
 
-// These were noted when geese first put off their glide. Each is the rating, the aborts, and the
-// sums of the ticks when guests were settled and of the roughest wakes that they met.
-test "an evening that's played with no orders ends as it was noted to" {
-  set_time_limit(120s)
-  expect season.map(night => summary_of(played_straight_in(night))) == [
-    (33, 3, 2095, 19), (20, 12, 5859, 111), (28, 14, 8895, 272), (23, 15, 11696, 200),
-    (25, 24, 17481, 313),
-  ]
-}
-
+// Its rating, its aborts, and the sums of the ticks when guests were settled and of the roughest
+// wakes that they met.
 fn summary_of(evening: Evening) -> (Int?, Int, Int, Int) {
   guests = evening.guests
   (
@@ -162,8 +59,19 @@ fn summary_of(evening: Evening) -> (Int?, Int, Int, Int) {
   )
 }
 
-// These were noted before geese put off their glide.
-test "an evening without its geese ends as it always has" {
+// The figures were taken from the program. They guard against a change to flying, the air or the
+// stars that nobody meant, so take them afresh only when one of those rules is meant to change.
+test "the five evenings, flown straight in, keep their ratings, aborts, times and wakes" {
+  set_time_limit(120s)
+  expect season.map(night => summary_of(played_straight_in(night))) == [
+    (33, 3, 2095, 19), (20, 12, 5859, 111), (28, 14, 8895, 272), (23, 15, 11696, 200),
+    (25, 24, 17481, 313),
+  ]
+}
+
+// These guard horses and dragons from a rule that's meant for geese. Such a rule may change the
+// figures above, but not these.
+test "horses and dragons keep their ratings, aborts, times and wakes, whatever the rules for geese" {
   set_time_limit(120s)
   nights =
     season.map(night => Night { ..night, arrivals: night.arrivals.filter(it => it.1 != :goose) })

@@ -1,7 +1,7 @@
 import test_tabs { BoundingBox, BrowserTab, css, wait }
 import ./player {
-  color_at, draw, east_of_meadow, first_lanterns, is_card_in_sight, meadow, sketch, text_of,
-  thistledown,
+  color_at, draw, east_of_meadow, first_lanterns, is_card_in_sight, meadow, press_keys, sketch,
+  text_of, thistledown,
 }
 
 with test_tabs
@@ -80,7 +80,7 @@ test "on any window, no caption covers or moves the map, or crowds out Pause or 
       tab.resize(window.0, window.1)
 
       // An order brings the card back into view.
-      for key in ["4", "5"] { tab.press(key) }
+      press_keys(tab, ["4", "5"])
       map = tab.bounding_box(css("#sky"))
       expect maps.get_or_insert(window, map) == map
       expect (window, is_card_in_sight(tab, window.1)) == (window, true)

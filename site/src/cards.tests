@@ -1,13 +1,10 @@
 import test_tabs { BrowserTab, css, wait }
 import ./player {
-  draw, east_of_meadow, first_lanterns, meadow, north_of_meadow, text_of, thistledown,
+  draw, east_of_meadow, first_lanterns, meadow, old_cinder, orders_shown, puddle, text_of,
+  thistledown,
 }
 
 with test_tabs
-
-// In First Lanterns these are where the dragon and the goose are, a second after each appears.
-const old_cinder = (914.0, 754.0)
-const puddle = (910.0, 466.0)
 
 fn bar_of(tab: BrowserTab, gauge: Int) -> Text {
   tab.attribute(css(".mount:last-child .gauge:nth-child({gauge}) i"), "style") else ""
@@ -65,8 +62,6 @@ test "the wake gauge counts on a path that stops short, whose forecast warns of 
     == "Path doesn't end on the meadow. Old Cinder's wake will cost a star"
   expect text_of(tab, ".selected .counts") == "Wake 0 / 15"
 }
-
-fn orders_shown(tab: BrowserTab) -> Text { text_of(tab, ".orders [aria-pressed=true]") }
 
 test "the six buttons and the six keys set the selected mount's orders, and no other's" {
   set_time_limit(120s)

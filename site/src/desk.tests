@@ -1,7 +1,7 @@
 import test_tabs { becomes_true, css, wait }
 import ./player {
-  draw, east_of_meadow, first_lanterns, leave_early, meadow, move_to, north_of_meadow, play, sketch,
-  text_of, thistledown,
+  draw, east_of_meadow, first_lanterns, first_plan, leave_early, meadow, move_to, north_of_meadow,
+  old_cinder, play, puddle, send_on, sketch, text_of, thistledown,
 }
 
 with test_tabs
@@ -29,7 +29,7 @@ test "the forecast follows the pointer, and then comes true" {
   expect text_of(tab, ".plan") == "Lands in 13 s ★★★★★"
   tab.pointer_up()
   wait(12s)
-  expect tab.texts(css(".plan"))[0] == "Lands in 1 s ★★★★★"
+  expect first_plan(tab) == "Lands in 1 s ★★★★★"
   wait(1s)
   expect text_of(tab, "#stalls") == "1 of 3 taken"
 }
@@ -39,9 +39,9 @@ test "an abort is foretold, is explained, and can be followed by a landing" {
   draw(tab, [thistledown, north_of_meadow, meadow])
   expect text_of(tab, ".plan") == "Will abort: crosswind 8 kn, limit 7"
   wait(12500ms)
-  expect tab.texts(css(".plan"))[0] == "Aborted: crosswind 8 kn, limit 7"
+  expect first_plan(tab) == "Aborted: crosswind 8 kn, limit 7"
   draw(tab, [(480.0, 350.0), (300.0, 390.0), meadow])
-  expect tab.texts(css(".plan"))[0] == "Lands in 8 s ★★★★☆"
+  expect first_plan(tab) == "Lands in 8 s ★★★★☆"
 }
 
 test "the side view runs from Middle to the ground, with no wake in an empty sky" {
@@ -57,10 +57,9 @@ test "the side view shows a goose level until 210 to go, and then on one slope" 
   set_time_limit(120s)
   tab = first_lanterns()
   wait(13s)
-  tab.click("Select Old Cinder")
-  tab.click("Send on to the next inn")
+  send_on(tab, "Old Cinder")
   wait(7s)
-  draw(tab, [(910.0, 466.0), meadow])
+  draw(tab, [puddle, meadow])
   points = tab.attribute(css(".side-view polyline"), "points") else ""
   expect points.starts_with("0,20 ") and points.ends_with(" 280,52")
   for point in points.split(' ') {
@@ -73,9 +72,9 @@ test "a goose that follows a dragon in is warned of its wake, by name and from t
   set_time_limit(120s)
   tab = first_lanterns()
   wait(13s)
-  draw(tab, [(910.0, 755.0), (800.0, 390.0), east_of_meadow, meadow])
+  draw(tab, [old_cinder, (800.0, 390.0), east_of_meadow, meadow])
   wait(7s)
-  sketch(tab, [(910.0, 466.0), (800.0, 390.0), meadow])
+  sketch(tab, [puddle, (800.0, 390.0), meadow])
   expect text_of(tab, ".selected .plan") == "Will abort: Old Cinder's wake 21, limit 15"
   expect tab.count(css(".layers .too-rough")) > 0
 
@@ -89,8 +88,7 @@ test "a goose that follows a dragon in is warned of its wake, by name and from t
 test "sending a mount on takes it out of the sky, even in the middle of a pause" {
   tab = first_lanterns()
   tab.click("Pause")
-  tab.click("Select Thistledown")
-  tab.click("Send on to the next inn")
+  send_on(tab, "Thistledown")
   expect tab.count(css(".mount")) == 0
   expect text_of(tab, ".news") == "Thistledown: diverted, sent on."
 }

@@ -1,8 +1,8 @@
 import test_tabs { BrowserTab, css, wait }
 import ./keys { commands }
 import ./player {
-  color_at, draw, east_of_meadow, first_lanterns, is_like, meadow, move_to, north_of_meadow,
-  on_screen, play, sketch, text_of, thistledown,
+  color_at, draw, east_of_meadow, first_lanterns, first_plan, is_like, meadow, move_to,
+  north_of_meadow, on_screen, play, sketch, text_of, thistledown,
 }
 import ./vector { toward }
 
@@ -175,17 +175,15 @@ test "a second finger can give an order while the first draws" {
   expect text_of(tab, ".plan") == "Lands in 17 s ★★★★★" and tab.count(css("#sky.dragging")) == 1
 }
 
-fn plan_of(tab: BrowserTab) -> Text { text_of(tab, ".mount:first-child .plan") }
-
 test "a last run can be drawn again" {
   set_time_limit(120s)
   tab = first_lanterns()
   draw(tab, [thistledown, east_of_meadow, meadow])
   wait(11500ms)
   sketch(tab, [(526.0, 390.0), meadow])
-  expect plan_of(tab) == "Lands in 1 s ★★★★★"
+  expect first_plan(tab) == "Lands in 1 s ★★★★★"
   move_to(tab, (700.0, 390.0))
-  expect plan_of(tab) == "Path doesn't end on the meadow"
+  expect first_plan(tab) == "Path doesn't end on the meadow"
   tab.press("escape")
   tab.pointer_up()
 
@@ -200,7 +198,7 @@ test "a tap after an abort gives no path, and a drag gives a last run" {
   draw(tab, [thistledown, north_of_meadow, meadow])
   wait(12s)
   draw(tab, [(480.0, 338.0)])
-  expect plan_of(tab) == "Aborted: crosswind 8 kn, limit 7" and tab.count(css(".selected")) == 1
+  expect first_plan(tab) == "Aborted: crosswind 8 kn, limit 7" and tab.count(css(".selected")) == 1
   draw(tab, [(480.0, 338.0), meadow])
-  expect plan_of(tab) == "Will abort: crosswind 8 kn, limit 7"
+  expect first_plan(tab) == "Will abort: crosswind 8 kn, limit 7"
 }

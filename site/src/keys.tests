@@ -1,6 +1,7 @@
 import test_tabs { BrowserTab, css, wait }
 import ./player {
-  Point, draw, east_of_meadow, first_lanterns, meadow, north_of_meadow, text_of, thistledown,
+  Point, draw, east_of_meadow, first_lanterns, first_plan, meadow, north_of_meadow, orders_shown,
+  press_keys, text_of, thistledown,
 }
 
 with test_tabs
@@ -17,12 +18,12 @@ test "a mount can be landed with the keyboard alone" {
 
 test "while a path is shaped, Space presses the button that has the focus, but Enter flies it" {
   tab = first_lanterns()
-  for key in ["n", "left"] { tab.press(key) }
+  press_keys(tab, ["n", "left"])
   tab.press_in("Slow", "space")
   expect text_of(tab, ".caption").ends_with("Esc drops it")
   tab.press_in("Swift", "enter")
   expect text_of(tab, ".caption") == "" and text_of(tab, ".plan").starts_with("Lands in")
-  expect text_of(tab, ".orders [aria-pressed=true]") == "Middle | Slow"
+  expect orders_shown(tab) == "Middle | Slow"
 }
 
 // The path ends in a corner after about 5.5 seconds, and the horse is outside for the next three.
@@ -32,7 +33,7 @@ test "a mount that turns round outside the map can still be landed with its card
   wait(6500ms)
   expect text_of(tab, ".plan") == "Circling, and needs a path"
   tab.click("Select Thistledown")
-  for key in ["left", "enter"] { tab.press(key) }
+  press_keys(tab, ["left", "enter"])
   expect text_of(tab, ".plan").starts_with("Lands in")
 }
 
@@ -97,12 +98,12 @@ test "however the mouse can end an approach, the keyboard can too" {
   if each("mouse", "keys") == "mouse" {
     draw(tab, [thistledown] + path)
   } else {
-    for key in keys { tab.press(key) }
+    press_keys(tab, keys)
   }
 
   wait(17s)
   is_housed = text_of(tab, "#stalls") == "1 of 3 taken"
-  expect fate == if is_housed { "housed" } else { text_of(tab, ".mount:first-child .plan") }
+  expect fate == if is_housed { "housed" } else { first_plan(tab) }
 }
 
 test "a held key goes on moving the selection or the approach, and does anything else just once" {

@@ -15,7 +15,7 @@ const ways_out: List<(Text, Text)> = [
 fn has_report(tab: BrowserTab) -> Bool { tab.count(css("#ribbons")) == 1 }
 
 // Hurry is left on, so that the evening's clock runs faster than the real one.
-fn run_out(tab: BrowserTab) {
+fn hurry_to_report(tab: BrowserTab) {
   tab.click("Hurry")
   wait(21s)
   expect not has_report(tab)
@@ -24,7 +24,7 @@ fn run_out(tab: BrowserTab) {
 
 fn fresh_report() -> BrowserTab {
   tab = first_lanterns()
-  run_out(tab)
+  hurry_to_report(tab)
   tab
 }
 
@@ -60,7 +60,7 @@ fn let_go(tab: BrowserTab, hand: Hand) {
   }
 }
 
-fn press(tab: BrowserTab, hand: Hand, label: Str) {
+fn press_button(tab: BrowserTab, hand: Hand, label: Str) {
   press_down(tab, hand, label)
   let_go(tab, hand)
 }
@@ -70,10 +70,10 @@ test "a click a quarter of a second into the report does nothing, and a later on
   (label, heading) = ways_out[each(0..3)]
   tab = fresh_report()
   wait(250ms)
-  press(tab, :mouse, label)
+  press_button(tab, :mouse, label)
   wait(5s)
   expect has_report(tab)
-  press(tab, :mouse, label)
+  press_button(tab, :mouse, label)
   expect not has_report(tab) and text_of(tab, "h1") == heading
 }
 
@@ -83,7 +83,7 @@ test "no press that begins in the report's first second takes it away, however l
   tab = fresh_report()
   wait(900ms)
   for label in tab.texts(css("button")) {
-    press(tab, hand, label)
+    press_button(tab, hand, label)
     expect (label, has_report(tab)) == (label, true)
   }
 
@@ -93,7 +93,7 @@ test "no press that begins in the report's first second takes it away, however l
   let_go(tab, hand)
   wait(200ms)
   expect has_report(tab)
-  press(tab, hand, "Again")
+  press_button(tab, hand, "Again")
   expect not has_report(tab)
 }
 
@@ -112,6 +112,6 @@ test "each report's ways out wait for a second, but Save picture and the reviews
   expect unavailable(tab).is_empty() and becomes_true(5s, () => tab.downloads().size == 1)
 
   tab.click("Again")
-  run_out(tab)
+  hurry_to_report(tab)
   expect unavailable(tab) == ["Next evening", "Again", "Menu"]
 }

@@ -1,8 +1,8 @@
-import test_tabs { BrowserTab, css, wait }
+import test_tabs { css, wait }
 import ./keys { commands }
 import ./player {
-  color_at, east_of_meadow, first_lanterns, leave_early, meadow, open_page, sketch, text_of,
-  thistledown,
+  color_at, east_of_meadow, first_lanterns, hold, leave_early, meadow, open_page, press_keys,
+  sketch, text_of, thistledown,
 }
 
 with test_tabs
@@ -49,9 +49,7 @@ test "any unfinished evening is as it was after the question, whatever keys were
     }
 
     wait(2s)
-    tab.key_down(answer)
-    if answer == "escape" { tab.key_repeat(answer) }
-    tab.key_up(answer)
+    hold(tab, answer, if answer == "escape" { 1 } else { 0 })
     expect tab.screen() == before
   }
 
@@ -68,12 +66,6 @@ test "Leave in mid-drag gives no route, and the clock runs again afterward" {
   wait(2s)
   expect text_of(tab, ".plan") == "Circling, and needs a path"
   expect text_of(tab, ".strength") == "tires in 47 s"
-}
-
-fn hold(tab: BrowserTab, key: Str, repeats: Int) {
-  tab.key_down(key)
-  for _ in 0..repeats { tab.key_repeat(key) }
-  tab.key_up(key)
 }
 
 test "a path that's being shaped waits through a held Enter that closes a dialog" {
@@ -100,9 +92,7 @@ test "a key that closes a dialog does nothing more, however long it's held" {
   set_time_limit(120s)
   state = each("menu", "circling", "shaping")
   tab = if state == "menu" { open_page() } else { first_lanterns() }
-  if state == "shaping" {
-    for key in ["n", "left"] { tab.press(key) }
-  }
+  if state == "shaping" { press_keys(tab, ["n", "left"]) }
 
   before = tab.screen()
   for (opener, closer) in [("How to play", "Close"), ("Leave", "Keep playing")] {

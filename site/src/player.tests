@@ -8,6 +8,11 @@ pub const meadow: Point = (480.0, 390.0)
 // In First Lanterns the wind is 8 knots from the west. Thistledown comes in on a bearing of 50
 // degrees, and is here after a second.
 pub const thistledown: Point = (895.0, 42.0)
+
+// The dragon and the goose are here a second after each appears, at seconds 14 and 21.
+pub const old_cinder: Point = (914.0, 754.0)
+pub const puddle: Point = (910.0, 466.0)
+
 pub const east_of_meadow: Point = (680.0, 390.0)
 pub const north_of_meadow: Point = (480.0, 190.0)
 
@@ -36,6 +41,24 @@ pub fn leave_early(tab: BrowserTab) {
 }
 
 pub fn text_of(tab: BrowserTab, selector: Str) -> Text { tab.texts(css(selector)).join(" | ") }
+
+pub fn first_plan(tab: BrowserTab) -> Text { text_of(tab, ".mount:first-child .plan") }
+pub fn orders_shown(tab: BrowserTab) -> Text { text_of(tab, ".orders [aria-pressed=true]") }
+
+pub fn send_on(tab: BrowserTab, name: Str) {
+  tab.click("Select {name}")
+  tab.click("Send on to the next inn")
+}
+
+pub fn press_keys(tab: BrowserTab, keys: [Text]) {
+  for key in keys { tab.press(key) }
+}
+
+pub fn hold(tab: BrowserTab, key: Str, repeats: Int) {
+  tab.key_down(key)
+  for _ in 0..repeats { tab.key_repeat(key) }
+  tab.key_up(key)
+}
 
 pub fn on_screen(tab: BrowserTab, point: Point) -> Point {
   scale = tab.bounding_box(css("#sky")).width / 960.0

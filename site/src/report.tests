@@ -1,6 +1,7 @@
 import test_tabs { BrowserTab, becomes_true, css, wait }
 import ./player {
-  draw, east_of_meadow, first_lanterns, leave_early, meadow, open_page, text_of, thistledown,
+  draw, east_of_meadow, first_lanterns, leave_early, meadow, open_page, send_on, text_of,
+  thistledown,
 }
 
 with test_tabs
@@ -10,8 +11,7 @@ fn play_mixed_evening(tab: BrowserTab) {
   draw(tab, [thistledown, (760.0, 390.0), east_of_meadow, meadow])
   tab.click("Hurry")
   wait(5s)
-  tab.click("Select Old Cinder")
-  tab.click("Send on to the next inn")
+  send_on(tab, "Old Cinder")
   wait(18s)
 }
 
@@ -24,10 +24,7 @@ fn mixed_evening() -> BrowserTab {
 fn send_everyone_on(tab: BrowserTab) {
   tab.click("Hurry")
   wait(8s)
-  for name in ["Thistledown", "Old Cinder", "Puddle"] {
-    tab.click("Select {name}")
-    tab.click("Send on to the next inn")
-  }
+  for name in ["Thistledown", "Old Cinder", "Puddle"] { send_on(tab, name) }
 }
 
 test "the evening ends with each guest's fate, stars and review, and their mean" {
@@ -72,10 +69,7 @@ test "an evening that ends during a pause still gets its report" {
   tab.click("Hurry")
   wait(8s)
   tab.click("Pause")
-  for name in ["Thistledown", "Old Cinder", "Puddle"] {
-    tab.click("Select {name}")
-    tab.click("Send on to the next inn")
-  }
+  for name in ["Thistledown", "Old Cinder", "Puddle"] { send_on(tab, name) }
 
   wait(2s)
   expect text_of(tab, "#tally") == "0 housed, 3 diverted"
@@ -83,8 +77,7 @@ test "an evening that ends during a pause still gets its report" {
 
 test "leaving keeps the rating of a finished evening, but not of an unfinished one" {
   tab = first_lanterns()
-  tab.click("Select Thistledown")
-  tab.click("Send on to the next inn")
+  send_on(tab, "Thistledown")
   leave_early(tab)
   expect text_of(tab, ".night .best") == ""
   tab.click("Play First Lanterns")
@@ -100,8 +93,7 @@ test "the rating is kept from the moment that the last guest is settled, however
   tab.click("Hurry")
   for name in ["Thistledown", "Old Cinder"] {
     expect becomes_true(5s, () => tab.is_visible("Select {name}"))
-    tab.click("Select {name}")
-    tab.click("Send on to the next inn")
+    send_on(tab, name)
   }
 
   expect becomes_true(5s, () => tab.is_visible("Select Puddle"))

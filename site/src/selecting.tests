@@ -1,6 +1,7 @@
 import test_tabs { BrowserTab, css, wait }
 import ./player {
-  first_lanterns, is_card_in_sight, is_in_sight, meadow, move_to, on_screen, play, text_of,
+  first_lanterns, is_card_in_sight, is_in_sight, meadow, move_to, on_screen, orders_shown, play,
+  press_keys, text_of,
 }
 
 with test_tabs
@@ -13,10 +14,10 @@ test "N brings the last card of a crowded sky into view, and then the first" {
   wait(40s)
   map = tab.bounding_box(css("#sky"))
   for _ in 0..13 { tab.press("n") }
-  for key in ["left", "3", "4"] { tab.press(key) }
+  press_keys(tab, ["left", "3", "4"])
   expect text_of(tab, ".selected strong") == "Pinkfoot"
   expect text_of(tab, ".caption").ends_with("Enter flies it · Esc drops it")
-  expect text_of(tab, ".orders [aria-pressed=true]") == "High | Slow"
+  expect orders_shown(tab) == "High | Slow"
   expect is_card_in_sight(tab, height) and tab.bounding_box(css("#sky")) == map
   tab.press("n")
   expect text_of(tab, ".selected strong") == "Old Cinder"
@@ -97,16 +98,14 @@ test "each order's button is 44 pixels each way on a small phone, and takes a ta
   buttons = tab.bounding_boxes(css(".orders button"))
   expect buttons.size == 6 and buttons.all(box => box.width >= 44.0 and box.height >= 44.0)
   for label in ["Low", "Swift"] { tab.tap(label) }
-  expect text_of(tab, ".orders [aria-pressed=true]") == "Low | Swift"
+  expect orders_shown(tab) == "Low | Swift"
 }
 
 test "a card that grows by an order's warning stays whole" {
   set_time_limit(120s)
   tab = first_lanterns()
   wait(20s)
-  for key in ["p", "n", "n", "n", "left", "enter", "n", "n", "4", "left", "enter"] {
-    tab.press(key)
-  }
+  press_keys(tab, ["p", "n", "n", "n", "left", "enter", "n", "n", "4", "left", "enter"])
 
   for (width, height) in [(320, 568), (375, 553), (600, 600), (568, 320)] {
     tab.resize(width, height)

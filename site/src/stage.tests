@@ -1,7 +1,7 @@
 import test_tabs { BrowserTab, becomes_true, open_blank_tab, wait }
 import ./player {
-  color_at, draw, east_of_meadow, first_lanterns, is_like, meadow, north_of_meadow, text_of,
-  thistledown,
+  color_at, draw, east_of_meadow, first_lanterns, is_like, meadow, north_of_meadow, old_cinder,
+  send_on, text_of, thistledown,
 }
 
 with test_tabs
@@ -10,17 +10,15 @@ with test_tabs
 // carried the air that it stirred at y = 700 about 25 units east.
 test "a wake is painted behind a mount and downwind of its path, never ahead, and fades" {
   tab = first_lanterns()
-  tab.click("Select Thistledown")
-  tab.click("Send on to the next inn")
+  send_on(tab, "Thistledown")
   wait(13s)
-  draw(tab, [(900.0, 745.0), (850.0, 720.0), (850.0, 300.0)])
+  draw(tab, [old_cinder, (850.0, 720.0), (850.0, 300.0)])
   wait(6s)
   expect color_at(tab, (895.0, 660.0)).a > 25
   expect color_at(tab, (805.0, 660.0)).a < 10
   expect color_at(tab, (865.0, 360.0)).a < 10
 
-  tab.click("Select Old Cinder")
-  tab.click("Send on to the next inn")
+  send_on(tab, "Old Cinder")
   wait(23s)
   expect color_at(tab, (895.0, 660.0)).a < 10 and color_at(tab, (950.0, 600.0)).a < 10
 }

@@ -1,5 +1,7 @@
 import test_tabs { BrowserTab, wait }
-import ./player { color_at, first_lanterns, is_like, meadow, move_to, play, sketch, text_of }
+import ./player {
+  color_at, first_lanterns, hold, is_like, meadow, move_to, play, press_keys, sketch, text_of,
+}
 
 with test_tabs
 
@@ -12,13 +14,9 @@ fn puddle_on_approach() -> BrowserTab {
   wait(20s)
   tab.press("p")
   tab.click("Select Puddle")
-  press(tab, ["left", "enter"])
+  press_keys(tab, ["left", "enter"])
   tab.click("Select Old Cinder")
   tab
-}
-
-fn press(tab: BrowserTab, keys: [Text]) {
-  for key in keys { tab.press(key) }
 }
 
 fn warning(tab: BrowserTab) -> Text { text_of(tab, ".selected .harm") }
@@ -43,7 +41,7 @@ test "a path's warning shows on the card and the map, follows an order, and come
   tab.press("5")
   expect warning(tab) == spoiled
 
-  press(tab, ["enter", "p", "h"])
+  press_keys(tab, ["enter", "p", "h"])
   expect warning(tab) == "" and puddles_plan(tab).starts_with("Will abort: Old Cinder's wake")
   wait(5s)
   expect puddles_plan(tab).starts_with("Aborted: Old Cinder's wake")
@@ -63,10 +61,8 @@ test "a dragged path's warning follows the pointer" {
 test "an order's warning shows for three seconds of play, and a pause or a held key keeps it" {
   set_time_limit(120s)
   tab = puddle_on_approach()
-  press(tab, ["4", "left", "enter"])
-  tab.key_down("5")
-  tab.key_repeat("5")
-  tab.key_up("5")
+  press_keys(tab, ["4", "left", "enter"])
+  hold(tab, "5", 1)
   wait(4s)
   expect warning(tab) == spoiled and is_warning_on_map(tab)
   tab.press("p")
@@ -81,7 +77,7 @@ test "the next order, path, call off or selection ends an order's warning" {
   tab = puddle_on_approach()
   for key in ["3", "left", "c", "n"] {
     tab.click("Select Old Cinder")
-    press(tab, ["2", "4", "left", "enter", "5"])
+    press_keys(tab, ["2", "4", "left", "enter", "5"])
     expect warning(tab) == spoiled
     tab.press(key)
     expect (key, warning(tab)) == (key, "")
@@ -93,13 +89,13 @@ test "once a path is dropped, an order that was given under it is judged without
   tab = puddle_on_approach()
 
   // The harm goes with the path.
-  press(tab, ["4", "left", "5"])
+  press_keys(tab, ["4", "left", "5"])
   expect warning(tab) == spoiled
   tab.press("escape")
   expect warning(tab) == "" and puddles_plan(tab).starts_with("Lands in")
 
   // A wider way in would have avoided the harm.
-  press(tab, ["4", "left", "enter", "left"] + List.filled(10, "up") + ["5"])
+  press_keys(tab, ["4", "left", "enter", "left"] + List.filled(10, "up") + ["5"])
   expect warning(tab) == "" and puddles_plan(tab).starts_with("Lands in")
   tab.press("escape")
   expect warning(tab) == spoiled and puddles_plan(tab).starts_with("Will abort")
@@ -108,13 +104,13 @@ test "once a path is dropped, an order that was given under it is judged without
 test "a guest who has landed since the last path isn't taken to be spoiled by the next" {
   set_time_limit(120s)
   tab = first_lanterns()
-  press(tab, ["n", "left", "up", "up", "up", "up", "up", "up", "enter"])
+  press_keys(tab, ["n", "left", "up", "up", "up", "up", "up", "up", "enter"])
   wait(12s)
   tab.click("Select Old Cinder")
   expect text_of(tab, "#stalls") == "0 of 3 taken"
   wait(6s)
   expect text_of(tab, "#stalls") == "1 of 3 taken"
-  press(tab, ["left", "4"])
+  press_keys(tab, ["left", "4"])
   expect text_of(tab, ".selected .plan").starts_with("Lands in") and warning(tab) == ""
 }
 
@@ -125,7 +121,7 @@ test "an order to a mount with no path is warned of too" {
   wait(7s)
   tab.press("p")
   tab.click("Select Quill")
-  press(tab, ["left", "enter"])
+  press_keys(tab, ["left", "enter"])
   tab.click("Select Ember")
   expect not is_warning_on_map(tab)
   tab.click("Swift")
@@ -137,9 +133,9 @@ test "a warning counts the others, and an order's shows under a draft that adds 
   set_time_limit(120s)
   tab = puddle_on_approach()
   tab.click("Select Thistledown")
-  press(tab, ["4", "left", "enter", "n", "left"])
+  press_keys(tab, ["4", "left", "enter", "n", "left"])
   expect warning(tab) == "Spoils Thistledown's landing (+1 more)"
-  press(tab, ["4", "enter", "left"])
+  press_keys(tab, ["4", "enter", "left"])
   expect warning(tab) == ""
   tab.press("5")
   expect warning(tab) == "Spoils Thistledown's landing (+1 more)"

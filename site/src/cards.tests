@@ -10,6 +10,20 @@ fn bar_of(tab: BrowserTab, gauge: Int) -> Text {
   tab.attribute(css(".mount:last-child .gauge:nth-child({gauge}) i"), "style") else ""
 }
 
+// Heading 230 degrees in 8 knots from 270, the crosswind is 8 × sin 40° = 5.
+test "a card shows how long a mount has left, and the air that it feels beside its limits" {
+  tab = first_lanterns()
+  expect text_of(tab, ".mount strong") == "Thistledown"
+  expect text_of(tab, ".strength") == "tires in 49 s"
+  expect text_of(tab, ".gauge") == "Wake 0 / 35 | Crosswind 5 / 7"
+  expect text_of(tab, ".plan") == "Circling, and needs a path"
+  expect text_of(tab, "#to-come") == "2"
+  wait(20s)
+  expect text_of(tab, ".strength") == "tires in 29 s | tires in 52 s | tires in 44 s"
+  expect text_of(tab, ".news") == "Puddle the goose is here."
+  expect text_of(tab, "#to-come") == "0"
+}
+
 // In 8 knots from 270, the dragon heads 310 and feels 8 × sin 40° = 5, and the goose heads 280 and
 // feels 8 × sin 10° = 1.
 test "each kind's card shows its own limits, and its bars end at them" {

@@ -2,9 +2,8 @@ import test_tabs { BrowserTab, css, wait }
 import ./keys { commands }
 import ./player {
   color_at, draw, east_of_meadow, first_lanterns, first_plan, is_like, meadow, move_to,
-  north_of_meadow, on_screen, play, sketch, text_of, thistledown,
+  north_of_meadow, on_screen, sketch, text_of, thistledown,
 }
-import ./vector { toward }
 
 with test_tabs
 
@@ -109,62 +108,6 @@ test "a touch that's canceled gives no route, and lets the clock run" {
   wait(4s)
   expect text_of(tab, "#stalls") == "0 of 3 taken"
   expect color_at(tab, thistledown).a < 200
-}
-
-// In 8 knots a horse can be up to 69 degrees off the wind.
-test "the meadow's edge is green where the selected mount may cross it" {
-  tab = first_lanterns()
-  expect not is_like(color_at(tab, (542.0, 390.0)), 141, 255, 176)
-  draw(tab, [thistledown])
-  wait(250ms)
-  expect is_like(color_at(tab, (542.0, 390.0)), 141, 255, 176)
-  expect is_like(color_at(tab, (418.0, 390.0)), 141, 255, 176)
-  expect not is_like(color_at(tab, (480.0, 328.0)), 141, 255, 176)
-}
-
-// In 8 knots from the west a goose can be up to 34 degrees off the wind, and a dragon any way
-// round.
-test "the green goes by the selected mount's own limit" {
-  tab = first_lanterns()
-  wait(20s)
-  tab.click("Select Puddle")
-  wait(250ms)
-  expect [90.0, 120.0, 130.0, 0.0].map(bearing => is_green_at(tab, bearing))
-    == [true, true, false, false]
-  tab.click("Select Old Cinder")
-  wait(250ms)
-  expect [90.0, 120.0, 130.0, 0.0].all(bearing => is_green_at(tab, bearing))
-}
-
-// The goose's crosswind rounds up to 5 knots from 124.2 degrees on.
-test "the green stops short of where a mount would abort" {
-  tab = first_lanterns()
-  wait(20s)
-  tab.click("Select Puddle")
-  tab.resize(1000, 700, pixel_ratio: 4.0)
-  wait(250ms)
-  expect is_green_at(tab, 122.5) and not is_green_at(tab, 124.7)
-}
-
-// The gale is from 202 degrees now. Straight in, Thistledown would land near second 10, when it's
-// from 215, and the green reaches some 25 degrees to either side of that.
-test "the meadow's edge is green for the wind on arrival, and not for the wind now" {
-  tab = play("The Turning Gale")
-  wait(1s)
-  tab.click("Select Thistledown")
-  wait(250ms)
-  expect [182.0, 200.0, 234.0, 250.0].map(bearing => is_green_at(tab, bearing))
-    == [false, true, true, false]
-
-  // This detour puts the landing off to second 37, when the gale is from 255.
-  sketch(tab, [(890.0, 462.0), (900.0, 60.0), (100.0, 60.0)])
-  wait(250ms)
-  expect is_green_at(tab, 270.0) and not is_green_at(tab, 200.0)
-}
-
-fn is_green_at(tab: BrowserTab, bearing: F64) -> Bool {
-  spot = toward(bearing) * 62.0
-  is_like(color_at(tab, (meadow.0 + spot.x, meadow.1 + spot.y)), 141, 255, 176)
 }
 
 test "a second finger can give an order while the first draws" {

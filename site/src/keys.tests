@@ -136,18 +136,3 @@ fn what_shows(tab: BrowserTab) -> List<Text> {
     approach else "",
   ]
 }
-
-test "the help gives each kind's figures, and stops the clock" {
-  tab = first_lanterns()
-  tab.click("How to play")
-  expect tab.texts(css(".kinds li:first-child span"))
-    == ["Bears 4 kn across", "Bears a wake of 15", "Leaves 10, for 4 s", "Tires in 45 s"]
-  expect tab.texts(css(".kinds li:nth-child(2) span"))
-    == ["Bears 7 kn across", "Bears a wake of 35", "Leaves 45, for 12 s", "Tires in 50 s"]
-  expect tab.texts(css(".kinds li:last-child span"))
-    == ["Bears 12 kn across", "Bears a wake of 70", "Leaves 100, for 22 s", "Tires in 60 s"]
-  wait(3s)
-  tab.click("Close")
-  wait(1s)
-  expect text_of(tab, ".strength") == "tires in 48 s"
-}

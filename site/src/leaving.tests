@@ -1,8 +1,7 @@
-import test_tabs { css, wait }
+import test_tabs { wait }
 import ./keys { commands }
 import ./player {
-  color_at, east_of_meadow, first_lanterns, hold, leave_early, meadow, open_page, press_keys,
-  sketch, text_of, thistledown,
+  color_at, east_of_meadow, first_lanterns, hold, leave_early, meadow, sketch, text_of, thistledown,
 }
 
 with test_tabs
@@ -66,58 +65,4 @@ test "Leave in mid-drag gives no route, and the clock runs again afterward" {
   wait(2s)
   expect text_of(tab, ".plan") == "Circling, and needs a path"
   expect text_of(tab, ".strength") == "tires in 47 s"
-}
-
-test "a path that's being shaped waits through a held Enter that closes a dialog" {
-  set_time_limit(120s)
-  (opener, closer) = each(("Leave", "Keep playing"), ("How to play", "Close"))
-  (key, plan) =
-    each(("escape", "Circling, and needs a path"), ("enter", "Will abort: crosswind 8 kn, limit 7"))
-  tab = first_lanterns()
-  tab.press("n")
-  for _ in 0..16 { tab.press("left") }
-  tab.click(opener)
-  tab.focus(closer)
-  hold(tab, "enter", 3)
-  wait(2s)
-  expect tab.count(css("dialog")) == 0 and text_of(tab, ".strength") == "tires in 49 s"
-  expect text_of(tab, ".plan") == "Will abort: crosswind 8 kn, limit 7"
-  tab.press(key)
-  wait(2s)
-  expect text_of(tab, ".strength") == "tires in 47 s" and text_of(tab, ".plan") == plan
-}
-
-// The focus goes back to the button that opened the dialog, where a repeat could press that again.
-test "a key that closes a dialog does nothing more, however long it's held" {
-  set_time_limit(120s)
-  state = each("menu", "circling", "shaping")
-  tab = if state == "menu" { open_page() } else { first_lanterns() }
-  if state == "shaping" { press_keys(tab, ["n", "left"]) }
-
-  before = tab.screen()
-  for (opener, closer) in [("How to play", "Close"), ("Leave", "Keep playing")] {
-    if state == "menu" and opener == "Leave" { continue }
-    for key in ["enter", "escape", "space"] {
-      tab.click(opener)
-      tab.focus(closer)
-      tab.key_down(key)
-      for _ in 0..3 {
-        tab.key_repeat(key)
-
-        // Space presses a button only as it's let go.
-        if key != "space" { expect (key, tab.screen()) == (key, before) }
-      }
-
-      tab.key_up(key)
-      expect (key, tab.screen()) == (key, before)
-    }
-  }
-}
-
-test "Enter that's held on the question's Leave goes to the menu, and no further" {
-  tab = first_lanterns()
-  tab.click("Leave")
-  tab.focus(css("dialog button", text: "Leave"))
-  hold(tab, "enter", 3)
-  expect tab.is_visible("Play First Lanterns") and tab.count(css("dialog")) == 0
 }

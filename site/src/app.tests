@@ -1,7 +1,8 @@
-import test_tabs { BrowserTab, css, open_blank_tab, wait }
+import test_tabs { BrowserTab, TestColor, css, open_blank_tab, wait }
 import time
 import ./player {
-  draw, east_of_meadow, first_lanterns, leave_early, meadow, open_page, play, text_of, thistledown,
+  color_at, draw, east_of_meadow, first_lanterns, leave_early, meadow, open_page, play, text_of,
+  thistledown,
 }
 
 with test_tabs
@@ -41,6 +42,25 @@ test "the demo behind the menu ends in no report, and earns no rating" {
   tab = open_page()
   wait(90s)
   expect tab.is_visible("Play Midsummer Fair") and tab.stored_keys(:local).is_empty()
+}
+
+// The demo's mounts circle across this line, and so do their wakes.
+fn colors_across_sky(tab: BrowserTab) -> List<TestColor> {
+  List.filled_by(32, i => color_at(tab, (15.0 + 30.0 * F64(i), 200.0)))
+}
+
+test "with reduced motion the demo stands still, but an evening runs" {
+  set_time_limit(120s)
+  is_reduced = each(true, false)
+  tab = open_page()
+  tab.set_reduced_motion(is_reduced)
+  wait(1s)
+  before = colors_across_sky(tab)
+  wait(5s)
+  expect (colors_across_sky(tab) == before) == is_reduced
+  tab.click("Play First Lanterns")
+  wait(3s)
+  expect text_of(tab, ".strength") == "tires in 47 s"
 }
 
 test "the menu's last evening is today's" {

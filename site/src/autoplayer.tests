@@ -85,7 +85,9 @@ fn played_again(night: Night, go: Int) -> Evening {
 }
 
 pub fn played_straight_in(night: Night) -> Evening {
-  played(night, ticks_between_easy_looks, (edit evening, id) => { evening = with_sweep(evening, id, Sweep {}) })
+  played(night, ticks_between_easy_looks, (edit evening, id) => {
+    evening = with_sweep(evening, id, Sweep {})
+  })
 }
 
 // Which of a hundred more goes is the first to fill the stable.

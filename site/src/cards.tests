@@ -1,7 +1,7 @@
 import test_tabs { BrowserTab, css, wait }
 import ./player {
-  draw, east_of_meadow, first_lanterns, meadow, old_cinder, orders_shown, puddle, text_of,
-  thistledown,
+  color_at, draw, east_of_meadow, first_lanterns, is_like, meadow, old_cinder, orders_shown, puddle,
+  text_of, thistledown,
 }
 
 with test_tabs
@@ -119,6 +119,19 @@ test "a card gives the time left at the present pace, and a pause makes a change
     and tab.count(css(".strength.bad")) == 0
   tab.click("Steady")
   expect text_of(tab, ".selected .strength") == "tires in 20 s"
+}
+
+// The bar under Thistledown's name starts at (256, 244) at second 34, and at (334, 190) at 36.
+test "the time left and the bar under the name both turn red when strength runs low" {
+  set_time_limit(120s)
+  tab = first_lanterns()
+  wait(33s)
+  expect text_of(tab, "#card-0 .strength") == "tires in 16 s"
+    and text_of(tab, ".strength.bad") == ""
+  expect is_like(color_at(tab, (256.0, 244.0)), 159, 220, 255)
+  wait(2s)
+  expect text_of(tab, ".strength.bad") == "tires in 14 s"
+  expect is_like(color_at(tab, (334.0, 190.0)), 255, 112, 136)
 }
 
 test "an order keeps the path and any that's being shaped, and Escape doesn't undo it" {

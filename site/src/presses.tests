@@ -1,6 +1,7 @@
-// Presses that the player didn't mean: one that's a moment late, and a key that's still held.
+// Presses that the player didn't mean: one that's a moment late, a key that's still held, and the
+// second half of a double click.
 import test_tabs { BrowserTab, becomes_true, css, wait }
-import ./player { first_lanterns, hold, open_page, press_keys, text_of }
+import ./player { first_lanterns, hold, open_page, orders_shown, press_keys, text_of }
 
 with test_tabs
 
@@ -167,4 +168,36 @@ test "Enter that's held on the question's Leave goes to the menu, and no further
   tab.focus(css("dialog button", text: "Leave"))
   hold(tab, "enter", 3)
   expect tab.is_visible("Play First Lanterns") and tab.count(css("dialog")) == 0
+}
+
+// Selecting Old Cinder shrinks the card above and opens its own, so its buttons come up under the
+// pointer.
+test "a double click on a card selects its mount, and neither sends it on nor gives an order" {
+  set_time_limit(120s)
+  tab = first_lanterns()
+  wait(13s)
+  tab.click("Pause")
+  tab.click("Select Old Cinder")
+  button = tab.bounding_box(each("Send on to the next inn", "High"))
+  tab.click("Select Thistledown")
+  card = tab.bounding_box(css("#card-1"))
+  (x, y) = (button.x + button.width / 2.0, button.y + button.height / 2.0)
+  tab.point_at(css("#card-1"), x - card.x, y - card.y)
+  tab.double_click(css("#card-1"))
+  expect text_of(tab, ".mount strong") == "Thistledown | Old Cinder"
+  expect text_of(tab, ".selected strong") == "Old Cinder" and orders_shown(tab) == "Middle | Steady"
+}
+
+test "a double click on Leave asks the question, and doesn't answer it" {
+  tab = first_lanterns()
+  tab.resize(390, 844)
+  first = tab.bounding_box("Leave")
+  tab.point_at("Leave", 20.0, 4.0)
+  tab.double_click("Leave")
+  expect tab.is_visible("Leave this evening?") and text_of(tab, "h1") == "First Lanterns"
+
+  // The question's own Leave did come up under the pointer.
+  second = tab.bounding_box(css("dialog button", text: "Leave"))
+  expect 0.0 < first.x + 20.0 - second.x < second.width
+    and 0.0 < first.y + 4.0 - second.y < second.height
 }

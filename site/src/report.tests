@@ -1,7 +1,7 @@
 import test_tabs { BrowserTab, becomes_true, css, wait }
 import ./player {
-  draw, east_of_meadow, first_lanterns, leave_early, meadow, open_page, send_on, text_of,
-  thistledown,
+  draw, east_of_meadow, first_lanterns, leave_early, meadow, north_of_meadow, open_page, play,
+  send_on, text_of, thistledown,
 }
 
 with test_tabs
@@ -37,6 +37,29 @@ test "the evening ends with each guest's fate, stars and review, and their mean"
   expect text_of(tab, "#rating") == "2.6 ★" and text_of(tab, "#tally") == "1 housed, 2 diverted"
   tab.click("Next evening")
   expect text_of(tab, "h1") == "The Goose Post" and text_of(tab, "#stalls") == "0 of 6 taken"
+}
+
+test "a guest who aborts twice loses one star for it, and says how often it went round" {
+  set_time_limit(120s)
+  tab = first_lanterns()
+  draw(tab, [thistledown, north_of_meadow, meadow])
+  wait(12s)
+  draw(tab, [(480.0, 338.0), meadow])
+  wait(250ms)
+  draw(tab, [(480.0, 348.0), east_of_meadow, meadow])
+  wait(10s)
+  for name in ["Old Cinder", "Puddle"] { send_on(tab, name) }
+  wait(4s)
+  expect text_of(tab, ".book li:first-child :is(.fate, .stars, q)")
+    == "★★★★☆ | We had to go round 2 times. | housed in stall 1"
+}
+
+test "the last of the five evenings has no Next evening" {
+  set_time_limit(240s)
+  tab = play("Midsummer Fair")
+  tab.click("Hurry")
+  wait(40s)
+  expect text_of(tab, ".report button") == "Again | Save picture | Menu"
 }
 
 test "the best rating outlasts a worse evening and a reload" {

@@ -1,8 +1,12 @@
 import ./evening { Evening }
+import ./forecast { forecast }
 import ./guest { Abort, Status }
-import ./helpers { booking, bring_in, calm, east_by, horse_behind_dragon, lead_to, run_to }
+import ./helpers {
+  booking, bring_in, calm, east_by, horse_behind_dragon, lead_to, played_out, run_to,
+}
 import ./kinds { Kind }
 import ./moves { Move, make_move }
+import ./verdicts { fate_of, verdict_on }
 
 // A horse that came at second 10, and whose flight ended 25 seconds later.
 fn horse(status: Status) -> Guest {
@@ -34,6 +38,22 @@ test "the rating is the mean of the stars, without those who found no room" {
   statuses: List<Status> = [:housed(0), :diverted(:tired), :diverted(:sent_on), :diverted(:no_room)]
   expect rating_of(statuses.map(horse)).map(rating_text) == "2.6"
   expect rating_of([horse(:diverted(:no_room))]) is none
+}
+
+test "a goose that's beaten to the last stall is told so, gives no rating, and spoils none" {
+  var evening = Evening([booking(:goose, 0, 90.0), booking(:goose, 0, 270.0)], calm, 1)
+  run_to(edit evening, 1)
+  evening.order(1, :pace(:swift))
+  for id in 0..2 { bring_in(edit evening, id) }
+  outlook = forecast(evening).first_where(it => it.id == 0) else panic("it has a path")
+  expect verdict_on(outlook, evening) == ["The last stall will be gone"]
+
+  guests = played_out(evening).guests
+  expect guests.map(guest => (fate_of(guest), guest.settled_at, stars_from(guest)))
+    == [("diverted, no stall left", 213, none), ("housed in stall 1", 212, 5)]
+  expect review_by(guests, 0)
+    == "Every stall taken. It must be good, so we'll come earlier next time."
+  expect rating_of(guests).map(rating_text) == "5.0"
 }
 
 expect star_row(2) == "★★☆☆☆"

@@ -22,12 +22,14 @@ fn puddle_on_approach() -> BrowserTab {
 fn warning(tab: BrowserTab) -> Text { text_of(tab, ".selected .harm") }
 fn puddles_plan(tab: BrowserTab) -> Text { text_of(tab, ".mount:last-child .plan") }
 
-// A warning is in orange, on the last row of the words above the meadow.
-fn is_warning_on_map(tab: BrowserTab) -> Bool {
+// A warning is in orange. The last row of the words above the meadow is at 284, and rows are 35
+// apart.
+fn is_warning_on_map(tab: BrowserTab, rows_up: Int = 0) -> Bool {
   wait(250ms)
+  y = 284.0 - 35.0 * F64(rows_up)
   List
     .filled_by(20, i => 400.0 + F64(i) * 1.6)
-    .any(x => is_like(color_at(tab, (x, 284.0)), 255, 157, 77))
+    .any(x => is_like(color_at(tab, (x, y)), 255, 157, 77))
 }
 
 test "a path's warning shows on the card and the map, follows an order, and comes true" {
@@ -139,4 +141,34 @@ test "a warning counts the others, and an order's shows under a draft that adds 
   expect warning(tab) == ""
   tab.press("5")
   expect warning(tab) == "Spoils Thistledown's landing (+1 more)"
+}
+
+test "a path's warning and an order's both show if they differ, each on its own row of the map" {
+  set_time_limit(120s)
+  tab = first_lanterns()
+  wait(20s)
+  press_keys(tab, ["p", "n", "n", "n", "left", "enter", "n", "4", "left", "enter"])
+  press_keys(tab, ["n", "left", "up", "6"])
+  expect text_of(tab, ".selected strong") == "Old Cinder"
+  expect warning(tab) == "Spoils Puddle's landing (+1 more)"
+  expect [0, 1, 2].map(row => is_warning_on_map(tab, rows_up: row)) == [true, false, false]
+  tab.press("5")
+  expect warning(tab) == "Spoils Thistledown's landing (+1 more). Spoils Thistledown's landing"
+  expect [0, 1, 2].map(row => is_warning_on_map(tab, rows_up: row)) == [true, true, false]
+}
+
+// Old Cinder lands 1.75 seconds after its order. Each look at the map takes a quarter of a second.
+test "an order's warning stays on the map for its three seconds, even if its mount lands" {
+  set_time_limit(120s)
+  tab = first_lanterns()
+  wait(13s)
+  press_keys(tab, ["n", "n", "left", "enter"])
+  wait(14s)
+  tab.click("Select Thistledown")
+  press_keys(tab, ["left", "enter", "n", "6"])
+  expect warning(tab) == "Spoils Thistledown's landing"
+  wait(2500ms)
+  expect text_of(tab, "#stalls") == "1 of 3 taken" and text_of(tab, ".selected") == ""
+  expect is_warning_on_map(tab)
+  expect not is_warning_on_map(tab)
 }

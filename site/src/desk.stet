@@ -1,7 +1,10 @@
 // The panel beside the map while an evening is played.
 import icons { Icon }
 import ./cards { Card }
+import ./clock
+import ./dialogs
 import ./game
+import ./screens
 import ./verdicts { news_of }
 
 pub view Desk() {
@@ -9,7 +12,7 @@ pub view Desk() {
   live wind = game.evening.sky.wind()
 
   <header class="desk">
-    <h1 tabindex="-1" autofocus>{game.night.title}</h1>
+    <h1 tabindex="-1" autofocus>{screens.night.title}</h1>
     <dl>
       <div><dt>"Wind"</dt><dd id="wind">{@wind.describe()}</dd></div>
       <div>
@@ -20,20 +23,20 @@ pub view Desk() {
     </dl>
   </header>
   <div class="controls pinned">
-    <button on.click={game.toggle_pause()}>
-      if game.is_paused {
+    <button on.click={clock.toggle_pause()}>
+      if clock.is_paused {
         <Icon name={icons.play}/>"Resume"
       } else {
         <Icon name={icons.pause}/>"Pause"
       }
     </button>
-    <button aria-pressed={game.is_hurried} on.click={game.toggle_hurry()}>
+    <button aria-pressed={clock.is_hurried} on.click={clock.toggle_hurry()}>
       <Icon name={icons.fast_forward}/>"Hurry"
     </button>
-    <button class="ghost" aria-label="How to play" on.click={game.show_help(true)}>
+    <button class="ghost" aria-label="How to play" on.click={dialogs.show_help(true)}>
       <Icon name={icons.circle_question_mark}/>
     </button>
-    <button class="ghost" on.click={game.ask_to_leave()}>"Leave"</button>
+    <button class="ghost" on.click={screens.ask_to_leave()}>"Leave"</button>
   </div>
   <p class="news" role="status">{news_of(game.evening) else "The lanterns are lit."}</p>
   <ul class="mounts" aria-label="Mounts in the sky" tabindex="-1">

@@ -2,6 +2,7 @@
 import ./field
 import ./game { Drag }
 import ./route { Sketch }
+import ./screens
 import ./vector { Vector }
 
 // These are in map units on a roomy map.
@@ -21,7 +22,7 @@ fn on_map(event: PointerEvent) -> Vector {
 
 // The nearest flying guest, if one is within reach.
 pub fn guest_under(event: PointerEvent) -> Int? {
-  if game.screen != :playing { return none }
+  if screens.current != :playing { return none }
   var nearest: Int? = none, least = reach * zoom_for(event.width)
   for id, guest in game.evening.guests {
     distance = guest.flight.place.position.distance_to(on_map(event))
@@ -35,7 +36,7 @@ pub fn guest_under(event: PointerEvent) -> Int? {
 }
 
 pub fn press(event: PointerEvent) {
-  if event.button != 0 or game.screen != :playing or @is_dragging { return }
+  if event.button != 0 or screens.current != :playing or @is_dragging { return }
   game.select(guest_under(event))
   id = game.selected else return
   sketch = Sketch(game.evening.guests[id].flight.place.position)

@@ -4,13 +4,19 @@ import widgets/toasts
 import ./game
 import ./paint/brushes { prepare }
 import ./paint/keepsake { Keepsake }
+import ./screens
 
 const unfurling_ms = 2500.0
 const pixels_in_file = 1920.0
 
 fn paint(canvas: HTMLCanvasElement, pixels: F64, unfurled: F64, picked: Int?) {
   pen = prepare(canvas, pixels) else return
-  keepsake.paint(pen, Keepsake { title: game.night.title, evening: game.evening, unfurled, picked })
+  keepsake.paint(pen, Keepsake {
+    title: screens.night.title,
+    evening: game.evening,
+    unfurled,
+    picked,
+  })
 }
 
 // Twice the screen's own pixels shrink smoothly, and leave room for the window to grow.
@@ -19,7 +25,7 @@ fn show(canvas: HTMLCanvasElement, unfurled: F64) {
     canvas,
     F64(canvas.client_width) * max(window.device_pixel_ratio, 2.0),
     unfurled,
-    game.picked,
+    screens.picked,
   )
 }
 
@@ -34,8 +40,8 @@ fn unfurl(canvas: HTMLCanvasElement) {
   }
 
   loop {
-    shown = game.picked
-    await until game.picked != shown
+    shown = screens.picked
+    await until screens.picked != shown
     show(canvas, 1.0)
   }
 }
@@ -44,7 +50,7 @@ fn unfurl(canvas: HTMLCanvasElement) {
 pub action save() {
   skip if running
 
-  name = "winged-horses-{game.night.id}.png"
+  name = "winged-horses-{screens.night.id}.png"
   canvas = document.create_element("canvas")
   paint(canvas, pixels_in_file, 1.0, none)
   if await canvas.blob("image/png") is some(picture) {

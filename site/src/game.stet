@@ -1,19 +1,15 @@
-// The evening that's being played, its clock, and the route that's being drawn.
+// The evening on the map, its forecast, and the player's moves in it. They're in one file so that
+// nothing can change the evening and leave its forecast behind.
 import ./demo
 import ./evening { Evening }
 import ./forecast { Outlook, forecast }
 import ./harm { Harm, Prospects, harm_between, prospects_in }
-import ./nights { Night, season }
 import ./orders { Order }
-import ./records
-import ./reviews { rating_of }
 import ./route { Route, Sketch }
 import ./sweep { Sweep }
 import ./ticks
 import ./vector { Vector }
 import ./verdicts { warning_of }
-
-pub type Screen = menu | playing | report
 
 pub data Drag { pointer: Int, pressed_at: Vector, sketch: Sketch }
 pub type Hand = pointer(Drag) | keys(Sweep)
@@ -22,16 +18,7 @@ pub data Draft { hand: Hand, route: Route, if_dropped: Prospects }
 // Whom an order hurt. It outlasts any draft that it was given under, so it's judged both ways.
 data OrderWarning { with_draft: Harm?, without_draft: Harm?, ends_at: Int }
 
-pub var screen = Screen.menu
-pub var night: Night = season[0]
 pub var evening: Evening = demo.begin()
-pub var is_paused = false
-pub var is_hurried = false
-pub var is_help_open = false
-pub var is_asking_to_leave = false
-
-// The share of the next tick that has already passed.
-pub var lead = 0.0
 
 pub var selected: Int? = none
 
@@ -64,94 +51,22 @@ pub live warnings: List<Text> = [
   if @order_harm != @draft_harm { @order_harm } else { none },
 ].filter_map(harm => warning_of(try harm, @evening.guests))
 
-// The guest whose ribbon stands out in the report.
-pub var picked: Int? = none
-
 // A selected guest is always a flying one, so a draft never holds a route that's been flown out.
 tested claim if @selected is some(id) { @evening.guests[id].is_flying() }
 tested claim if @draft is some(draft) { @selected is not none and not draft.route.is_spent() }
 
-// The visitors' book isn't opened while anyone is aloft or still to come.
-tested claim if @screen == :report { @evening.is_over() }
-
-const hurried_pace = 3.0
 const order_warning_ticks = 3 * ticks.per_second
 
-// The last guest gets this long to reach its stall before the report.
-const closing_ticks = 3 * ticks.per_second
-
-pub fn begin(chosen: Night) {
-  @night = chosen
-  @evening = chosen.begin()
-  @is_paused = false
-  @is_hurried = false
-  @lead = 0.0
-  @picked = none
-  @screen = :playing
+// Puts a new evening on the map, with nobody selected.
+pub fn open(take fresh: Evening) {
+  @evening = fresh
   select(none)
 }
 
-pub fn ask_to_leave() {
-  // A drag can't go on behind the question, and its end might never be heard.
-  if @draft?.hand is some(:pointer(_)) { drop_draft() }
-  if @evening.is_over() { leave() } else { @is_asking_to_leave = true }
-}
-
-pub fn keep_playing() { @is_asking_to_leave = false }
-
-pub fn leave() {
-  @is_asking_to_leave = false
-  @screen = :menu
-  begin_demo()
-}
-
-fn begin_demo() {
-  @evening = demo.begin()
-  @is_paused = false
-  @is_hurried = false
-  select(none)
-}
-
-pub fn pick(id: Int?) { @picked = id }
-pub fn show_help(is_open: Bool) { @is_help_open = is_open }
-pub fn toggle_pause() { @is_paused = not @is_paused }
-pub fn toggle_hurry() { @is_hurried = not @is_hurried }
-
-// A pause can't hold back the report, since there's nothing left to plan by then.
-live is_held = @draft is not none
-  or @is_help_open
-  or @is_asking_to_leave
-  or (@is_paused and not @evening.is_over())
-
-pub fn pass_time(seconds: F64) {
-  if @screen == :report or @is_held { return }
-  @lead += seconds * F64(ticks.per_second) * if @is_hurried { hurried_pace } else { 1.0 }
-  while @lead >= 1.0 {
-    @lead -= 1.0
-    step()
-  }
-
-  if @evening.guests.all(
-    guest => guest.is_settled() and @evening.sky.tick > guest.settled_at + closing_ticks
-  ) {
-    close_evening()
-  }
-}
-
-fn close_evening() {
-  if @screen == :menu { begin_demo() } else { @screen = :report }
-}
-
-// This doesn't wait for the report, since the page may be closed before that comes.
-task keep_rating {
-  run while @screen != :menu and @evening.is_over()
-
-  if rating_of(@evening.guests) is some(rating) { records.note(@night.id, rating) }
-}
-
-fn step() {
+// Moves on by one tick. The demo makes its own moves.
+pub fn step(is_demo: Bool) {
   @evening.step()
-  if @screen == :menu and demo.plan(edit @evening) { look_ahead() }
+  if is_demo and demo.plan(edit @evening) { look_ahead() }
   now = @evening.sky.tick
   if @outlooks.any(outlook => outlook.ends_at <= now) {
     @outlooks.retain(outlook => outlook.ends_at > now)

@@ -2,8 +2,8 @@
 import widgets/dialog { Dialog }
 import widgets/shortcuts
 import ./cards { Portrait }
+import ./dialogs
 import ./flight { glide_length }
-import ./game
 import ./keys
 import ./kinds { Kind }
 import ./orders { Level, Pace }
@@ -12,7 +12,7 @@ import ./ticks
 import ./wake { fresh_strength, life }
 
 pub view Help() {
-  <Dialog class="help" aria-label="How to play" on.close={game.show_help(false)}>
+  <Dialog class="help" aria-label="How to play" on.close={dialogs.show_help(false)}>
     <h2 tabindex="-1" autofocus>"How to play"</h2>
     <p>
       <b>"Drag from a mount to the meadow."</b>
@@ -70,7 +70,7 @@ pub view Help() {
       <summary>"Playing with the keyboard"</summary>
       <shortcuts.Sheet commands={keys.commands}/>
     </details>
-    <footer><button class="primary" on.click={game.show_help(false)}>"Close"</button></footer>
+    <footer><button class="primary" on.click={dialogs.show_help(false)}>"Close"</button></footer>
   </Dialog>
 }
 

@@ -1,8 +1,11 @@
 // Playing from the keyboard, where the arrows shape an approach in place of a drag.
 import widgets/shortcuts { Command, Listener }
+import ./clock
+import ./dialogs
 import ./dragging
 import ./game
 import ./orders { Order }
+import ./screens
 import ./sweep { Sweep, offer_for }
 
 const degrees_per_press = 6.0
@@ -46,7 +49,7 @@ pub live sweep: Sweep? = if game.draft?.hand is some(:keys(sweep)) { sweep } els
 
 // A key that has nothing to do is left to the browser, so that Enter still presses a button.
 fn applies(key: Key) -> Bool {
-  game.screen == :playing and not game.is_asking_to_leave and match key {
+  screens.current == :playing and not dialogs.is_asking_to_leave and match key {
     :pause | :hurry => true
     :next => not dragging.is_dragging
     :left | :right | :wider | :tighter | :call_off =>
@@ -70,8 +73,8 @@ pub fn press(event: KeyEvent) {
     :drop => if not event.repeat { game.drop_draft() }
     :call_off => game.call_off()
     :order(order) => game.give(order)
-    :pause => if not event.repeat { game.toggle_pause() }
-    :hurry => if not event.repeat { game.toggle_hurry() }
+    :pause => if not event.repeat { clock.toggle_pause() }
+    :hurry => if not event.repeat { clock.toggle_hurry() }
   }
 }
 

@@ -1,9 +1,10 @@
 // The first screen's panel, where an evening is chosen.
 import locale
-import ./game
+import ./dialogs
 import ./nights { Night, season }
 import ./records
 import ./reviews { rating_text }
+import ./screens
 import ./tonight
 
 pub view Menu() {
@@ -34,18 +35,18 @@ pub view Menu() {
       <li><NightButton night={tonight.night_of(date)} number="☾"/></li>
     }
   </ol>
-  <button class="ghost" on.click={game.show_help(true)}>"How to play"</button>
+  <button class="ghost" on.click={dialogs.show_help(true)}>"How to play"</button>
 }
 
 // This lies over the demo, and starts the first evening that hasn't been played.
 pub view StartButton() {
   live next = season.first_where(night => records.best_for(night.id) is none) else season[0]
 
-  <button class="primary start" on.click={game.begin(@next)}>"Open the inn"</button>
+  <button class="primary start" on.click={screens.begin(@next)}>"Open the inn"</button>
 }
 
 view NightButton(night: Night, number: Str) {
-  <button class="plain night" aria-label="Play {night.title}" on.click={game.begin(night)}>
+  <button class="plain night" aria-label="Play {night.title}" on.click={screens.begin(night)}>
     <span class="numeral">{number}</span>
     <span><strong>{night.title}</strong><small>{night.blurb}</small></span>
     if records.best_for(night.id) is some(best) {

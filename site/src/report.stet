@@ -7,6 +7,7 @@ import ./nights { night_after }
 import ./paint/figures { color_of }
 import ./records
 import ./reviews { rating_of, rating_text, review_by, star_row, stars_from }
+import ./screens
 import ./verdicts { fate_of, tally_of }
 
 pub view Report() {
@@ -24,31 +25,31 @@ pub view Report() {
   fn is_meant(click: PointerEvent) -> Bool { click.click_count == 0 or not @was_pressed_new }
 
   <header class="report">
-    <h1 tabindex="-1" autofocus>{game.night.title}</h1>
+    <h1 tabindex="-1" autofocus>{screens.night.title}</h1>
     <p class="rating">
       <strong id="rating">"{rating_of(game.evening.guests).map(rating_text) else "–"} ★"</strong>
       <span>
         <span id="tally">{tally_of(game.evening)}</span>
-        if records.best_for(game.night.id) is some(best) {
+        if records.best_for(screens.night.id) is some(best) {
           <small id="best">"Your best is {rating_text(best)}"</small>
         }
       </span>
     </p>
     <div class="controls" on.pointerdown={@was_pressed_new = @is_new}>
-      if night_after(game.night) is some(next) {
+      if night_after(screens.night) is some(next) {
         <button
           class="primary"
           disabled={@is_new}
-          on.click={if is_meant(event) { game.begin(next) }}
+          on.click={if is_meant(event) { screens.begin(next) }}
         >
           "Next evening"
         </button>
       }
-      <button disabled={@is_new} on.click={if is_meant(event) { game.begin(game.night) }}>
+      <button disabled={@is_new} on.click={if is_meant(event) { screens.begin(screens.night) }}>
         "Again"
       </button>
       <button on.click={drawing.save()}>"Save picture"</button>
-      <button class="ghost" disabled={@is_new} on.click={if is_meant(event) { game.leave() }}>
+      <button class="ghost" disabled={@is_new} on.click={if is_meant(event) { screens.leave() }}>
         "Menu"
       </button>
     </div>
@@ -64,12 +65,12 @@ pub view Report() {
 view Review(id: Int, guest: Guest) {
   <li
     tabindex="0"
-    class.picked={game.picked == id}
+    class.picked={screens.picked == id}
     style.--kind={color_of(guest.booking.kind)}
-    on.pointermove={if not event.touch { game.pick(id) }}
-    on.pointerleave={if not event.touch { game.pick(none) }}
-    on.focus={game.pick(id)}
-    on.blur={game.pick(none)}
+    on.pointermove={if not event.touch { screens.pick(id) }}
+    on.pointerleave={if not event.touch { screens.pick(none) }}
+    on.focus={screens.pick(id)}
+    on.blur={screens.pick(none)}
   >
     <Portrait kind={guest.booking.kind}/>
     <strong>{guest.booking.name}</strong>

@@ -1,5 +1,6 @@
 // The map: one canvas for the ground, and one over it for everything that moves.
 import browser
+import ./clock
 import ./coach
 import ./dragging { zoom_for }
 import ./game
@@ -15,16 +16,17 @@ import ./paint/notices
 import ./paint/routes
 import ./paint/scene { Scene }
 import ./paint/stalls
+import ./screens
 import ./tags { Tag }
 
 // A hidden tab gets no frames, so a longer gap than this counts as this.
 const longest_frame_ms = 250.0
 
-live is_coached = game.screen == :playing and game.night.id == season[0].id
+live is_coached = screens.current == :playing and screens.night.id == season[0].id
 
 live caption: Text? = if keys.sweep is not none {
   "← → swing · ↑ ↓ widen · Enter flies it · Esc drops it"
-} else if game.is_paused {
+} else if clock.is_paused {
   "Paused. You can still draw."
 } else if @is_coached {
   coach.advice(game.evening, dragging.is_dragging)
@@ -41,9 +43,9 @@ fn animate(canvas: HTMLCanvasElement) {
   var tags = List<Tag>()
   loop {
     now = await Window.next_frame()
-    is_still = game.screen == :menu and Window.matches_media("(prefers-reduced-motion: reduce)")
+    is_still = screens.current == :menu and Window.matches_media("(prefers-reduced-motion: reduce)")
     if not is_still {
-      game.pass_time(min(now - last_frame, longest_frame_ms) / 1000.0)
+      screens.pass_time(min(now - last_frame, longest_frame_ms) / 1000.0)
     }
 
     last_frame = now
@@ -55,7 +57,7 @@ fn animate(canvas: HTMLCanvasElement) {
       selected: game.selected,
       draft_route: game.draft?.route,
       warnings: game.warnings,
-      lead: game.lead,
+      lead: clock.lead,
       zoom: zoom_for(width),
     })
   }
@@ -89,7 +91,7 @@ pub view Stage() {
       id="sky"
       role="img"
       aria-label="The sky over the inn"
-      class.playing={game.screen == :playing}
+      class.playing={screens.current == :playing}
       class.can-grab={@can_grab}
       class.dragging={dragging.is_dragging}
       on.mount={await animate(element)}
@@ -102,7 +104,7 @@ pub view Stage() {
       on.contextmenu={if dragging.is_dragging { event.prevent_default() }}
       on.pointercancel={dragging.cancel(event)}
     ></canvas>
-    if game.screen == :menu { <StartButton/> }
+    if screens.current == :menu { <StartButton/> }
     if @caption is some(words) { <p class="caption">{words}</p> }
   </div>
 }

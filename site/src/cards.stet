@@ -8,6 +8,7 @@ import ./paint/figures { Shape, color_of, figure_of }
 import ./side_view { SideView }
 import ./ticks
 import ./verdicts { cause_of, verdict_on }
+import ./warnings
 
 pub view Card(id: Int, guest: Guest) {
   live kind = guest.booking.kind
@@ -58,7 +59,7 @@ pub view Card(id: Int, guest: Guest) {
     </div>
     if @is_selected {
       <OrderButtons orders={guest.flight.orders}/>
-      if not game.warnings.is_empty() { <p class="harm">{game.warnings.join(". ")}</p> }
+      if not warnings.shown.is_empty() { <p class="harm">{warnings.shown.join(". ")}</p> }
       <div class="last-row">
         if @outlook is some(outlook) { <SideView outlook={outlook}/> }
         <button class="link send-on" on.click={if is_first_click(event) { game.send_on(id) }}>

@@ -3,20 +3,24 @@
 import ./demo
 import ./evening { Evening }
 import ./forecast { Outlook, forecast }
-import ./harm { Harm, Prospects, harm_between, prospects_in }
+import ./harm { Prospects, prospects_in }
 import ./orders { Order }
 import ./route { Route, Sketch }
 import ./sweep { Sweep }
-import ./ticks
 import ./vector { Vector }
-import ./verdicts { warning_of }
 
 pub data Drag { pointer: Int, pressed_at: Vector, sketch: Sketch }
 pub type Hand = pointer(Drag) | keys(Sweep)
+
+// `if_dropped` is kept so that each move of the hand costs one forecast, and not two.
 pub data Draft { hand: Hand, route: Route, if_dropped: Prospects }
 
-// Whom an order hurt. It outlasts any draft that it was given under, so it's judged both ways.
-data OrderWarning { with_draft: Harm?, without_draft: Harm?, ends_at: Int }
+// Who will land, and with how many stars, if the draft is flown and if it's dropped. With no draft,
+// the two are the same.
+pub data Futures { if_flown: Prospects, if_dropped: Prospects }
+
+// An order to `mover`, with what was foreseen just before it and just after.
+pub data GivenOrder { mover: Int, tick: Int, before: Futures, after: Futures }
 
 pub var evening: Evening = demo.begin()
 
@@ -25,37 +29,21 @@ pub var selected: Int? = none
 // A route for the selected guest that hasn't been given to it yet. Time stands still meanwhile.
 pub var draft: Draft? = none
 
-// These change only when a route or an order does, since all else was foreseen.
+// The forecast that's shown, which takes any draft to be flown. It changes only when a route or an
+// order does, since all else was foreseen.
 pub var outlooks: List<Outlook> = forecast(@evening)
 
-var order_warning: OrderWarning? = none
+// This is forgotten at the player's next selection, path or call off.
+pub var last_order: GivenOrder? = none
 
-live prospects = prospects_in(@outlooks, @evening.guests.size)
-live given_prospects = @draft?.if_dropped else @prospects
-
-live draft_harm: Harm? = if @selected is some(id) and @draft is some(draft) {
-  harm_between(draft.if_dropped, @prospects, id)
-} else {
-  none
+pub live futures = {
+  if_flown = prospects_in(@outlooks, @evening.guests.size)
+  Futures { if_flown, if_dropped: @draft?.if_dropped else if_flown }
 }
-
-live order_harm: Harm? = if @draft is none {
-  @order_warning?.without_draft
-} else {
-  @order_warning?.with_draft
-}
-
-// The draft's warning, and then the last order's if that says something else.
-pub live warnings: List<Text> = [
-  @draft_harm,
-  if @order_harm != @draft_harm { @order_harm } else { none },
-].filter_map(harm => warning_of(try harm, @evening.guests))
 
 // A selected guest is always a flying one, so a draft never holds a route that's been flown out.
 tested claim if @selected is some(id) { @evening.guests[id].is_flying() }
 tested claim if @draft is some(draft) { @selected is not none and not draft.route.is_spent() }
-
-const order_warning_ticks = 3 * ticks.per_second
 
 // Puts a new evening on the map, with nobody selected.
 pub fn open(take fresh: Evening) {
@@ -72,15 +60,13 @@ pub fn step(is_demo: Bool) {
     @outlooks.retain(outlook => outlook.ends_at > now)
   }
 
-  if @order_warning?.ends_at == now { @order_warning = none }
   if @selected is some(id) and not @evening.guests[id].is_flying() { @selected = none }
 }
 
 // Drops any draft, since that belonged to whoever was selected before.
 pub fn select(id: Int?) {
   @selected = if id is some(wanted) and @evening.guests[wanted].is_flying() { wanted } else { none }
-  @order_warning = none
-  drop_draft()
+  start_afresh(none)
 }
 
 pub fn propose(hand: Hand) {
@@ -92,24 +78,30 @@ pub fn propose(hand: Hand) {
     :keys(sweep) => sweep.sketch_from(flight.place.position).route()
   }
 
-  is_new_route = @draft?.route != route
-  @draft = Draft { hand, route, if_dropped: @given_prospects }
-  if is_new_route {
-    @order_warning = none
-    look_ahead()
+  if edit @draft is some(draft) and draft.route == route {
+    draft.hand = hand
+    show_selected_card()
+  } else {
+    start_afresh(Draft { hand, route, if_dropped: @futures.if_dropped })
   }
-
-  show_selected_card()
 }
 
 pub fn fly_draft() {
   if @selected is some(id) and @draft is some(draft) { @evening.assign(id, draft.route) }
-  @order_warning = none
-  drop_draft()
+  start_afresh(none)
 }
 
-pub fn drop_draft() {
-  @draft = none
+// The last order is still remembered, since it may have been given under this draft.
+pub fn drop_draft() { set_draft(none) }
+
+// Every new selection, path and call off comes through here.
+fn start_afresh(take next: Draft?) {
+  @last_order = none
+  set_draft(next)
+}
+
+fn set_draft(take next: Draft?) {
+  @draft = next
   look_ahead()
   show_selected_card()
 }
@@ -133,27 +125,21 @@ task show_card_after_resize {
 pub fn give(order: Order) {
   id = @selected else return
   if @evening.guests[id].flight.orders.has(order) { return }
-  (were_shown, were_given) = (@prospects, @given_prospects)
+  before = @futures
   @evening.order(id, order)
   if edit @draft is some(draft) {
     draft.if_dropped = prospects_in(forecast(@evening), @evening.guests.size)
   }
 
   look_ahead()
-  @order_warning = OrderWarning {
-    with_draft: harm_between(were_shown, @prospects, id),
-    without_draft: harm_between(were_given, @given_prospects, id),
-    ends_at: @evening.sky.tick + order_warning_ticks,
-  }
-
+  @last_order = GivenOrder { mover: id, tick: @evening.sky.tick, before, after: @futures }
   show_selected_card()
 }
 
 // Sends the selected guest back to circling.
 pub fn call_off() {
   if @selected is some(id) { @evening.assign(id, Route.empty()) }
-  @order_warning = none
-  drop_draft()
+  start_afresh(none)
 }
 
 pub fn send_on(id: Int) {

@@ -18,6 +18,7 @@ import ./paint/scene { Scene }
 import ./paint/stalls
 import ./screens
 import ./tags { Tag }
+import ./warnings
 
 // A hidden tab gets no frames, so a longer gap than this counts as this.
 const longest_frame_ms = 250.0
@@ -56,7 +57,7 @@ fn animate(canvas: HTMLCanvasElement) {
       outlooks: game.outlooks,
       selected: game.selected,
       draft_route: game.draft?.route,
-      warnings: game.warnings,
+      warnings: warnings.shown,
       lead: clock.lead,
       zoom: zoom_for(width),
     })

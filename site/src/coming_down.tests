@@ -13,7 +13,7 @@ import ./moves { Move, Spot, make_move }
 import ./nights { season }
 import ./orders { Level, Pace }
 import ./reviews { stars_from }
-import ./route { Sketch }
+import ./route { Finish, Sketch }
 import ./vector { Vector, toward }
 import ./verdicts { verdict_on }
 import ./wake { Place }
@@ -76,7 +76,7 @@ test "an approach has to be twice the height that a horse is really at, whatever
   expect height_of(evening) == level.height
   evening.order(0, :level(Level.all[each(0..3)]))
   bring_in(edit evening, 0)
-  expect evening.guests[0].flight.route.is_overflight == not lands
+  expect evening.guests[0].flight.route.finish == if lands { Finish.lands } else { :too_high }
   run_to(edit evening, 20)
   expect evening.guests[0].is_housed() == lands
 }

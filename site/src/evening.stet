@@ -85,7 +85,7 @@ pub fn Evening.assign(edit self, id: Int, take route: Route) {
 
   // A new way in that's shorter than twice the mount's height is no approach. Any other route is
   // taken as it is.
-  spec is_too_short = old route.lands
+  spec is_too_short = old route.finish == :lands
     and old route != was.flight.route
     and (old route).length_from(was.flight.place.position) < 2.0 * was.flight.place.height - 1e-10
   claim if was.is_flying() {
@@ -313,13 +313,13 @@ spec fn has_kept_pace(guest: Guest, was: Guest) -> Bool {
 // Whether a guest who wasn't yet settled has good reason for the status that it has now.
 spec fn has_cause(guest: Guest, was: Guest, tick: Int, is_stable_full: Bool) -> Bool {
   is_here = was.is_flying() or tick >= was.booking.due
-  is_spent = tick + guest.strain >= was.booking.due + was.booking.kind.stamina * ticks.per_second
+  is_tired = tick + guest.strain >= was.booking.due + was.booking.kind.stamina * ticks.per_second
   match guest.status {
     :expected =>
       not is_here and identical(guest.flight, was.flight) and identical(guest.aborts, was.aborts)
-    :flying => is_here and not is_spent and not guest.flight.has_landed()
+    :flying => is_here and not is_tired and not guest.flight.has_landed()
     :housed(_) => is_here and guest.flight.has_landed() and guest.settled_at == tick
-    :diverted(:tired) => is_spent and not guest.flight.has_landed() and guest.settled_at == tick
+    :diverted(:tired) => is_tired and not guest.flight.has_landed() and guest.settled_at == tick
     :diverted(:no_room) => is_here and is_stable_full and guest.settled_at == tick
     :diverted(:sent_on) => false
   }

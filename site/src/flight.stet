@@ -50,12 +50,12 @@ pub fn arriving_from(bearing: F64) -> Flight {
 }
 
 // Its next tick is along a drawn path, whether or not that lands.
-pub fn Flight.is_led(self) -> Bool { @route.lands or not @route.points.is_empty() }
+pub fn Flight.is_led(self) -> Bool { @route.lands() or not @route.points.is_empty() }
 
-pub fn Flight.is_landing(self) -> Bool { @route.lands }
+pub fn Flight.is_landing(self) -> Bool { @route.lands() }
 
 // The last straight run over the meadow, which is where a crosswind matters.
-pub fn Flight.is_touching_down(self) -> Bool { @route.lands and @route.points.size <= 1 }
+pub fn Flight.is_touching_down(self) -> Bool { @route.lands() and @route.points.size <= 1 }
 
 pub fn Flight.has_landed(self) -> Bool { @route.is_spent() }
 
@@ -66,7 +66,7 @@ pub spec fn Flight.is_on_the_meadow(self) -> Bool {
 
 // An approach that's under way isn't measured again.
 pub fn Flight.is_too_high_for(self, route: Route) -> Bool {
-  route.lands
+  route.lands()
     and route != @route
     and route.length_from(@place.position) < least_glide_ratio * @place.height - rounding
 }
@@ -74,7 +74,7 @@ pub fn Flight.is_too_high_for(self, route: Route) -> Bool {
 pub fn Flight.take_route(edit self, take route: Route) {
   require not route.is_spent()
 
-  @route = if @is_too_high_for(route) { route.as_overflight() } else { route }
+  @route = if @is_too_high_for(route) { route.as_too_high() } else { route }
 }
 
 pub fn Flight.take_order(edit self, order: Order) { @orders = @orders.after(order) }
@@ -84,7 +84,7 @@ pub fn Flight.speed(self, kind: Kind) -> F64 { kind.speed * @orders.pace.speed }
 
 // Flies on for one tick.
 pub fn Flight.advance(edit self, kind: Kind) {
-  claim @route.lands == old @route.lands and @orders == old @orders
+  claim @route.finish == old @route.finish and @orders == old @orders
 
   stride = @speed(kind) / F64(ticks.per_second)
   @place.height = @height_after(kind, stride)
@@ -102,7 +102,7 @@ pub fn Flight.advanced(self, kind: Kind) -> Flight {
 
 fn Flight.height_after(self, kind: Kind, stride: F64) -> F64 {
   to_go = @route.length_from(@place.position)
-  if @route.lands { return @height_on_approach(kind, to_go, stride) }
+  if @route.lands() { return @height_on_approach(kind, to_go, stride) }
 
   // The last tick of a path can be much less than a stride.
   @height_toward_level(if @is_led() { min(stride, to_go) } else { stride })
@@ -164,11 +164,11 @@ fn Flight.follow_route(edit self, stride: F64) {
   }
 
   // The glide rounds in its own way, and could end a hair above the grass.
-  if @route.lands { @place.height = 0.0 }
+  if @route.lands() { @place.height = 0.0 }
 }
 
 fn Flight.circle(edit self, kind: Kind, stride: F64) {
-  proved require not @route.lands
+  proved require not @route.lands()
 
   offset = @place.position - field.meadow
   outward = offset.with_length(1.0)

@@ -27,7 +27,7 @@ pub data Outlook {
   spoiling_wake: List<Swirl>,
 }
 
-pub fn Outlook.is_too_high(self) -> Bool { @guest.flight.route.is_overflight }
+pub fn Outlook.is_too_high(self) -> Bool { @guest.flight.route.finish == :too_high }
 
 // Has an outlook for each guest who has a route, in the order that the routes will end. Layers
 // are costly, so only the guest who's `in_focus` gets them.

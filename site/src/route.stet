@@ -8,29 +8,31 @@ const smoothing_passes = 3
 // This is further than any mount can fly before it tires.
 const most_points = 400
 
+// How a route finishes. One that's `too_high` was drawn to land, but its mount had no room to come
+// down. The mount circles after that, as it does after one that ends `off_meadow`.
+pub type Finish = lands | too_high | off_meadow
+
 // The points that are still to be flown through. A route that lands ends with a straight run from
 // the meadow's edge to its middle, so where it crosses that edge decides the crosswind. One that
 // never leaves the meadow is that run and nothing else.
-pub type Route {
-  pub readonly points: List<Vector> = [],
-  pub readonly lands: Bool = false,
-
-  // It was drawn to land, but its mount was too high for that.
-  pub readonly is_overflight: Bool = false,
-}
-  claim if @lands and @points.last() is some(end) { identical(end, field.meadow) }
+pub type Route { pub readonly points: List<Vector> = [], pub readonly finish: Finish = :off_meadow }
+  claim if @finish == :lands and @points.last() is some(end) { identical(end, field.meadow) }
   // The forecast says of any other route that it doesn't end on the meadow.
-  claim if @points.last() is some(end) and field.is_over_meadow(end) { @lands or @is_overflight }
+  claim if @points.last() is some(end) and field.is_over_meadow(end) {
+    @finish is :lands | :too_high
+  }
 
 // No route at all, which leaves a mount to circle.
 pub fn Route.empty() -> Route { Route {} }
 
-pub fn Route.as_overflight(self) -> Route { Route { points: @points, is_overflight: true } }
+pub fn Route.lands(self) -> Bool { @finish == :lands }
+
+pub fn Route.as_too_high(self) -> Route { Route { ..self, finish: :too_high } }
 
 pub fn Route.pass_point(edit self) { _ = @points.remove(0) }
 
 // It has been flown all the way to the meadow, and can't be flown again.
-pub fn Route.is_spent(self) -> Bool { @lands and @points.is_empty() }
+pub fn Route.is_spent(self) -> Bool { @lands() and @points.is_empty() }
 
 // Where the pointer came onto the meadow, and how many points had been drawn by then.
 data Crossing { spot: Vector, points_before: Size }
@@ -76,9 +78,9 @@ pub fn Sketch.route(self) -> Route {
   claim not result.is_spent()
 
   if not field.is_over_meadow(@tip) { return Route { points: smoothed(@points + [@tip])[1..] } }
-  crossing = @crossing else return Route { points: [field.meadow], lands: true }
+  crossing = @crossing else return Route { points: [field.meadow], finish: :lands }
   approach = smoothed(@points[..crossing.points_before] + [crossing.spot])
-  Route { points: approach[1..] + [field.meadow], lands: true }
+  Route { points: approach[1..] + [field.meadow], finish: :lands }
 }
 
 // Takes the tremble out of a line, and leaves its ends where they are.

@@ -6,25 +6,25 @@ fn sketch_through(corners: [(F64, F64)]) -> Sketch {
 
 test "a line that ends anywhere on the meadow runs from its edge to its middle" {
   route = sketch_through([(100.0, 390.0), (430.0, 390.0), (470.0, 440.0)]).route()
-  expect route.lands and route.points.last() == field.meadow
+  expect route.lands() and route.points.last() == field.meadow
   expect route.points[route.points.size - 2].distance_to(Vector { x: 418.0, y: 390.0 }) < 0.001
 }
 
 test "a line that passes over the meadow doesn't land" {
   route = sketch_through([(100.0, 390.0), (700.0, 390.0)]).route()
-  expect not route.lands and route.points.last() == Vector { x: 700.0, y: 390.0 }
+  expect not route.lands() and route.points.last() == Vector { x: 700.0, y: 390.0 }
   expect route.length_from(Vector { x: 100.0, y: 390.0 }).is_near(600.0, 0.01)
 }
 
 test "a line that crosses the meadow and comes back lands from the far side" {
   route = sketch_through([(100.0, 390.0), (700.0, 390.0), (480.0, 390.0)]).route()
-  expect route.lands and route.points[route.points.size - 2].x.is_near(542.0, 0.001)
+  expect route.lands() and route.points[route.points.size - 2].x.is_near(542.0, 0.001)
 }
 
 test "a line that never leaves the meadow is one straight run to its middle, however long it is" {
   wandering = List.filled(each(1, 60), [(490.0, 440.0), (490.0, 340.0)]).flat_map(it => it)
   route = sketch_through([(450.0, 390.0)] + wandering).route()
-  expect route.lands and route.points == [field.meadow]
+  expect route.lands() and route.points == [field.meadow]
 }
 
 test "a nudge isn't a line" {
@@ -47,8 +47,8 @@ test "a line that runs out of points lands just when it stops on the meadow" {
   for start in 14..786 by 4 {
     route = sketch_through([(400.0, F64(start))] + to_and_fro + last_corners).route()
     end = route.points[route.points.size - 1]
-    expect route.lands == (end.distance_to(field.meadow) <= 62.0)
-    if route.lands {
+    expect route.lands() == (end.distance_to(field.meadow) <= 62.0)
+    if route.lands() {
       stops_on_meadow += 1
       expect route.points[route.points.size - 2].distance_to(field.meadow).is_near(62.0, 0.001)
     }
@@ -84,8 +84,8 @@ test "any line that ends on the meadow makes its last run from where the pointer
   route = sketch_through(points).route()
   crossing = last_crossing(points.map(((x, y)) => Vector { x, y }))
   last = points[points.size - 1]
-  expect route.lands == ((last.0 - 480.0).hypot(last.1 - 390.0) <= 62.0)
-  expect (route.points == [field.meadow]) == (route.lands and crossing is none)
+  expect route.lands() == ((last.0 - 480.0).hypot(last.1 - 390.0) <= 62.0)
+  expect (route.points == [field.meadow]) == (route.lands() and crossing is none)
   if crossing is some(spot) {
     expect route.points.size >= 2 and route.points[route.points.size - 2].distance_to(spot) < 0.1
   }

@@ -35,7 +35,7 @@ test "Swift tires a horse twice as fast while it lasts, and Slow saves nothing" 
   expect evening.guests[0].settled_at == tires_at * 20
 }
 
-test "a Swift horse that lands within half its time keeps that star, however spent it is" {
+test "a Swift horse that lands within half its time keeps that star, however little strength it has left" {
   var evening = lone(:horse, 1)
   evening.order(0, :pace(:swift))
   run_to(edit evening, 17)

@@ -46,5 +46,5 @@ test "a sweep along the wind lands with next to no crosswind, from anywhere" {
   wind = Wind { from: 75.0, knots: 10.0 }
   route = along_wind(start, wind).sketch_from(start).route()
   gate = route.points[route.points.size - 2]
-  expect route.lands and wind.across((meadow - gate).with_length(1.0)) <= 2
+  expect route.lands() and wind.across((meadow - gate).with_length(1.0)) <= 2
 }

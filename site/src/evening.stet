@@ -34,6 +34,8 @@ pub type Evening {
   }
   // Every mark was left by a guest of this evening, while it was aloft.
   claim every mark in @sky.marks { is_from_a_flight(mark, @guests) }
+  // A flight ends on the tick that it lands, so anyone aloft with no route is circling.
+  claim every guest in @guests { guest.is_settled() or not guest.flight.has_landed() }
   // Nobody is housed from the air, or from anywhere but the meadow.
   claim every guest in @guests {
     if guest.is_housed() { guest.flight.is_on_the_meadow() }
@@ -173,14 +175,17 @@ pub fn Evening.step(edit self) {
   // A review goes by the roughest wake on any drawn path, even an aborted one, and by no other.
   claim every id, was in old @guests {
     if @guests[id].status != :expected and not was.is_settled() {
-      @guests[id].remembers_roughest(was.flight.is_led(), was.roughest)
+      @guests[id].remembers_roughest(was.flight.has_route(), was.roughest)
     }
   }
 
-  // No wake that's met along a drawn path is overlooked, or later forgotten.
+  // No wake that's met along a drawn path is overlooked, or later forgotten. This doesn't ask
+  // `has_route`, as the code does, so that a slip in that can't hide.
   claim every id, was in old @guests {
     @guests[id].roughest.wake >= was.roughest.wake
-      and (not was.has_route() or @guests[id].roughest.wake >= @guests[id].air.wake)
+      and (not was.is_flying()
+        or was.flight.route.points.is_empty()
+        or @guests[id].roughest.wake >= @guests[id].air.wake)
   }
 
   // Orders last, even through an abort. A tick at Swift uses up a second tick of strength, and
@@ -200,11 +205,11 @@ pub fn Evening.step(edit self) {
   }
 
   // The tick that ends a path is still flown along it, so this is noted before anyone moves.
-  were_led = @guests.map(guest => guest.flight.is_led())
+  had_routes = @guests.map(guest => guest.flight.has_route())
   @sky.advance()
   fly_all(edit @guests, @sky.tick)
   if @sky.tick % ticks_between_marks == 0 { leave_marks(edit @sky, @guests) }
-  feel_the_air(edit @guests, @sky, were_led)
+  feel_the_air(edit @guests, @sky, had_routes)
   stable.settle_all(edit @guests, edit @stalls_taken, @stall_count, @sky.tick)
 }
 
@@ -250,8 +255,8 @@ fn leave_marks(edit sky: Sky, guests: [Guest]) {
   }
 }
 
-fn feel_the_air(edit guests: List<Guest>, sky: Sky, were_led: [Bool]) {
-  proved require were_led.size == guests.size
+fn feel_the_air(edit guests: List<Guest>, sky: Sky, had_routes: [Bool]) {
+  proved require had_routes.size == guests.size
   claim follows_from(guests, old guests)
   claim every id, was in old guests {
     guests[id].status == was.status
@@ -263,7 +268,7 @@ fn feel_the_air(edit guests: List<Guest>, sky: Sky, were_led: [Bool]) {
   claim every id, was in old guests {
     if was.is_flying() {
       guests[id].has_heeded_air(was.flight, was.aborts, sky.tick)
-        and guests[id].remembers_roughest(were_led[id], was.roughest)
+        and guests[id].remembers_roughest(had_routes[id], was.roughest)
     } else {
       identical(guests[id], was)
     }
@@ -281,7 +286,7 @@ fn feel_the_air(edit guests: List<Guest>, sky: Sky, were_led: [Bool]) {
   for id, edit guest in guests {
     if not guest.is_flying() { continue }
     air = air_at(swirls, sky.wind(), id, guest.flight.place, guest.flight.heading)
-    guest.meet(air, were_led[id], sky.tick)
+    guest.meet(air, had_routes[id], sky.tick)
   }
 }
 

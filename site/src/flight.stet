@@ -49,8 +49,8 @@ pub fn arriving_from(bearing: F64) -> Flight {
   Flight { place: Place { position, height: Level.middle.height }, heading, facing: heading }
 }
 
-// Its next tick is along a drawn path, whether or not that lands.
-pub fn Flight.is_led(self) -> Bool { @route.lands() or not @route.points.is_empty() }
+// It has some of a drawn path still to fly, whether or not that lands.
+pub fn Flight.has_route(self) -> Bool { not @route.points.is_empty() }
 
 pub fn Flight.is_landing(self) -> Bool { @route.lands() }
 
@@ -88,7 +88,7 @@ pub fn Flight.advance(edit self, kind: Kind) {
 
   stride = @speed(kind) / F64(ticks.per_second)
   @place.height = @height_after(kind, stride)
-  if @is_led() { @follow_route(stride) } else { @circle(kind, stride) }
+  if @has_route() { @follow_route(stride) } else if not @has_landed() { @circle(kind, stride) }
 
   @facing = @facing.turned_toward(@heading, facing_degrees_per_tick)
 }
@@ -105,7 +105,7 @@ fn Flight.height_after(self, kind: Kind, stride: F64) -> F64 {
   if @route.lands() { return @height_on_approach(kind, to_go, stride) }
 
   // The last tick of a path can be much less than a stride.
-  @height_toward_level(if @is_led() { min(stride, to_go) } else { stride })
+  @height_toward_level(if @has_route() { min(stride, to_go) } else { stride })
 }
 
 fn Flight.height_on_approach(self, kind: Kind, to_go: F64, stride: F64) -> F64 {

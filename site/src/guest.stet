@@ -39,7 +39,7 @@ pub fn Guest.is_flying(self) -> Bool { @status is :flying }
 pub fn Guest.is_housed(self) -> Bool { @status is :housed(_) }
 pub fn Guest.is_settled(self) -> Bool { @status is :housed(_) | :diverted(_) }
 pub fn Guest.is_landing(self) -> Bool { @is_flying() and @flight.is_landing() }
-pub fn Guest.has_route(self) -> Bool { @is_flying() and not @flight.route.points.is_empty() }
+pub fn Guest.has_route(self) -> Bool { @is_flying() and @flight.has_route() }
 
 pub spec fn Guest.is_within_limits(self) -> Bool {
   (not @flight.is_landing() or @air.wake <= @booking.kind.wake_limit)
@@ -97,27 +97,19 @@ pub spec fn Guest.has_heeded_air(self, flown: Flight, earlier: [Abort], tick: In
 
 // Whether this guest remembers the roughest wake of all its paths, now that it has felt the air at
 // the end of a tick.
-pub spec fn Guest.remembers_roughest(self, was_led: Bool, earlier: Air) -> Bool {
-  @roughest == if was_led and @air.wake > earlier.wake { @air } else { earlier }
+pub spec fn Guest.remembers_roughest(self, had_route: Bool, earlier: Air) -> Bool {
+  @roughest == if had_route and @air.wake > earlier.wake { @air } else { earlier }
 }
 
 // Has the guest feel the air where it is. A wake can spoil any part of an approach, but a
-// crosswind only the touchdown. `was_led` is whether it came here along a drawn path.
-pub fn Guest.meet(edit self, air: Air, was_led: Bool, tick: Int) {
-  spec kind = (old @booking).kind
-  spec is_too_rough = old @flight.is_landing() and air.wake > kind.wake_limit
-  spec is_too_windy = old @flight.is_touching_down() and air.crosswind > kind.crosswind_limit
-  claim if is_too_rough or is_too_windy {
-    not @flight.is_landing() and @aborts.size == old @aborts.size + 1
-  } else {
-    identical(@flight, old @flight) and identical(@aborts, old @aborts)
-  }
-
+// crosswind only the touchdown. `had_route` is whether it came here along a drawn path.
+pub fn Guest.meet(edit self, air: Air, had_route: Bool, tick: Int) {
+  claim @air == air and identical(@booking, old @booking)
   claim @has_heeded_air(old @flight, old @aborts, tick)
-  claim @remembers_roughest(was_led, old @roughest)
+  claim @remembers_roughest(had_route, old @roughest)
 
   @air = air
-  if was_led and air.wake > @roughest.wake { @roughest = air }
+  if had_route and air.wake > @roughest.wake { @roughest = air }
   if not @flight.is_landing() { return }
   felt = if @flight.is_touching_down() { air } else { Air { ..air, crosswind: 0 } }
   if @booking.kind.hazard_in(felt) is some(hazard) {

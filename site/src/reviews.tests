@@ -118,7 +118,7 @@ test "a guest complains of a wake just when it met one over half its limit on a 
     if evening.guests[1].is_settled() { return }
     make_move(edit evening, 1, move)
     for _ in 0..ticks_after {
-      had_path = evening.guests[1].has_route()
+      had_path = evening.guests[1].is_flying() and evening.guests[1].flight.route.points != []
       evening.step()
       if had_path and 2 * evening.guests[1].air.wake > kind.wake_limit { was_shaken = true }
       expect complaints_of(evening.guests[1]).has(:bumpy) == was_shaken

@@ -2,7 +2,7 @@
 import ./dragging
 import ./game
 import ./guest { Guest }
-import ./kinds { Kind }
+import ./kinds { Kind, is_over_half }
 import ./orders { Level, Order, Orders, Pace }
 import ./paint/figures { Shape, color_of, figure_of }
 import ./side_view { SideView }
@@ -27,7 +27,7 @@ pub view Card(id: Int, guest: Guest) {
       <Portrait kind={@kind}/>
       <strong>{@name}</strong>
     </button>
-    <span class="strength" class.bad={guest.strength_share(@now) < 0.3}>
+    <span class="strength" class.bad={guest.is_tiring(@now)}>
       "tires in {ticks.whole_seconds(guest.ticks_left(@now))} s"
     </span>
     if @outlook is some(outlook) {
@@ -104,7 +104,7 @@ view OrderButton(orders: Orders, order: Order, label: Str, sign: Str) {
 
 // The bar is full at the limit. It's gray while the reading can cost neither a star nor an abort.
 view Gauge(label: Str, reading: Int, limit: Int, counts: Bool) {
-  <div class="gauge" class.near={reading > limit / 2} class.counts={counts}>
+  <div class="gauge" class.near={is_over_half(reading, limit)} class.counts={counts}>
     <span>"{label} " <b>"{reading}"</b> " / {limit}"</span>
     <i style.width="{min(100 * reading / limit, 100)}%"></i>
   </div>
@@ -112,7 +112,7 @@ view Gauge(label: Str, reading: Int, limit: Int, counts: Bool) {
 
 pub view Portrait(kind: Kind) {
   live figure = figure_of(kind)
-  live half = 30 + 17 * Int(kind)
+  live half = @figure.reach
 
   <svg class="portrait" viewBox="{-@half} {-@half} {2 * @half} {2 * @half}" aria-hidden="true">
     for side in [1, -1] {

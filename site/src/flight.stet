@@ -19,8 +19,11 @@ const least_glide_ratio = 2.0
 // The pieces of a route that's just long enough can add up to a hair less.
 const rounding = 1e-10
 
-const climb_per_tick = 1.2
-const sink_per_tick = 0.6
+pub const climb_per_second = 24.0
+pub const sink_per_second = 12.0
+const climb_per_tick = climb_per_second / F64(ticks.per_second)
+const sink_per_tick = sink_per_second / F64(ticks.per_second)
+
 const degrees_per_tick = 4.0
 const facing_degrees_per_tick = 16.0
 

@@ -1,6 +1,6 @@
 // Where a mount may cross the meadow's edge, in the wind that it will find when it gets there.
 import ./field { meadow, meadow_radius }
-import ./kinds { Kind }
+import ./kinds { Kind, is_over_half }
 import ./orders { Pace }
 import ./route { Route }
 import ./ticks
@@ -38,7 +38,7 @@ fn ticks_to_fly(speed: F64, distance: F64) -> Int {
 pub fn Gates.at(self, bearing: F64, reach: F64 = 0.0) -> Gate {
   limit = @kind.crosswind_limit
   if @on_the_run.any(wind => most_across(wind, bearing, reach) > limit) { return :shut }
-  if most_across(@at_touchdown, bearing, reach) > limit / 2 { :rough } else { :smooth }
+  if is_over_half(most_across(@at_touchdown, bearing, reach), limit) { :rough } else { :smooth }
 }
 
 // A crosswind is strongest on the bearing that's nearest to square with the wind.

@@ -4,6 +4,9 @@ import ./kinds { Air, Hazard, Kind }
 import ./route { Route }
 import ./wake { Place }
 
+// With less than this share of its strength left, a mount is shown to be tiring.
+const low_strength = 0.3
+
 // A guest appears at the tick that it's due, at the edge of the map, on a bearing from the meadow.
 pub data Booking { name: Text, kind: Kind, due: Size, bearing: F64 }
 
@@ -52,6 +55,8 @@ pub fn Guest.deadline(self) -> Int { @booking.due + @booking.kind.stamina_ticks(
 pub fn Guest.strength_share(self, tick: Int) -> F64 {
   F64(@deadline() - tick) / F64(@booking.kind.stamina_ticks())
 }
+
+pub fn Guest.is_tiring(self, tick: Int) -> Bool { @strength_share(tick) < low_strength }
 
 // How long it can stay aloft at its present pace.
 pub fn Guest.ticks_left(self, tick: Int) -> Int {

@@ -3,7 +3,7 @@ import widgets/dialog { Dialog }
 import widgets/shortcuts
 import ./cards { Portrait }
 import ./dialogs
-import ./flight { glide_length }
+import ./flight { climb_per_second, glide_length, sink_per_second }
 import ./keys
 import ./kinds { Kind }
 import ./orders { Level, Pace }
@@ -28,7 +28,8 @@ pub view Help() {
       <b>"Fly high or low."</b>
       " The selected card sets a mount's level, as do the keys 1 to 3. "
       "Low {Level.low.sign} is a height of {Level.low.height}, Middle is {Level.middle.height}, "
-      "and High {Level.high.sign} is {Level.high.height}. A mount climbs 24 a second and sinks 12, "
+      "and High {Level.high.sign} is {Level.high.height}. "
+      "A mount climbs {climb_per_second} a second and sinks {sink_per_second}, "
       "until it starts to glide. Horses and dragons do that with {glide_length(:horse)} to go. "
       "A goose waits until {glide_length(:goose)} to go, "
       "or until what's left is twice its height, if that comes first."

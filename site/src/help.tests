@@ -37,6 +37,7 @@ test "the help gives the rules of orders and warnings, and their keys" {
   help = text_of(tab, ".help p")
   for words in [
     "Low ▼ is a height of 60, Middle is 100, and High ▲ is 140",
+    "A mount climbs 24 a second and sinks 12, until it starts to glide",
     "Horses and dragons do that with 300 to go",
     "A goose waits until 210 to go, or until what's left is twice its height, if that comes first",
     "Slow « is three quarters of Steady, and Swift » is five quarters",

@@ -23,6 +23,13 @@ pub data Air {
 
 pub type Hazard = wake | crosswind
 
+// A reading over half its limit costs a star. Every color that warns of that asks here too.
+pub fn is_over_half(reading: Int, limit: Int) -> Bool {
+  claim if limit >= 0 { result == (2 * reading > limit) }
+
+  reading > limit / 2
+}
+
 // What a landing mount would abort for in this air, if anything.
 pub fn Kind.hazard_in(self, air: Air) -> Hazard? {
   claim (result is none) == (air.wake <= @wake_limit and air.crosswind <= @crosswind_limit)

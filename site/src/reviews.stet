@@ -1,6 +1,6 @@
 // What each guest writes in the visitors' book.
 import ./guest { Guest }
-import ./kinds { Air }
+import ./kinds { Air, is_over_half }
 import ./ticks
 
 pub type Stars = Int where 1 <= it <= 5
@@ -17,12 +17,14 @@ fn has_complaint(guest: Guest, complaint: Complaint) -> Bool {
   match complaint {
     :went_round => not guest.aborts.is_empty()
     :bumpy => is_shaken(guest)
-    :sideways => guest.air.crosswind > kind.crosswind_limit / 2
+    :sideways => is_over_half(guest.air.crosswind, kind.crosswind_limit)
     :weary => guest.settled_at - guest.booking.due > kind.stamina_ticks() / 2
   }
 }
 
-pub fn is_shaken(guest: Guest) -> Bool { guest.roughest.wake > guest.booking.kind.wake_limit / 2 }
+pub fn is_shaken(guest: Guest) -> Bool {
+  is_over_half(guest.roughest.wake, guest.booking.kind.wake_limit)
+}
 
 // A full stable is nobody's fault, so a guest who finds one leaves no rating.
 pub fn stars_from(guest: Guest) -> Stars? {

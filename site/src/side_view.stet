@@ -1,6 +1,7 @@
 // An approach seen from the side, which shows whether it passes over a wake, under it or through.
 import ./forecast { Outlook, height_between_layers }
 import ./game
+import ./kinds { is_over_half }
 
 const width = 280.0
 const ground = 52.0
@@ -50,7 +51,7 @@ view Layers(outlook: Outlook) {
             class={
               if wake > @limit {
                 "too-rough"
-              } else if wake > @limit / 2 {
+              } else if is_over_half(wake, @limit) {
                 "bumpy"
               } else {
                 "faint"

@@ -30,11 +30,18 @@ pub fn words_for(guest: Guest) -> Text {
   if signs.is_empty() { guest.booking.name } else { "{guest.booking.name} {signs}" }
 }
 
+// About how far a mount's figure spreads as it's painted at Middle, which its name keeps clear of.
+table reach_on_map(kind: Kind) -> F64 {
+  :goose  => 26.0
+  :horse  => 35.0
+  :dragon => 44.0
+}
+
 pub fn Bearer.new(id: Int, kind: Kind, position: Vector, words_width: F64, zoom: F64) -> Bearer {
   Bearer {
     id,
     position,
-    reach: (26.0 + 9.0 * F64(Int(kind))) * zoom.sqrt(),
+    reach: reach_on_map(kind) * zoom.sqrt(),
     half: Vector { x: max(words_width / 2.0, 20.0 * zoom) + 5.0 * zoom, y: 12.5 * zoom },
   }
 }

@@ -6,11 +6,14 @@ import ../kinds { Kind }
 import ./brushes { Pen }
 
 pub data Shape { outline: Text, color: Literal }
-pub data Figure { wing: List<Shape>, body: List<Shape>, beats_per_second: F64 }
+
+// `reach` is how far the figure's outlines go from its middle, with a little to spare.
+pub data Figure { wing: List<Shape>, body: List<Shape>, reach: Int, beats_per_second: F64 }
 
 fn shape(color: Literal, outline: Str) -> Shape { Shape { outline, color } }
 
 const goose = Figure {
+  reach: 30,
   beats_per_second: 2.3,
   wing: [
     shape("#6b5a4e", "M4 3 Q9 11 6 16 Q1 24 -6 28 Q-3 20 -4 15 Q-6 9 -5 3 Z"),
@@ -25,6 +28,7 @@ const goose = Figure {
 }
 
 const horse = Figure {
+  reach: 47,
   beats_per_second: 1.4,
   wing: [
     shape(
@@ -48,6 +52,7 @@ const horse = Figure {
 }
 
 const dragon = Figure {
+  reach: 64,
   beats_per_second: 0.8,
   wing: [
     shape("#b574dd", "M8 5 L20 26 L12 62 Q4 50 -10 52 Q-8 40 -21 36 Q-13 27 -20 17 Q-10 14 -9 5 Z"),

@@ -38,14 +38,15 @@ fn paint_name(pen: Pen, scene: Scene, guest: Guest, middle: Vector) {
   spot = middle - Vector { y: 3.0 * scene.zoom }
   label_at(pen, words_for(guest), spot, color, scene.zoom)
 
-  left = guest.strength_share(scene.evening.sky.tick)
+  now = scene.evening.sky.tick
+  left = guest.strength_share(now)
   start = spot + Vector { x: -20.0, y: 12.0 } * scene.zoom
   across = Vector { x: 40.0 * scene.zoom }
   line(pen, [start, start + across], dark, 5.0 * scene.zoom)
   line(
     pen,
     [start, start + across * left],
-    if left < 0.3 { danger } else { color },
+    if guest.is_tiring(now) { danger } else { color },
     2.5 * scene.zoom,
   )
 }

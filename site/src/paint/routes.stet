@@ -4,6 +4,7 @@ import ../field { meadow, meadow_radius }
 import ../forecast { Outlook }
 import ../gates { Gates }
 import ../guest { Guest }
+import ../kinds { is_over_half }
 import ../route { Route }
 import ../vector { Vector }
 import ../verdicts { verdict_on }
@@ -102,7 +103,7 @@ fn paint_route(pen: Pen, scene: Scene, outlook: Outlook) {
   }
 
   for sample in ahead {
-    if sample.wake > kind.wake_limit / 2 { disc(pen, sample.place.position, width + 1.0, caution) }
+    if is_over_half(sample.wake, kind.wake_limit) { disc(pen, sample.place.position, width + 1.0, caution) }
   }
 }
 

@@ -1,12 +1,8 @@
 // An upright rectangle on the map.
-import ./field
 import ./vector { Vector }
 
 // `half` reaches from the middle to a corner.
 pub data Area { middle: Vector, half: Vector }
-
-const half_of_map = Vector { x: field.width / 2.0, y: field.height / 2.0 }
-pub const whole_map = Area { middle: half_of_map, half: half_of_map }
 
 pub fn Area.overlaps(self, other: Area) -> Bool {
   (@middle.x - other.middle.x).abs() < @half.x + other.half.x

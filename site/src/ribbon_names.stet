@@ -11,6 +11,10 @@ import ./vector { Vector }
 const bounds = Area { middle: Vector { x: 480.0, y: 427.0 }, half: Vector { x: 452.0, y: 315.0 } }
 
 const figure_reach = 21.0
+
+// A name may not fill its box, so its tie goes this far in to meet the letters.
+const room_round_letters = Vector { x: 10.0, y: 2.0 }
+
 const half_of_knot = Vector { x: 9.0, y: 9.0 }
 
 // A name's width goes by its letters and not by the font, so it's in the same place everywhere.
@@ -23,17 +27,19 @@ pub fn place_names(evening: Evening) -> List<Tag> {
 
   bearers = List.filled_by(evening.guests.size, id => bearer_of(id, evening.guests[id]))
   knots = evening.guests.flat_map(mishaps_of).map(middle => Area { middle, half: half_of_knot })
-  place_tags(bearers, knots, [], bounds: bounds)
+  place_tags(bearers, knots, [], bounds)
 }
 
 // A name goes on the outer side, away from the ribbon, if that's free.
 fn bearer_of(id: Int, guest: Guest) -> Bearer {
   arrival = arriving_from(guest.booking.bearing)
+  half = Vector { x: room_for(guest.booking.name) / 2.0 + 3.0, y: 9.0 }
   Bearer {
     id,
     position: on_paper(arrival.place),
     reach: figure_reach,
-    half: Vector { x: room_for(guest.booking.name) / 2.0 + 3.0, y: 9.0 },
+    half,
+    tied_within: half - room_round_letters,
     side: if arrival.heading.y < -0.3 { 180.0 } else { 0.0 },
   }
 }
@@ -42,10 +48,4 @@ fn mishaps_of(guest: Guest) -> List<Vector> {
   var spots = guest.aborts.map(abort => on_paper(abort.place))
   if guest.status is :diverted(_) { spots.push(on_paper(guest.flight.place)) }
   spots
-}
-
-// Where the line from a ribbon meets its name, which may not fill its box.
-pub fn end_of_tie(tag: Tag) -> Vector {
-  letters = Area { ..tag.area, half: tag.area.half - Vector { x: 10.0, y: 2.0 } }
-  letters.nearest_to(tag.bearer.position)
 }

@@ -109,7 +109,7 @@ test "the page writes each name in its place, with a line to its ribbon" with te
     tab.hover(css(".book li:nth-child({tag.bearer.id + 1})"))
     across = Vector { x: 14.0 }
     expect has_ink_between(tab, tag.area.middle - across, tag.area.middle + across)
-    on_line = end_of_tie(tag).blend(tag.bearer.position, 0.2)
-    expect has_ink_between(tab, on_line, end_of_tie(tag))
+    on_line = tag.end_of_tie().blend(tag.bearer.position, 0.2)
+    expect has_ink_between(tab, on_line, tag.end_of_tie())
   }
 }

@@ -1,14 +1,23 @@
-// Where each mount's name goes, on the map or in the ribbon drawing. On the map, a tag is the name,
-// its signs and the bar under them.
-import ./area { Area, whole_map }
-import ./field
-import ./guest { Guest }
-import ./kinds { Kind }
+// Places names near their mounts and apart from each other, for map_names.stet and
+// ribbon_names.stet. A tag is a name's box, and its tie is the line from there to its mount.
+import ./area { Area }
 import ./vector { Vector, toward }
 
-// A mount's figure. `reach` is about how far that spreads, and `half` is its tag's. `side` is the
-// bearing that the tag goes on, if that's free.
-pub data Bearer { id: Int, position: Vector, reach: F64, half: Vector, side: F64 = 180.0 }
+// A mount's figure, and what its tag needs.
+pub data Bearer {
+  id: Int,
+  position: Vector,
+
+  // About how far the figure spreads.
+  reach: F64,
+
+  // Half of the tag's box, and half of the smaller box inside it that the tie runs to.
+  half: Vector,
+  tied_within: Vector,
+
+  // The bearing that the tag goes on, if that's free.
+  side: F64,
+}
 
 // A tag's slots go round its mount in rings, starting at its side.
 pub data Tag { bearer: Bearer, slot: Int, area: Area }
@@ -24,28 +33,6 @@ const cost_of_crossing = 60.0
 const cost_of_covering = 150.0
 const cost_of_intruding = 400.0
 
-pub fn words_for(guest: Guest) -> Text {
-  orders = guest.flight.orders
-  signs = orders.level.sign + orders.pace.sign
-  if signs.is_empty() { guest.booking.name } else { "{guest.booking.name} {signs}" }
-}
-
-// About how far a mount's figure spreads as it's painted at Middle, which its name keeps clear of.
-table reach_on_map(kind: Kind) -> F64 {
-  :goose  => 26.0
-  :horse  => 35.0
-  :dragon => 44.0
-}
-
-pub fn Bearer.new(id: Int, kind: Kind, position: Vector, words_width: F64, zoom: F64) -> Bearer {
-  Bearer {
-    id,
-    position,
-    reach: reach_on_map(kind) * zoom.sqrt(),
-    half: Vector { x: max(words_width / 2.0, 20.0 * zoom) + 5.0 * zoom, y: 12.5 * zoom },
-  }
-}
-
 // Puts each tag near its mount and inside the `bounds`, and where there's room, off the other
 // mounts and what's to be `kept_clear`. One that would have to overlap another is left out, which
 // no real sky comes to.
@@ -53,7 +40,7 @@ pub fn place_tags(
   bearers: [Bearer],
   kept_clear: [Area],
   last_frame: [Tag],
-  bounds: Area = whole_map,
+  bounds: Area,
 ) -> List<Tag> {
   claim every later in 0..result.size {
     every earlier in 0..later { not result[earlier].area.overlaps(result[later].area) }
@@ -118,19 +105,18 @@ fn Crowd.cost_of(self, tag: Tag) -> F64 {
     )
 }
 
-// Where the line from a tag to its mount begins.
-pub fn Tag.knot(self) -> Vector {
-  inner = Area { ..@area, half: Vector { x: @area.half.x - @area.half.y, y: @area.half.y } / 2.0 }
-  inner.nearest_to(@bearer.position)
+// Where the tie meets the name.
+pub fn Tag.end_of_tie(self) -> Vector { @nearest_to_mount(@bearer.tied_within) }
+
+fn Tag.nearest_to_mount(self, within: Vector) -> Vector {
+  Area { ..@area, half: within }.nearest_to(@bearer.position)
 }
 
+// Half of a smaller box in the middle of a tag, which lies within its words.
+pub fn core_of(half: Vector) -> Vector { Vector { x: half.x - half.y, y: half.y } / 2.0 }
+
+// This follows a tie all the way from the tag's core, even if less of it is painted.
 fn Tag.is_tied_across(self, other: Tag) -> Bool {
-  [0.2, 0.4, 0.6, 0.8].any(
-    share => other.area.distance_to(@knot().blend(@bearer.position, share)) == 0.0
-  )
-}
-
-pub const over_meadow = Area {
-  middle: field.meadow,
-  half: Vector { x: field.meadow_radius, y: field.meadow_radius },
+  start = @nearest_to_mount(core_of(@area.half))
+  [0.2, 0.4, 0.6, 0.8].any(share => other.area.distance_to(start.blend(@bearer.position, share)) == 0.0)
 }

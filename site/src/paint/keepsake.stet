@@ -6,7 +6,7 @@ import ../flight { arriving_from }
 import ../guest { Guest }
 import ../reviews { rating_of, rating_text }
 import ../ribbon { Rib, on_ground, on_paper, path_flown, ribs_along }
-import ../ribbon_names { end_of_tie, place_names, room_for }
+import ../ribbon_names { place_names, room_for }
 import ../tags { Tag }
 import ../vector { Vector, toward }
 import ../verdicts { tally_of }
@@ -65,7 +65,7 @@ fn paint_flights(pen: Pen, keepsake: Keepsake) {
 
 // This ties a name to where its ribbon begins, and has a pale edge to show over other ribbons.
 fn paint_tie(pen: Pen, tag: Tag, color: Str) {
-  ends = [end_of_tie(tag), tag.bearer.position]
+  ends = [tag.end_of_tie(), tag.bearer.position]
   line(pen, ends, paper, 3.4)
   line(pen, ends, color, 1.2)
 }

@@ -1,7 +1,8 @@
 // Each flying mount's name, over a bar of the strength that it has left.
 import browser
 import ../guest { Guest }
-import ../tags { Bearer, Tag, over_meadow, place_tags, words_for }
+import ../map_names { bearer_of, place_names, words_for }
+import ../tags { Bearer, Tag }
 import ../vector { Vector }
 import ./brushes { Pen, Plate, danger, label_at, label_width, line }
 import ./figures { color_of }
@@ -14,16 +15,16 @@ pub fn arrange(pen: Pen, scene: Scene, plates: [Plate], last_frame: [Tag]) -> Li
   for id, guest in scene.evening.guests {
     if not guest.is_flying() { continue }
     width = label_width(pen, words_for(guest), scene.zoom)
-    bearers.push(Bearer(id, guest.booking.kind, scene.position_of(guest), width, scene.zoom))
+    bearers.push(bearer_of(id, guest.booking.kind, scene.position_of(guest), width, scene.zoom))
   }
 
-  place_tags(bearers, [over_meadow] + plates.map(plate => plate.area), last_frame)
+  place_names(bearers, plates.map(plate => plate.area), last_frame)
 }
 
 // The lines from names to mounts go first, so that none strikes a name through.
 pub fn paint(pen: Pen, scene: Scene, tags: [Tag]) {
   for tag in tags {
-    ends = [tag.knot(), tag.bearer.position]
+    ends = [tag.end_of_tie(), tag.bearer.position]
     line(pen, ends, dark, 3.4 * scene.zoom)
     line(pen, ends, color_of(scene.evening.guests[tag.bearer.id].booking.kind), 1.4 * scene.zoom)
   }

@@ -3,6 +3,7 @@ import ./evening { Evening }
 import ./helpers { booking, run_to }
 import ./nights { season }
 import ./orders { Level, Pace }
+import ./vector { toward }
 
 // The zoom of the map in a window of 1280 by 800, in one of 390 by 800, and the most that it gets.
 const zooms = [1.0, 1.95, 2.1]
@@ -13,7 +14,7 @@ fn bearers_in(evening: Evening, zoom: F64) -> List<Bearer> {
   for id, guest in evening.guests {
     if not guest.is_flying() { continue }
     width = F64(words_for(guest).char_count()) * 10.0 * zoom
-    bearers.push(Bearer(id, guest.booking.kind, guest.flight.place.position, width, zoom))
+    bearers.push(bearer_of(id, guest.booking.kind, guest.flight.place.position, width, zoom))
   }
 
   bearers
@@ -46,11 +47,11 @@ test "forty seconds into the Fair, the thirteen names are apart, near their moun
   evening.order(12, :level(:high))
   evening.order(12, :pace(:slow))
   bearers = bearers_in(evening, zoom)
-  tags = place_tags(bearers, [over_meadow], [])
+  tags = place_names(bearers, [], [])
   expect tags.size == 13
   expect_readable_on_map(tags, bearers)
   expect tags.all(tag => tag.area.distance_to(tag.bearer.position) < 75.0 * zoom)
-  expect place_tags(bearers, [over_meadow], tags) == tags
+  expect place_names(bearers, [], tags) == tags
 }
 
 test "all through the Fair, the names are apart even with signs, and they seldom jump" {
@@ -64,7 +65,7 @@ test "all through the Fair, the names are apart even with signs, and they seldom
     }
 
     bearers = bearers_in(evening, zoom)
-    next = place_tags(bearers, [over_meadow], tags)
+    next = place_names(bearers, [], tags)
     expect_readable_on_map(next, bearers)
     shown += next.size
     intruding += next.count(tag => over_meadow.overlaps(tag.area))
@@ -91,15 +92,15 @@ test "all sixteen names of the Fair find room, wherever their mounts are heaped"
     heap = Vector { x: F64(x) * 4.1 - 43.0, y: F64(y) * 3.5 - 43.0 }
     position = heap + toward(F64(id) * 137.5) * F64(spread)
     width = F64(guest.booking.name.size + 3) * 21.0
-    bearers.push(Bearer(id, guest.booking.kind, position, width, 2.1))
+    bearers.push(bearer_of(id, guest.booking.kind, position, width, 2.1))
   }
 
-  expect_readable_on_map(place_tags(bearers, [over_meadow], []), bearers)
+  expect_readable_on_map(place_names(bearers, [], []), bearers)
 }
 
 test "a lone name is just below its mount, unless that's to be kept clear" {
-  bearer = Bearer(0, :goose, Vector { x: 200.0, y: 200.0 }, 60.0, 1.0)
-  below = place_tags([bearer], [], [])[0].area
+  bearer = bearer_of(0, :goose, Vector { x: 200.0, y: 200.0 }, 60.0, 1.0)
+  below = place_names([bearer], [], [])[0].area
   expect below.middle.distance_to(Vector { x: 200.0, y: 238.5 }) < 0.001
-  expect not place_tags([bearer], [below], [])[0].area.overlaps(below)
+  expect not place_names([bearer], [below], [])[0].area.overlaps(below)
 }

@@ -1,6 +1,7 @@
 // The shape of a guest's ribbon: the path that it really flew, seen from the south and above.
 import ./evening { Evening }
 import ./field { meadow }
+import ./guest { Guest }
 import ./kinds { Kind }
 import ./vector { Vector }
 import ./wake { Place }
@@ -28,6 +29,21 @@ pub fn on_ground(position: Vector) -> Vector { on_paper(Place { position, height
 pub fn path_flown(evening: Evening, id: Int) -> List<Place> {
   marks = evening.sky.marks.filter(mark => mark.guest == id)
   marks.map(mark => mark.place) + [evening.guests[id].flight.place]
+}
+
+// A knot marks an abort, and a loose end marks where a guest was diverted.
+pub type Token = knot | loose_end
+pub data Mishap { token: Token, spot: Vector }
+
+pub const token_radius = 8.0
+
+pub fn mishaps_of(guest: Guest) -> List<Mishap> {
+  var mishaps = guest.aborts.map(abort => Mishap { token: :knot, spot: on_paper(abort.place) })
+  if guest.status is :diverted(_) {
+    mishaps.push(Mishap { token: :loose_end, spot: on_paper(guest.flight.place) })
+  }
+
+  mishaps
 }
 
 table half_width(kind: Kind) -> F64 {

@@ -3,19 +3,17 @@ import ./area { Area }
 import ./evening { Evening }
 import ./flight { arriving_from }
 import ./guest { Guest }
-import ./ribbon { on_paper }
+import ./ribbon { mishaps_of, on_paper, token_radius }
+import ./sheet
 import ./tags { Bearer, Tag, place_tags }
 import ./vector { Vector }
-
-// This is inside the frame, below the title and the tally, and above the words at the foot.
-const bounds = Area { middle: Vector { x: 480.0, y: 427.0 }, half: Vector { x: 452.0, y: 315.0 } }
 
 const figure_reach = 21.0
 
 // A name may not fill its box, so its tie goes this far in to meet the letters.
 const room_round_letters = Vector { x: 10.0, y: 2.0 }
 
-const half_of_knot = Vector { x: 9.0, y: 9.0 }
+const half_of_token = Vector { x: token_radius + 1.0, y: token_radius + 1.0 }
 
 // A name's width goes by its letters and not by the font, so it's in the same place everywhere.
 pub fn room_for(name: Str) -> F64 { 8.0 * F64(name.char_count() + 1) }
@@ -26,8 +24,9 @@ pub fn place_names(evening: Evening) -> List<Tag> {
   }
 
   bearers = List.filled_by(evening.guests.size, id => bearer_of(id, evening.guests[id]))
-  knots = evening.guests.flat_map(mishaps_of).map(middle => Area { middle, half: half_of_knot })
-  place_tags(bearers, knots, [], bounds)
+  mishaps = evening.guests.flat_map(mishaps_of)
+  tokens = mishaps.map(mishap => Area { middle: mishap.spot, half: half_of_token })
+  place_tags(bearers, tokens, [], sheet.room_for_names())
 }
 
 // A name goes on the outer side, away from the ribbon, if that's free.
@@ -42,10 +41,4 @@ fn bearer_of(id: Int, guest: Guest) -> Bearer {
     tied_within: half - room_round_letters,
     side: if arrival.heading.y < -0.3 { 180.0 } else { 0.0 },
   }
-}
-
-fn mishaps_of(guest: Guest) -> List<Vector> {
-  var spots = guest.aborts.map(abort => on_paper(abort.place))
-  if guest.status is :diverted(_) { spots.push(on_paper(guest.flight.place)) }
-  spots
 }

@@ -39,7 +39,7 @@ test "every name can be read beside its ribbon on the five evenings" {
   expect_by_own_ribbons(evening)
 }
 
-// These aren't flown, since only the knots depend on that.
+// These aren't flown, since only the mishaps depend on that.
 test "every name can be read beside its ribbon on every day for ten years" {
   set_time_limit(120s)
   first = date_of("{each(2027..2037)}-01-01")
@@ -50,7 +50,7 @@ test "every name can be read beside its ribbon on every day for ten years" {
   }
 }
 
-// Sending a guest on at once leaves a knot just where the names go.
+// Sending a guest on at once leaves a loose end just where the names go.
 test "all sixteen names of the Fair can be read, wherever their guests arrive and leave" (
   heaps: (u8, u8),
   spread: u8,
@@ -71,7 +71,7 @@ test "all sixteen names of the Fair can be read, wherever their guests arrive an
   expect_readable_in_drawing(evening)
 }
 
-test "a name moves aside for a knot" {
+test "a name moves aside for a loose end" {
   var evening = season[0].begin()
   evening.step()
   usual = place_names(evening)[0].area
@@ -79,8 +79,9 @@ test "a name moves aside for a knot" {
   lead_to(edit evening, 0, Vector { x: 500.0, y: 14.0 })
   lead_to(edit evening, 0, Vector { x: 926.0, y: 14.0 })
   evening.send_on(0)
-  knot = on_paper(evening.guests[0].flight.place)
-  expect usual.distance_to(knot) == 0.0 and place_names(evening)[0].area.distance_to(knot) > 8.0
+  loose_end = on_paper(evening.guests[0].flight.place)
+  expect usual.distance_to(loose_end) == 0.0
+    and place_names(evening)[0].area.distance_to(loose_end) > 8.0
 }
 
 // Names and their lines are darker than any ribbon's face.

@@ -5,8 +5,9 @@ import ../field
 import ../flight { arriving_from }
 import ../guest { Guest }
 import ../reviews { rating_of, rating_text }
-import ../ribbon { Rib, on_ground, on_paper, path_flown, ribs_along }
+import ../ribbon { Rib, Token, mishaps_of, on_ground, on_paper, path_flown, ribs_along, token_radius }
 import ../ribbon_names { place_names, room_for }
+import ../sheet
 import ../tags { Tag }
 import ../vector { Vector, toward }
 import ../verdicts { tally_of }
@@ -50,7 +51,9 @@ fn paint_flights(pen: Pen, keepsake: Keepsake) {
   for id, guest in guests {
     faded(pen, keepsake.opacity_of(id), () => {
       paint_arrival(pen, guest, ink_of(guests, id))
-      if keepsake.unfurled == 1.0 { paint_mishaps(pen, guest) }
+      if keepsake.unfurled == 1.0 {
+        for mishap in mishaps_of(guest) { paint_token(pen, mishap.token, mishap.spot) }
+      }
     })
   }
 
@@ -87,8 +90,12 @@ fn paint_paper(pen: Pen) {
   pen.fill_style = "#e6d3aa"
   pen.fill_rect(0, 0, field.width, field.height)
   glow(pen, Vector { x: 480.0, y: 400.0 }, 760.0, "255 250 234", 1.0)
-  stroke(pen, "M18 18 H942 V782 H18 Z", "rgb(61 47 58 / 0.6)", 1.6)
-  stroke(pen, "M24 24 H936 V776 H24 Z", "rgb(61 47 58 / 0.3)", 0.8)
+  stroke(pen, frame_at(sheet.outer_frame), "rgb(61 47 58 / 0.6)", 1.6)
+  stroke(pen, frame_at(sheet.inner_frame), "rgb(61 47 58 / 0.3)", 0.8)
+}
+
+fn frame_at(inset: F64) -> Text {
+  "M{inset} {inset} H{field.width - inset} V{field.height - inset} H{inset} Z"
 }
 
 fn paint_hill(pen: Pen) {
@@ -138,40 +145,35 @@ fn paint_arrival(pen: Pen, guest: Guest, color: Str) {
   )
 }
 
-fn paint_mishaps(pen: Pen, guest: Guest) {
-  for abort in guest.aborts { paint_knot(pen, on_paper(abort.place)) }
-  if guest.status is :diverted(_) { paint_loose_end(pen, on_paper(guest.flight.place)) }
-}
-
-fn paint_knot(pen: Pen, spot: Vector) {
+fn paint_token(pen: Pen, token: Token, spot: Vector) {
   placed(pen, spot, 0.0, 1.0, () => {
-    disc(pen, Vector {}, 8.0, abort_red)
-    stroke(pen, "M-3 -3 L3 3 M-3 3 L3 -3", paper, 1.8)
-  })
-}
-
-fn paint_loose_end(pen: Pen, spot: Vector) {
-  placed(pen, spot, 0.0, 1.0, () => {
-    disc(pen, Vector {}, 8.0, ink)
-    stroke(pen, "M-3 3 L3 -3 M-2 -3 H3 V2", paper, 1.6)
+    match token {
+      :knot => {
+        disc(pen, Vector {}, token_radius, abort_red)
+        stroke(pen, "M-3 -3 L3 3 M-3 3 L3 -3", paper, 1.8)
+      }
+      :loose_end => {
+        disc(pen, Vector {}, token_radius, ink)
+        stroke(pen, "M-3 3 L3 -3 M-2 -3 H3 V2", paper, 1.6)
+      }
+    }
   })
 }
 
 fn paint_captions(pen: Pen, keepsake: Keepsake) {
   rating = rating_of(keepsake.evening.guests).map(rating_text) else "–"
-  write(pen, keepsake.title, Vector { x: 480.0, y: 64.0 }, "38px", ink)
-  write(
-    pen,
-    "{tally_of(keepsake.evening)}  ·  {rating} ★",
-    Vector { x: 480.0, y: 99.0 },
-    "italic 18px",
-    ink,
-  )
-  write(pen, "Landing the Winged Horses", Vector { x: 140.0, y: 754.0 }, "italic 16px", ink)
-  paint_knot(pen, Vector { x: 726.0, y: 754.0 })
-  write(pen, "aborted", Vector { x: 766.0, y: 754.0 }, "italic 16px", ink)
-  paint_loose_end(pen, Vector { x: 830.0, y: 754.0 })
-  write(pen, "diverted", Vector { x: 872.0, y: 754.0 }, "italic 16px", ink)
+  tally = "{tally_of(keepsake.evening)}  ·  {rating} ★"
+  write_on(pen, sheet.title, 480.0, keepsake.title, style: "normal")
+  write_on(pen, sheet.tally, 480.0, tally)
+  write_on(pen, sheet.foot, 140.0, "Landing the Winged Horses")
+  paint_token(pen, :knot, Vector { x: 726.0, y: sheet.foot.y })
+  write_on(pen, sheet.foot, 766.0, "aborted")
+  paint_token(pen, :loose_end, Vector { x: 830.0, y: sheet.foot.y })
+  write_on(pen, sheet.foot, 872.0, "diverted")
+}
+
+fn write_on(pen: Pen, row: sheet.Lettering, x: F64, words: Str, style: Str = "italic") {
+  write(pen, words, Vector { x, y: row.y }, "{style} {row.size}px", ink)
 }
 
 // Words that would be wider than `most_width` are narrowed to fit.

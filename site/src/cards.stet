@@ -5,6 +5,7 @@ import ./guest { Guest }
 import ./kinds { Kind, is_over_half }
 import ./orders { Level, Order, Orders, Pace }
 import ./paint/figures { Shape, color_of, figure_of }
+import ./presses { is_first_click }
 import ./side_view { SideView }
 import ./ticks
 import ./verdicts { cause_of, verdict_on }
@@ -57,6 +58,8 @@ pub view Card(id: Int, guest: Guest) {
         counts={guest.flight.is_touching_down()}
       />
     </div>
+
+    // Selecting a card can put any of these buttons under the pointer.
     if @is_selected {
       <OrderButtons orders={guest.flight.orders}/>
       if not warnings.shown.is_empty() { <p class="harm">{warnings.shown.join(". ")}</p> }
@@ -69,10 +72,6 @@ pub view Card(id: Int, guest: Guest) {
     }
   </li>
 }
-
-// Selecting a card can put any of its buttons under the pointer, in time for a double click's
-// second half.
-fn is_first_click(event: PointerEvent) -> Bool { event.click_count < 2 }
 
 view OrderButtons(orders: Orders) {
   <div class="orders">

@@ -60,21 +60,35 @@ fn applies(key: Key) -> Bool {
   }
 }
 
+// Whether a key goes on acting while it's held.
+table repeats(key: Key) -> Bool {
+  :next or :left or :right or :wider or :tighter => true
+
+  // These come to the same thing however often they're given.
+  :call_off or :order(_)                         => true
+
+  // A repeat of Enter or Escape is from a press that has just closed a dialog.
+  :fly or :drop                                  => false
+
+  // These would flicker on and off.
+  :pause or :hurry                               => false
+}
+
 pub fn press(event: KeyEvent) {
   key = @listener.press(event, commands.filter(command => applies(command.id))) else return
+  if event.repeat and not repeats(key) { return }
   match key {
     :next => select_next()
     :left => reshape(-degrees_per_press, 0.0)
     :right => reshape(degrees_per_press, 0.0)
     :wider => reshape(0.0, bulge_per_press)
     :tighter => reshape(0.0, -bulge_per_press)
-    // A repeat of Enter or Escape is from one that has just closed a dialog.
-    :fly => if not event.repeat { game.fly_draft() }
-    :drop => if not event.repeat { game.drop_draft() }
+    :fly => game.fly_draft()
+    :drop => game.drop_draft()
     :call_off => game.call_off()
     :order(order) => game.give(order)
-    :pause => if not event.repeat { clock.toggle_pause() }
-    :hurry => if not event.repeat { clock.toggle_hurry() }
+    :pause => clock.toggle_pause()
+    :hurry => clock.toggle_hurry()
   }
 }
 

@@ -1,6 +1,7 @@
 // The question that comes before an unfinished evening is thrown away.
 import widgets/dialog { AlertDialog }
 import ./dialogs
+import ./presses { is_first_click }
 import ./screens
 
 pub view Leaving() {
@@ -12,7 +13,7 @@ pub view Leaving() {
       </button>
 
       // On a phone this appears just where the first Leave was, in the way of a double tap.
-      <button on.click={if event.click_count < 2 { screens.leave() }}>
+      <button on.click={if is_first_click(event) { screens.leave() }}>
         "Leave"
       </button>
     </footer>

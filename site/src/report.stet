@@ -5,6 +5,7 @@ import ./game
 import ./guest { Guest }
 import ./nights { night_after }
 import ./paint/figures { color_of }
+import ./presses { Wait, WaitingButton }
 import ./records
 import ./reviews { rating_of, rating_text, review_by, star_row, stars_from }
 import ./screens
@@ -12,17 +13,12 @@ import ./verdicts { fate_of, tally_of }
 
 pub view Report() {
   // The ways out come up where Pause, Hurry and Leave were, so they wait for a late press to pass.
-  var is_new = true
-  var was_pressed_new = false
+  var wait = Wait()
 
   task wait_a_second {
     await sleep(1s)
-    @is_new = false
+    @wait.end()
   }
-
-  // A pointer that went down on a disabled button still clicks it, if it's enabled before it lifts.
-  // A key's click has no count.
-  fn is_meant(click: PointerEvent) -> Bool { click.click_count == 0 or not @was_pressed_new }
 
   <header class="report">
     <h1 tabindex="-1" autofocus>{screens.night.title}</h1>
@@ -35,23 +31,15 @@ pub view Report() {
         }
       </span>
     </p>
-    <div class="controls" on.pointerdown={@was_pressed_new = @is_new}>
+    <div class="controls" on.pointerdown={@wait.note_press()}>
       if night_after(screens.night) is some(next) {
-        <button
-          class="primary"
-          disabled={@is_new}
-          on.click={if is_meant(event) { screens.begin(next) }}
-        >
+        <WaitingButton class="primary" wait={@wait} on.press={screens.begin(next)}>
           "Next evening"
-        </button>
+        </WaitingButton>
       }
-      <button disabled={@is_new} on.click={if is_meant(event) { screens.begin(screens.night) }}>
-        "Again"
-      </button>
+      <WaitingButton wait={@wait} on.press={screens.begin(screens.night)}>"Again"</WaitingButton>
       <button on.click={drawing.save()}>"Save picture"</button>
-      <button class="ghost" disabled={@is_new} on.click={if is_meant(event) { screens.leave() }}>
-        "Menu"
-      </button>
+      <WaitingButton class="ghost" wait={@wait} on.press={screens.leave()}>"Menu"</WaitingButton>
     </div>
   </header>
   <h2 class="book-title">

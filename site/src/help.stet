@@ -11,6 +11,9 @@ import ./paint/figures { color_of }
 import ./ticks
 import ./wake { fresh_strength, life }
 
+const climbing_and_sinking =
+  "A mount climbs {climb_per_second} a second and sinks {sink_per_second}"
+
 pub view Help() {
   <Dialog class="help" aria-label="How to play" on.close={dialogs.show_help(false)}>
     <h2 tabindex="-1" autofocus>"How to play"</h2>
@@ -28,8 +31,7 @@ pub view Help() {
       <b>"Fly high or low."</b>
       " The selected card sets a mount's level, as do the keys 1 to 3. "
       "Low {Level.low.sign} is a height of {Level.low.height}, Middle is {Level.middle.height}, "
-      "and High {Level.high.sign} is {Level.high.height}. "
-      "A mount climbs {climb_per_second} a second and sinks {sink_per_second}, "
+      "and High {Level.high.sign} is {Level.high.height}. {climbing_and_sinking}, "
       "until it starts to glide. Horses and dragons do that with {glide_length(:horse)} to go. "
       "A goose waits until {glide_length(:goose)} to go, "
       "or until what's left is twice its height, if that comes first."

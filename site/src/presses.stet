@@ -1,7 +1,8 @@
 // Guards for a button that can come up under the pointer, in the way of a press that was meant for
 // whatever was there before. keys.stet guards against held keys.
 
-// A button that a click brings up could get the second half of a double click.
+// A button that a click brings up could get the second half of a double click. Stet drops that by
+// itself for half a second, and this catches a slower one.
 pub fn is_first_click(click: PointerEvent) -> Bool { click.click_count < 2 }
 
 // Buttons that come up by themselves wait for any late press to pass. Their view notes each pointer

@@ -118,5 +118,7 @@ pub fn core_of(half: Vector) -> Vector { Vector { x: half.x - half.y, y: half.y 
 // This follows a tie all the way from the tag's core, even if less of it is painted.
 fn Tag.is_tied_across(self, other: Tag) -> Bool {
   start = @nearest_to_mount(core_of(@area.half))
-  [0.2, 0.4, 0.6, 0.8].any(share => other.area.distance_to(start.blend(@bearer.position, share)) == 0.0)
+  [0.2, 0.4, 0.6, 0.8].any(
+    share => other.area.distance_to(start.blend(@bearer.position, share)) == 0.0
+  )
 }

@@ -5,7 +5,9 @@ import ../field
 import ../flight { arriving_from }
 import ../guest { Guest }
 import ../reviews { rating_of, rating_text }
-import ../ribbon { Rib, Token, mishaps_of, on_ground, on_paper, path_flown, ribs_along, token_radius }
+import ../ribbon {
+  Rib, Token, mishaps_of, on_ground, on_paper, path_flown, ribs_along, token_radius,
+}
 import ../ribbon_names { place_names, room_for }
 import ../sheet
 import ../tags { Tag }

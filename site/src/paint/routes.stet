@@ -103,7 +103,9 @@ fn paint_route(pen: Pen, scene: Scene, outlook: Outlook) {
   }
 
   for sample in ahead {
-    if is_over_half(sample.wake, kind.wake_limit) { disc(pen, sample.place.position, width + 1.0, caution) }
+    if is_over_half(sample.wake, kind.wake_limit) {
+      disc(pen, sample.place.position, width + 1.0, caution)
+    }
   }
 }
 

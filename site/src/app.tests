@@ -1,13 +1,37 @@
 import test_tabs { BrowserTab, TestColor, css, open_blank_tab, wait }
 import time
+import ./helpers { run_to }
+import ./nights { season }
 import ./player {
-  color_at, draw, east_of_meadow, first_lanterns, leave_early, meadow, open_page, play, text_of,
-  thistledown,
+  color_at, draw, east_of_meadow, first_lanterns, first_plan, leave_early, meadow, open_page, play,
+  press_keys, sketch, text_of, thistledown,
 }
 
 with test_tabs
 
 fn wind(tab: BrowserTab) -> Text { text_of(tab, "#wind") }
+
+test "the first landing in README.md works, by mouse or keys, at any time in the first ten seconds" {
+  set_time_limit(120s)
+  second = each(1, 4, 7, 10)
+  var evening = season[0].begin()
+  run_to(edit evening, second)
+  horse = evening.guests[0].flight.place.position
+
+  tab = play("First Lanterns")
+  wait(1s * second)
+  uses_keys = each(false, true)
+  if uses_keys {
+    press_keys(tab, ["n", "left"])
+  } else {
+    sketch(tab, [(horse.x, horse.y), east_of_meadow, meadow])
+  }
+
+  expect first_plan(tab).starts_with("Lands in") and first_plan(tab).ends_with("★★★★★")
+  if uses_keys { tab.press("enter") } else { tab.pointer_up() }
+  wait(14s)
+  expect text_of(tab, "#stalls") == "1 of 3 taken"
+}
 
 // The gale gusts to 19 knots after 5.75 seconds, and drops to 11 after 17.25.
 test "the wind changes as time passes, which Pause stops and Hurry triples" {
